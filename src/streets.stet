@@ -1,0 +1,89 @@
+// The town's plan: where anyone can stand, and how to get from one spot to another.
+
+// A cell is two characters wide on the screen, which makes it about square.
+pub const width = 26
+pub const height = 15
+
+pub const picture: List<Text> = [
+  "♣  ▄██▄  ▄██▄  ▄██▄  ▄██▄  ▄██▄  ▄██▄  ▄██▄  ▄██▄  ♣",
+  "♣  │□∩│  │□∩│  │□∩│  │□∩│  │□∩│  │□∩│  │□∩│  │□∩│  ♣",
+  "                                                    ",
+  "    ▄████████▄    ▄██████████████▄    ▄████████▄    ",
+  "    │TEA ROOM│    │▒▒ GROCER'S ▒▒│    │  POST  │    ",
+  "    └─□─∩∩─□─┘    └─□□───∩∩───□□─┘    └─□─∩∩─□─┘    ",
+  "                    · · · · · ·                     ",
+  "                    · · · · · ·                     ",
+  "                                                    ",
+  "    ▄███┼┼███▄                      ,   ♣♣  ,   ,   ",
+  "    │ CHAPEL ∩          ╥╖            ,   ,   ≈≈≈≈  ",
+  "    └─□─□□─□─┘                      ♣♣  ,   , ≈≈≈≈  ",
+  "                                                    ",
+  "♣  ▄██▄  ▄██▄  ▄██▄  ▄██▄  ▄██▄  ▄██▄  ▄██▄  ▄██▄  ♣",
+  "♣  │□∩│  │□∩│  │□∩│  │□∩│  │□∩│  │□∩│  │□∩│  │□∩│  ♣",
+]
+
+pub data Cell { x: Int, y: Int }
+
+pub table Direction | dx: Int | dy: Int {
+  north             | 0       | -1
+  south             | 0       | 1
+  west              | -1      | 0
+  east              | 1       | 0
+}
+
+pub const shop_door = Cell { x: 12, y: 6 }
+
+// Whether each cell is open ground, row by row.
+const ground: List<Bool> = picture.flat_map(row => ground_in(row))
+
+fn ground_in(row: Str) -> List<Bool> {
+  row.char_list().chunks(2).map(pair => pair.all(char => char is ' ' | '·' | ','))
+}
+
+fn Cell.index(self) -> Int { @y * width + @x }
+
+pub fn Cell.is_open(self) -> Bool { 0 <= @x < width and 0 <= @y < height and ground[@index()] }
+
+pub fn Cell.toward(self, direction: Direction) -> Cell {
+  Cell { x: @x + direction.dx, y: @y + direction.dy }
+}
+
+// The number of steps between two cells if nothing is in the way.
+pub fn Cell.distance(self, other: Cell) -> Int { (@x - other.x).abs() + (@y - other.y).abs() }
+
+// Returns the steps of a shortest walk between two open cells.
+pub fn route(from: Cell, to: Cell) -> List<Direction> {
+  require from.is_open() and to.is_open()
+
+  steps_left = steps_to(to)
+  var steps = List<Direction>(), at = from
+  while at != to {
+    nearer = (steps_left[at.index()] else panic("the streets are all connected")) - 1
+    direction = Direction.all.first_where(way => {
+      at.toward(way).is_open() and steps_left[at.toward(way).index()] == some(nearer)
+    }) else panic("a cell was reached from one of its neighbors")
+
+    steps.push(direction)
+    at = at.toward(direction)
+  }
+
+  steps
+}
+
+// Returns how far each cell is from `goal` on foot, by a breadth-first search.
+fn steps_to(goal: Cell) -> List<Int?> {
+  var steps = List<Int?>.filled(width * height, none), frontier = Deque<(Cell, Int)>()
+  steps[goal.index()] = 0
+  frontier.push_back((goal, 0))
+  while frontier.pop_front() is some((cell, count)) {
+    for direction in Direction.all {
+      next = cell.toward(direction)
+      if next.is_open() and steps[next.index()] is none {
+        steps[next.index()] = count + 1
+        frontier.push_back((next, count + 1))
+      }
+    }
+  }
+
+  steps
+}

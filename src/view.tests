@@ -1,0 +1,22 @@
+// A Session runs the view with no terminal.
+
+const up = "\x1b[A"
+const down = "\x1b[B"
+
+// Returns the text on the screen after these keys are typed.
+fn screen_after(keys: Str) -> Text {
+  var game = Game.new(), session = ui.Session.new((80, 24))
+  session.send_keys(keys)
+  frame = session.render((edit provider) => with ui.View = edit provider { show(edit game) })
+  frame.text()
+}
+
+test "the week begins at the grocer's" {
+  expect screen_after("").contains("Monday 8:00")
+  expect screen_after("").contains("GROCER'S")
+}
+
+test "a step takes five minutes, and a wall takes none" {
+  expect screen_after(down).contains("Monday 8:05")
+  expect screen_after(up).contains("Monday 8:00")
+}
