@@ -1,0 +1,48 @@
+// Every bag of sugar in town. Bags move only through this module's methods.
+import ./people { Person, population }
+
+// What the shop has on Monday morning. A calm town buys 64 bags by Friday.
+pub const opening_stock = 80
+
+pub type Bags = Int where 0 <= it <= opening_stock
+
+pub type Sugar { pub readonly shelves: Bags, pantries: [Bags; population], pub readonly used: Bags }
+  // Every bag is on a shelf, in a pantry or used.
+  claim @shelves + @pantries.sum() + @used == opening_stock
+
+pub fn Sugar.new() -> Sugar {
+  Sugar { shelves: opening_stock, pantries: [0; population], used: 0 }
+}
+
+pub fn Sugar.pantry(self, person: Person) -> Bags { @pantries[Int(person)] }
+
+pub fn Sugar.in_pantries(self) -> Int { @pantries.sum() }
+
+pub fn Sugar.sell(edit self, buyer: Person, bags: Bags) {
+  require bags <= @shelves
+
+  claim @shelves == old @shelves - bags and @used == old @used
+  claim @pantry(buyer) == (old self).pantry(buyer) + bags
+  claim every other: Person { other == buyer or @pantry(other) == (old self).pantry(other) }
+
+  @shelves -= bags
+  @pantries[Int(buyer)] += bags
+}
+
+// Each household that has any sugar uses one bag a night.
+pub fn Sugar.use_overnight(edit self) {
+  claim @shelves == old @shelves
+  claim every person: Person { @pantry(person) == max((old self).pantry(person) - 1, 0) }
+
+  for edit pantry in @pantries {
+    if pantry > 0 {
+      pantry -= 1
+      @used += 1
+    }
+  }
+}
+
+// How many more bags the town has to buy to get through this many nights.
+pub fn Sugar.needed_for(self, nights: Int) -> Int {
+  @pantries.sum(pantry => max(nights - pantry, 0))
+}
