@@ -1,0 +1,121 @@
+// What each person believes about the sugar, and how they came to. Beliefs change only through this
+// module's methods.
+import ./calendar { Time }
+import ./friendships { Friendships }
+import ./people { Person, population }
+
+pub table Belief | is_afraid: Bool {
+  unaware        | false
+  worried        | true
+  frantic        | true
+  reassured      | false  // but can be frightened again
+}
+
+// What can frighten someone without another townsperson's help.
+pub type Sign = thin_shelves | short_ledger | your_question
+
+pub type Source =
+  | misreading  // what the original teller saw
+  | told_by(Person)
+  | basket_of(Person)
+  | sign(Sign)
+
+// The townsperson that the rumor came from, if there was one.
+pub fn Source.person(self) -> Person? {
+  match self {
+    :told_by(person) | :basket_of(person) => person
+    :misreading | :sign(_) => none
+  }
+}
+
+// One occasion on which somebody came to believe the rumor.
+pub data Hearing { who: Person, source: Source, at: Time }
+
+pub type Rumor {
+  pub readonly friendships: Friendships,
+  pub readonly original_teller: Person,
+  beliefs: [Belief; population],
+  pub readonly hearings: List<Hearing>,
+}
+  // Nobody believes the rumor without having heard it or seen evidence.
+  claim every person: Person {
+    if @beliefs[Int(person)].is_afraid {
+      any hearing in @hearings { hearing.who == person }
+    }
+  }
+  // Whoever passed it on had it earlier, so following the sources never leads in a circle.
+  claim every i in 0..@hearings.size {
+    if @hearings[i].source.person() is some(giver) {
+      any j in 0..i { @hearings[j].who == giver }
+    }
+  }
+  // It's told only between friends.
+  claim every hearing in @hearings {
+    if hearing.source is :told_by(teller) { @friendships.joins(teller, hearing.who) }
+  }
+
+pub fn Rumor.new(take friendships: Friendships, original_teller: Person) -> Rumor {
+  claim every person: Person { result.believes(person) == (person == original_teller) }
+
+  var beliefs = [Belief.unaware; population]
+  beliefs[Int(original_teller)] = :worried
+  hearings: List<Hearing> = [Hearing { who: original_teller, source: :misreading, at: 0 }]
+  Rumor { friendships, original_teller, beliefs, hearings }
+}
+
+pub fn Rumor.belief(self, person: Person) -> Belief { @beliefs[Int(person)] }
+
+pub fn Rumor.believes(self, person: Person) -> Bool { @belief(person).is_afraid }
+
+// How this person first came to believe the rumor, if they ever have.
+pub fn Rumor.first_hearing(self, person: Person) -> Hearing? {
+  @hearings.first_where(hearing => hearing.who == person)
+}
+
+// Whether the rumor could reach `who` from this source.
+pub fn Rumor.can_reach(self, who: Person, source: Source) -> Bool {
+  match source {
+    :misreading => false
+    :told_by(teller) => @believes(teller) and @friendships.joins(teller, who)
+    // A basket can still be full after its owner has calmed down.
+    :basket_of(owner) => @hearings.any(hearing => hearing.who == owner)
+    :sign(_) => true
+  }
+}
+
+// Makes a calm person worried, or a worried one frantic, if the source can reach them.
+pub fn Rumor.frighten(edit self, who: Person, source: Source, now: Time) {
+  claim every other: Person { other == who or @belief(other) == (old self).belief(other) }
+  claim if (old self).can_reach(who, source) { @believes(who) } else { self == old self }
+
+  // A new believer is recorded with the source that convinced them, and nothing else is.
+  claim @hearings
+    == if @believes(who) and not (old self).believes(who) {
+      old @hearings + [Hearing { who, source, at: now }]
+    } else {
+      old @hearings
+    }
+
+  if not @can_reach(who, source) { return }
+  match @belief(who) {
+    :unaware | :reassured => {
+      @hearings.push(Hearing { who, source, at: now })
+      @beliefs[Int(who)] = :worried
+    }
+    :worried => @beliefs[Int(who)] = :frantic
+    :frantic => {}
+  }
+}
+
+// Makes a frantic person merely worried, or a worried one reassured.
+pub fn Rumor.calm(edit self, who: Person) {
+  claim every other: Person { other == who or @belief(other) == (old self).belief(other) }
+  claim @believes(who) == ((old self).belief(who) == :frantic)
+  claim @hearings == old @hearings
+
+  match @belief(who) {
+    :frantic => @beliefs[Int(who)] = :worried
+    :worried => @beliefs[Int(who)] = :reassured
+    :unaware | :reassured => {}
+  }
+}

@@ -1,0 +1,43 @@
+// Ada starts it. She's friends with Bert, who is friends with Cora.
+fn rumor_from_ada() -> Rumor {
+  Rumor.new(Friendships { pairs: [(:ada, :bert), (:cora, :bert)] }, :ada)
+}
+
+test "the rumor passes from friend to friend, and each remembers who told them" {
+  var rumor = rumor_from_ada()
+  rumor.frighten(:bert, :told_by(:ada), 5)
+  rumor.frighten(:cora, :told_by(:bert), 9)
+  expect rumor.belief(:cora) == :worried
+  expect rumor.first_hearing(:cora) == Hearing { who: :cora, source: :told_by(:bert), at: 9 }
+  expect rumor.first_hearing(:dot) is none
+}
+
+test "it isn't told to a stranger, or by someone who doesn't believe it" {
+  var rumor = rumor_from_ada()
+  rumor.frighten(:cora, :told_by(:ada), 1)
+  rumor.frighten(:cora, :told_by(:bert), 1)
+  rumor.calm(:ada)
+  rumor.frighten(:bert, :told_by(:ada), 1)
+  expect not rumor.believes(:bert) and not rumor.believes(:cora)
+}
+
+test "a stranger's basket can frighten, if its owner ever believed" {
+  var rumor = rumor_from_ada()
+  rumor.calm(:ada)
+  rumor.frighten(:gus, :basket_of(:ada), 1)
+  rumor.frighten(:flo, :basket_of(:bert), 1)
+  expect rumor.believes(:gus) and not rumor.believes(:flo)
+}
+
+test "fear rises and falls a step at a time, and a relapse has a source of its own" {
+  var rumor = rumor_from_ada()
+  rumor.frighten(:ada, :sign(:thin_shelves), 1)
+  expect rumor.belief(:ada) == :frantic and rumor.hearings.size == 1
+  rumor.calm(:ada)
+  expect rumor.belief(:ada) == :worried
+  rumor.calm(:ada)
+  expect rumor.belief(:ada) == :reassured
+  rumor.frighten(:ada, :sign(:short_ledger), 2)
+  expect rumor.hearings.map(hearing => hearing.source) == [:misreading, :sign(:short_ledger)]
+  expect rumor.first_hearing(:ada)?.source == :misreading
+}
