@@ -8,7 +8,14 @@ import ./game { Game }
 import ./view
 
 // Trace a rumor of a sugar shortage before it makes itself true.
-data Options is cli.Cli {}
+data Options {
+  town: Int?,  // play this town, and not a random one
+}
+
+Options is cli.Cli { town as "--town NUMBER" }
+
+// A random town gets a number that's short enough to pass on.
+const random_towns = 9999
 
 // How long the program has to finish after a signal such as SIGTERM.
 const time_to_stop = 5s
@@ -27,8 +34,8 @@ fn run_on_screen(edit game: Game) -> ui.Ending {
 }
 
 fn main() -> u8 {
-  _ = cli.read<Options>("plenty-of-sugar") catch e { return cli.report(e) }
-  var game = Game.new()
+  options = cli.read<Options>("plenty-of-sugar") catch e { return cli.report(e) }
+  var game = Game.new(options.town else (1 + Random.below(random_towns)))
   ending = run_on_screen(edit game) catch e {
     return io.report(1, "plenty-of-sugar: can't use the terminal: {e}")
   }

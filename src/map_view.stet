@@ -1,6 +1,8 @@
 // Draws the town from above.
 import extra/tui { Frame, Style }
 import ./game { Game }
+import ./people { Person }
+import ./rumor { Belief }
 import ./streets { Cell }
 
 table scenery_style(char: Char) -> Style {
@@ -11,9 +13,27 @@ table scenery_style(char: Char) -> Style {
   else              => Style { color: :numbered(244) }
 }
 
+pub table belief_style(belief: Belief) -> Style {
+  :unaware   => Style { bold: true }
+  :worried   => Style { color: :yellow, bold: true }
+  :frantic   => Style { color: :red, bold: true, underline: true }
+  :reassured => Style { color: :cyan, bold: true }
+}
+
+// Believers are in capitals, so that they stand out without color.
+fn initials(person: Person, belief: Belief) -> Text {
+  letters = person.title.first_bytes(2)
+  if belief.is_afraid { letters.upper_ascii() } else { letters }
+}
+
 pub fn draw(edit frame: Frame, game: Game) {
   for row, line in streets.picture {
     for column, char in line.char_list() { frame.put(column, row, "{char}", scenery_style(char)) }
+  }
+
+  for person in Person.all {
+    belief = game.town.rumor.belief(person)
+    put(edit frame, game.town.position(person), initials(person, belief), belief_style(belief))
   }
 
   put(edit frame, game.at, "@ ", Style { bold: true, reverse: true })

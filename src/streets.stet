@@ -1,4 +1,5 @@
 // The town's plan: where anyone can stand, and how to get from one spot to another.
+import ./people { Person }
 
 // A cell is two characters wide on the screen, which makes it about square.
 pub const width = 26
@@ -86,4 +87,32 @@ fn steps_to(goal: Cell) -> List<Int?> {
   }
 
   steps
+}
+
+pub type Place = home(Person) | shop | tea_room | post_office | chapel | pump | green
+
+pub const meeting_places: List<Place> = [:tea_room, :post_office, :chapel, :pump, :green]
+
+// Half of the town lives in the north terrace, and half in the south.
+pub fn doorstep(person: Person) -> Cell {
+  Cell { x: 2 + Int(person) / 2 * 3, y: if Int(person) % 2 == 0 { 2 } else { 12 } }
+}
+
+// Where people stand when they're at this place.
+pub fn Place.spots(self) -> List<Cell> {
+  match self {
+    :home(person) => [doorstep(person), doorstep(person).toward(:east)]
+    :shop => open_cells(10, 6, 6, 2)
+    :tea_room => open_cells(2, 6, 5, 2)
+    :post_office => open_cells(19, 6, 5, 2)
+    :chapel => open_cells(7, 9, 2, 3)
+    :pump => open_cells(11, 9, 3, 3)
+    :green => open_cells(19, 9, 4, 3)
+  }
+}
+
+fn open_cells(left: Int, top: Int, columns: Int, rows: Int) -> List<Cell> {
+  List
+    .filled_by(columns * rows, i => Cell { x: left + i % columns, y: top + i / columns })
+    .filter(cell => cell.is_open())
 }

@@ -28,3 +28,11 @@ test "a route goes around a building by the nearer side" {
   expect route(shop_door, Cell { x: 12, y: 2 }).size == 12
   expect route(shop_door, shop_door).is_empty()
 }
+
+test "every place has open ground to stand on, and nobody shares a doorstep" {
+  for place in meeting_places + [Place.shop] + Person.all.map(person => Place.home(person)) {
+    expect place.spots().size >= 2 and place.spots().all(cell => cell.is_open())
+  }
+
+  expect Set.of(Person.all.map(person => doorstep(person))).size == Person.all.size
+}

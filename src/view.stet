@@ -8,7 +8,8 @@ import ./streets
 
 // This runs again after every key, so the state changes only inside a handler.
 pub fn show(edit game: Game) {
-  ui.label("{calendar.day_name(game.now)} {calendar.clock(game.now)}", style: Style { bold: true })
+  now = game.town.now
+  ui.label("{calendar.day_name(now)} {calendar.clock(now)}", style: Style { bold: true })
   ui.canvas(height: :fixed(streets.height), (edit frame) => map_view.draw(edit frame, game))
   if ui.is_pressed(:up) { game.walk(:north) }
   if ui.is_pressed(:down) { game.walk(:south) }

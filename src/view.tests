@@ -5,7 +5,7 @@ const down = "\x1b[B"
 
 // Returns the text on the screen after these keys are typed.
 fn screen_after(keys: Str) -> Text {
-  var game = Game.new(), session = ui.Session.new((80, 24))
+  var game = Game.new(1), session = ui.Session.new((80, 24))
   session.send_keys(keys)
   frame = session.render((edit provider) => with ui.View = edit provider { show(edit game) })
   frame.text()

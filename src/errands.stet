@@ -1,0 +1,109 @@
+// Where the townspeople go. Each of them visits the grocer's once a day and carries the shopping
+// home, and spends the rest of the day at meeting places or looking for friends.
+import random { Rng }
+import ./calendar { Time }
+import ./friendships { Friendships }
+import ./people { Person }
+import ./streets { Cell, Direction, Place }
+
+// Everyone sets off for the shop within this many ticks of morning, to arrive before it closes.
+const latest_shopping = 6 * calendar.ticks_per_hour
+
+// How many ticks a person stays at a place.
+const shortest_stay = 8
+const longest_stay = 20
+
+// Townspeople dawdle for one tick in this many, so that the player can catch up with them.
+const dawdle_period = 4
+
+pub type Walker {
+  pub readonly at: Cell,
+  pub readonly errand: Place,
+  goal: Cell,
+  steps: List<Direction> = [],  // the next one is last
+  ticks_to_stay: Int,
+  shopping_time: Int?,  // none once they've been to the shop today
+  held_until: Int = 0,
+}
+
+pub type Errands { walkers: List<Walker> }
+
+// Starts a day, with everyone on their own doorstep.
+pub fn Errands.new(morning: Time, edit rng: Rng) -> Errands {
+  walkers = Person.all.map(person => Walker {
+    at: streets.doorstep(person),
+    errand: :home(person),
+    goal: streets.doorstep(person),
+    ticks_to_stay: rng.below(shortest_stay),
+    shopping_time: morning + rng.below(latest_shopping),
+  })
+
+  Errands { walkers }
+}
+
+pub fn Errands.walker(self, person: Person) -> edit Walker { @walkers[Int(person)] }
+
+// Puts someone at the shop's counter, to be served at the next tick.
+pub fn Errands.start_at_shop(edit self, person: Person) {
+  edit walker = @walker(person)
+  walker.at = streets.shop_door.toward(:east)
+  (walker.errand, walker.goal, walker.steps) = (:shop, walker.at, [])
+}
+
+// Keeps someone standing where they are, as during a conversation.
+pub fn Errands.hold(edit self, person: Person, until: Int) {
+  edit walker = @walker(person)
+  walker.held_until = max(walker.held_until, until)
+}
+
+pub type Arrival = at_counter | at_home
+
+// Moves one person on by a tick, and says if that leaves them at the counter or at home.
+pub fn Errands.advance(
+  edit self,
+  person: Person,
+  now: Time,
+  friendships: Friendships,
+  edit rng: Rng,
+) -> Arrival? {
+  edit walker = @walker(person)
+  if now < walker.held_until { return none }
+  if walker.shopping_time is some(due) and now >= due and walker.errand != :shop {
+    @send(person, :shop, edit rng)
+  } else if not walker.steps.is_empty() {
+    is_dawdling = (now + Int(person)) % dawdle_period == 0
+    if not is_dawdling and walker.steps.pop() is some(step) { walker.at = walker.at.toward(step) }
+  } else if walker.errand == :shop {
+    walker.shopping_time = none
+    @send(person, :home(person), edit rng)
+    return :at_counter
+  } else if walker.ticks_to_stay > 0 {
+    walker.ticks_to_stay -= 1
+    if walker.errand == :home(person) { return :at_home }
+  } else {
+    @send(person, @next_errand(person, friendships, edit rng), edit rng)
+  }
+
+  none
+}
+
+// Half of the time a person goes wherever a friend is going, unless that's the shop.
+fn Errands.next_errand(self, person: Person, friendships: Friendships, edit rng: Rng) -> Place {
+  if rng.chance(0.5) and rng.choice(friendships.friends_of(person)) is some(friend) {
+    if @walker(friend).errand != :shop { return @walker(friend).errand }
+  }
+
+  rng.choice(streets.meeting_places) else panic("the town has meeting places")
+}
+
+// People share a spot only if the place is full.
+fn Errands.send(edit self, person: Person, errand: Place, edit rng: Rng) {
+  spots = errand.spots()
+  free = spots.filter(spot => not @walkers.any(other => other.goal == spot))
+  goal = rng.choice(free) else rng.choice(spots) else panic("every place has a spot")
+
+  edit walker = @walker(person)
+  (walker.errand, walker.goal) = (errand, goal)
+  walker.steps = streets.route(walker.at, goal).reversed()
+  walker.ticks_to_stay = rng.between(shortest_stay, longest_stay)
+}
