@@ -1,5 +1,4 @@
 // The grocer's assistant, and what she can do. This module knows nothing about the screen.
-import ./calendar
 import ./streets { Cell, Direction }
 import ./town { Town }
 
@@ -10,7 +9,11 @@ pub fn Game.new(seed: Int) -> Game { Game { town: Town.new(seed), at: streets.sh
 // Walking into a wall takes no time.
 pub fn Game.walk(edit self, direction: Direction) {
   next = @at.toward(direction)
-  if @town.now == calendar.delivery or not next.is_open() { return }
+  if @town.ending() is not none or not next.is_open() { return }
   @at = next
   @town.tick()
+}
+
+pub fn Game.wait(edit self, ticks: Int) {
+  for _ in 0..ticks { @town.tick() }
 }

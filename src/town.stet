@@ -3,9 +3,10 @@ import random { Rng }
 import ./calendar { Time }
 import ./errands { Errands }
 import ./friendships { Friendships }
-import ./people { Person }
-import ./rumor { Rumor }
+import ./people { Person, population }
+import ./rumor { Belief, Rumor }
 import ./streets { Cell }
+import ./sugar { Bags, Sugar }
 
 // How many times the rumor has been passed on by Monday morning.
 const early_tellings = 4
@@ -14,8 +15,13 @@ pub type Town {
   pub readonly now: Time,
   pub readonly rumor: Rumor,
   pub readonly errands: Errands,
+  pub readonly sugar: Sugar,
+  // What each person can be seen carrying home. These bags already count as in their pantry.
+  baskets: [Bags; population],
   rng: Rng,
 }
+
+pub type Ending = delivered | sold_out
 
 // The same seed always gives the same town. The last to have heard the rumor is at the counter.
 pub fn Town.new(seed: Int) -> Town {
@@ -27,21 +33,75 @@ pub fn Town.new(seed: Int) -> Town {
 
   var errands = Errands.new(0, edit rng)
   errands.start_at_shop(circle[early_tellings])
-  Town { now: 0, rumor, errands, rng }
+  Town { now: 0, rumor, errands, sugar: Sugar.new(), baskets: [0; population], rng }
 }
 
 pub fn Town.position(self, person: Person) -> Cell { @errands.walker(person).at }
 
+pub fn Town.basket(self, person: Person) -> Bags { @baskets[Int(person)] }
+
+pub fn Town.ending(self) -> Ending? {
+  claim (result == :delivered) == (@now == calendar.delivery and @sugar.shelves > 0)
+  claim (result == :sold_out) == (@sugar.shelves == 0)
+
+  if @sugar.shelves == 0 {
+    :sold_out
+  } else if @now == calendar.delivery {
+    :delivered
+  } else {
+    none
+  }
+}
+
+// How many more bags the town would buy before Friday if everyone were calm.
+pub fn Town.calm_demand(self) -> Int {
+  @sugar.needed_for(calendar.shopping_days - calendar.day(@now))
+}
+
+// Lets five minutes pass, unless the week has ended.
 pub fn Town.tick(edit self) {
-  require @now < calendar.delivery
+  if @ending() is not none { return }
 
   @now += 1
-  if @now % calendar.ticks_per_day == 0 {
-    @errands = Errands.new(@now, edit @rng)
-    return
-  }
-
+  if @now % calendar.ticks_per_day == 0 { return @pass_night() }
   for person in Person.all {
-    _ = @errands.advance(person, @now, @rumor.friendships, edit @rng)
+    match @errands.advance(person, @now, @rumor.friendships, edit @rng) {
+      some(:at_counter) => @serve(person)
+      some(:at_home) => @baskets[Int(person)] = 0
+      none => {}
+    }
   }
+}
+
+fn Town.pass_night(edit self) {
+  @sugar.use_overnight()
+  @baskets = [0; population]
+  @errands = Errands.new(@now, edit @rng)
+}
+
+// A household uses a bag a day, and that's all that a calm shopper buys for.
+fn bags_wanted(belief: Belief, pantry: Bags) -> Bags {
+  // Only believers hoard, and nobody chooses to go without.
+  claim (result > 1) == belief.is_afraid
+  claim pantry + result >= 1
+  claim belief.is_afraid or pantry == 0 or result == 0
+
+  match belief {
+    :worried => 2
+    :frantic => 4
+    :unaware | :reassured => if pantry == 0 { 1 } else { 0 }
+  }
+}
+
+fn Town.serve(edit self, shopper: Person) {
+  // The sale depends on the shopper's own belief and pantry, and on what there is to sell.
+  claim @sugar.pantry(shopper) - (old @sugar).pantry(shopper) == min(
+    bags_wanted((old @rumor).belief(shopper), (old @sugar).pantry(shopper)),
+    old @sugar.shelves,
+  )
+  claim @basket(shopper) == old @sugar.shelves - @sugar.shelves
+
+  bags = min(bags_wanted(@rumor.belief(shopper), @sugar.pantry(shopper)), @sugar.shelves)
+  @sugar.sell(shopper, bags)
+  @baskets[Int(shopper)] = bags
 }

@@ -10,3 +10,43 @@ test "each morning finds everyone at home" {
   for _ in 0..calendar.ticks_per_day { town.tick() }
   expect Person.all.all(person => town.position(person) == streets.doorstep(person))
 }
+
+fn Town.run_to_end(edit self) {
+  while @ending() is none { @tick() }
+}
+
+test "the first customer buys double, and carries it home" {
+  var town = Town.new(1)
+  town.tick()
+  customer = Person.all.first_where(person => town.basket(person) > 0) else panic("no customer")
+  expect town.basket(customer) == 2 and town.sugar.pantry(customer) == 2
+  while town.basket(customer) > 0 { town.tick() }
+  expect streets.Place.home(customer).spots().has(town.position(customer))
+  expect town.sugar.pantry(customer) == 2
+}
+
+test "the shelves last if nobody believes the rumor" (seed: Int) {
+  var town = Town.new(seed)
+  for person in Person.all { town.rumor.calm(person) }
+  expect town.calm_demand() == 64
+  town.run_to_end()
+  expect town.ending() == :delivered and town.sugar.used == 64 and town.sugar.in_pantries() == 0
+}
+
+test "a panic empties the shelves, and then time stops" {
+  var town = Town.new(1)
+  for person in Person.all[..] + Person.all { town.rumor.frighten(person, :sign(:short_ledger), 0) }
+  town.run_to_end()
+  expect town.ending() == :sold_out and calendar.day_name(town.now) == "Tuesday"
+  end = town.now
+  town.tick()
+  expect town.now == end
+}
+
+test "the last customer gets only what's left" {
+  var town = Town.new(1)
+  town.sugar.sell(:ada, town.sugar.shelves - 1)
+  town.rumor.frighten(:bert, :sign(:short_ledger), 0)
+  town.serve(:bert)
+  expect town.sugar.pantry(:bert) == 1 and town.ending() == :sold_out
+}

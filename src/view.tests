@@ -20,3 +20,12 @@ test "a step takes five minutes, and a wall takes none" {
   expect screen_after(down).contains("Monday 8:05")
   expect screen_after(up).contains("Monday 8:00")
 }
+
+test "the status bar accounts for the sugar" {
+  expect screen_after("").contains("Shelves 80 (16 to spare)   Pantries 0   Used 0")
+  expect screen_after(" ").contains("Shelves 78 (16 to spare)   Pantries 2   Used 0")
+}
+
+test "doing nothing empties the shelves" {
+  expect screen_after("z".repeat(40)).contains("The shelves are bare.")
+}
