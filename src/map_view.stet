@@ -4,6 +4,7 @@ import ./game { Game }
 import ./people { Person }
 import ./rumor { Belief }
 import ./streets { Cell }
+import ./town { Topic }
 
 table scenery_style(char: Char) -> Style {
   '▄' or '█'        => Style { color: :numbered(95) }
@@ -20,6 +21,13 @@ pub table belief_style(belief: Belief) -> Style {
   :reassured => Style { color: :cyan, bold: true }
 }
 
+pub table chat_mark(topic: Topic) -> (Str, Style) {
+  :small_talk => ("..", Style {})
+  :rumor      => ("!!", Style { color: :yellow })
+}
+
+pub const basket_style = Style { color: :magenta }
+
 // Believers are in capitals, so that they stand out without color.
 fn initials(person: Person, belief: Belief) -> Text {
   letters = person.title.first_bytes(2)
@@ -29,6 +37,18 @@ fn initials(person: Person, belief: Belief) -> Text {
 pub fn draw(edit frame: Frame, game: Game) {
   for row, line in streets.picture {
     for column, char in line.char_list() { frame.put(column, row, "{char}", scenery_style(char)) }
+  }
+
+  // Marks go first, so that they never hide anybody.
+  for person in Person.all {
+    bags = game.town.basket(person)
+    beside = game.town.position(person).toward(:east)
+    if bags > 1 { put(edit frame, beside, "{bags}", basket_style) }
+  }
+
+  for chat in game.town.ongoing_chats() {
+    (mark, style) = chat_mark(chat.topic)
+    put(edit frame, game.town.position(chat.speaker).toward(:north), mark, style)
   }
 
   for person in Person.all {

@@ -1,10 +1,12 @@
 // The town, which goes about its business one tick at a time.
+part gossip
+
 import random { Rng }
 import ./calendar { Time }
 import ./errands { Errands }
 import ./friendships { Friendships }
-import ./people { Person, population }
-import ./rumor { Belief, Rumor }
+import ./people { Nature, Person, population }
+import ./rumor { Belief, Rumor, Source }
 import ./streets { Cell }
 import ./sugar { Bags, Sugar }
 
@@ -18,6 +20,8 @@ pub type Town {
   pub readonly sugar: Sugar,
   // What each person can be seen carrying home. These bags already count as in their pantry.
   baskets: [Bags; population],
+  chats: List<Chat> = [],                  // the recent ones
+  glances: Set<(Person, Person)> = Set(),  // who has looked into whose basket today
   rng: Rng,
 }
 
@@ -37,6 +41,10 @@ pub fn Town.new(seed: Int) -> Town {
 }
 
 pub fn Town.position(self, person: Person) -> Cell { @errands.walker(person).at }
+
+pub fn Town.people_near(self, cell: Cell, distance: Int) -> List<Person> {
+  Person.all.filter(person => @position(person).distance(cell) <= distance)
+}
 
 pub fn Town.basket(self, person: Person) -> Bags { @baskets[Int(person)] }
 
@@ -66,16 +74,23 @@ pub fn Town.tick(edit self) {
   if @now % calendar.ticks_per_day == 0 { return @pass_night() }
   for person in Person.all {
     match @errands.advance(person, @now, @rumor.friendships, edit @rng) {
-      some(:at_counter) => @serve(person)
+      some(:at_counter) => {
+        @eye_shelves(person)
+        @serve(person)
+      }
       some(:at_home) => @baskets[Int(person)] = 0
       none => {}
     }
   }
+
+  @gossip()
 }
 
 fn Town.pass_night(edit self) {
   @sugar.use_overnight()
   @baskets = [0; population]
+  @chats.clear()
+  @glances.clear()
   @errands = Errands.new(@now, edit @rng)
 }
 

@@ -50,3 +50,39 @@ test "the last customer gets only what's left" {
   town.serve(:bert)
   expect town.sugar.pantry(:bert) == 1 and town.ending() == :sold_out
 }
+
+test "everyone who comes to believe was within reach of a real source" (seed: Int) {
+  var town = Town.new(seed)
+  while town.ending() is none {
+    before = copy town
+    town.tick()
+    for hearing in town.rumor.hearings[before.rumor.hearings.size..] {
+      at = town.position(hearing.who)
+      expect hearing.at == town.now
+      match hearing.source {
+        :told_by(teller) => expect town.position(teller).distance(at) <= 2
+        :basket_of(owner) =>
+          expect town.position(owner).distance(at) <= 2 and town.basket(owner) > 1
+        :sign(:thin_shelves) => {
+          expect streets.Place.shop.spots().has(at)
+          expect town.sugar.shelves < [32, 24, 16, 8][calendar.day(town.now)]
+        }
+        else => panic("{hearing.source} can't happen unless the player takes a hand")
+      }
+    }
+  }
+}
+
+test "left alone, the rumor spreads by word and by basket, and makes itself true" {
+  var told = 0, glanced = 0
+  for seed in 1..=20 {
+    var town = Town.new(seed)
+    town.run_to_end()
+    expect town.ending() == :sold_out
+    later = town.rumor.hearings.filter(hearing => hearing.at > 0)
+    told += later.count(hearing => hearing.source is :told_by(_))
+    glanced += later.count(hearing => hearing.source is :basket_of(_))
+  }
+
+  expect told >= 40 and glanced >= 40
+}
