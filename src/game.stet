@@ -1,19 +1,113 @@
 // The grocer's assistant, and what she can do. This module knows nothing about the screen.
+import ./calendar
+import ./people { Person, population }
+import ./rumor { Belief, Source }
 import ./streets { Cell, Direction }
-import ./town { Town }
+import ./town { Town, talking_distance }
 
-pub type Game { pub readonly town: Town, pub readonly at: Cell }
+// What someone says when she asks who told them.
+pub type Answer = knows_nothing | names(Source) | evades | confesses
 
-pub fn Game.new(seed: Int) -> Game { Game { town: Town.new(seed), at: streets.shop_door } }
+// Something that she did or noticed, which the script puts into words.
+pub type Event =
+  | week_began
+  | day_began(Int)
+  | asked(Person, Belief, Answer)
+  | question_frightened(Person)
+
+// What her notebook says about one person.
+pub data Note { answer: Answer? = none }
+
+pub type Game {
+  pub readonly number: Int,
+  pub readonly town: Town,
+  pub readonly at: Cell = streets.shop_door,
+  pub readonly journal: List<Event> = [:week_began],
+  notes: [Note; population] = [Note {}; population],
+}
+
+pub fn Game.new(number: Int) -> Game { Game { number, town: Town.new(number) } }
+
+pub fn Game.is_over(self) -> Bool { @town.ending() is not none }
+
+pub fn Game.note(self, person: Person) -> Note { @notes[Int(person)] }
+
+// The people that she can talk to, nearest first.
+pub fn Game.nearby(self) -> List<Person> {
+  @town.people_near(@at, talking_distance).sorted_by(person => @town.position(person).distance(@at))
+}
+
+// Someone who has given this person as their source.
+pub fn Game.named_by(self, person: Person) -> Person? {
+  Person.all.first_where(witness => {
+    @note(witness).answer is some(:names(source)) and source.person() == person
+  })
+}
+
+// The people who have been named, or were evasive, and still owe her an answer.
+pub fn Game.leads(self) -> List<Person> {
+  Person.all.filter(person => match @note(person).answer {
+    some(:names(_) | :confesses) => false
+    some(:evades) => true
+    some(:knows_nothing) | none => @named_by(person) is not none
+  })
+}
 
 // Walking into a wall takes no time.
 pub fn Game.walk(edit self, direction: Direction) {
   next = @at.toward(direction)
-  if @town.ending() is not none or not next.is_open() { return }
+  if @is_over() or not next.is_open() { return }
   @at = next
-  @town.tick()
+  @wait(1)
 }
 
+// Stops early if the day ends.
 pub fn Game.wait(edit self, ticks: Int) {
-  for _ in 0..ticks { @town.tick() }
+  today = calendar.day(@town.now)
+  for _ in 0..ticks {
+    @town.tick()
+    if calendar.day(@town.now) != today {
+      @at = streets.shop_door
+      return @journal.push(:day_began(today + 1))
+    }
+  }
+}
+
+// Asks who told this person that sugar is running out.
+pub fn Game.ask(edit self, person: Person) {
+  if not @can_talk_to(person) { return }
+
+  answer = @answer_from(person)
+  @notes[Int(person)].answer = answer
+  belief = @town.rumor.belief(person)
+  @journal.push(:asked(person, belief, answer))
+  if belief == :unaware and person.nature == :nervous {
+    @town.frighten(person, :your_question)
+    @journal.push(:question_frightened(person))
+  }
+
+  @talk_with(person, 1)
+}
+
+fn Game.can_talk_to(self, person: Person) -> Bool { not @is_over() and @nearby().has(person) }
+
+fn Game.talk_with(edit self, person: Person, ticks: Int) {
+  // They linger for a tick afterward, in case she has something to add.
+  @town.hold(person, ticks + 1)
+  @wait(ticks)
+}
+
+// People give their first source and not their latest, which could lead in a circle.
+fn Game.answer_from(self, person: Person) -> Answer {
+  // Nobody lies.
+  claim if result is :names(source) { @town.rumor.first_hearing(person)?.source == source }
+  claim if result is :confesses { person == @town.rumor.original_teller }
+  claim if result is :knows_nothing { not @town.rumor.believes(person) }
+
+  if person == @town.rumor.original_teller {
+    return if @named_by(person) is none { :evades } else { :confesses }
+  }
+
+  hearing = @town.rumor.first_hearing(person) else return :knows_nothing
+  :names(hearing.source)
 }

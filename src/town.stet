@@ -6,7 +6,7 @@ import ./calendar { Time }
 import ./errands { Errands }
 import ./friendships { Friendships }
 import ./people { Nature, Person, population }
-import ./rumor { Belief, Rumor, Source }
+import ./rumor { Belief, Rumor, Sign, Source }
 import ./streets { Cell }
 import ./sugar { Bags, Sugar }
 
@@ -65,6 +65,11 @@ pub fn Town.ending(self) -> Ending? {
 pub fn Town.calm_demand(self) -> Int {
   @sugar.needed_for(calendar.shopping_days - calendar.day(@now))
 }
+
+// Keeps someone standing still for the next few ticks.
+pub fn Town.hold(edit self, person: Person, ticks: Int) { @errands.hold(person, @now + 1 + ticks) }
+
+pub fn Town.frighten(edit self, who: Person, sign: Sign) { @rumor.frighten(who, :sign(sign), @now) }
 
 // Lets five minutes pass, unless the week has ended.
 pub fn Town.tick(edit self) {

@@ -16,7 +16,7 @@ test "the week begins at the grocer's" {
   expect screen_after("").contains("GROCER'S")
 }
 
-test "a step takes five minutes, and a wall takes none" {
+test "the arrows walk" {
   expect screen_after(down).contains("Monday 8:05")
   expect screen_after(up).contains("Monday 8:00")
 }
