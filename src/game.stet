@@ -6,7 +6,13 @@ import ./streets { Cell, Direction }
 import ./town { Town, talking_distance }
 
 // What someone says when she asks who told them.
-pub type Answer = knows_nothing | names(Source) | evades | confesses
+pub type Answer = knows_nothing | names(Source) | withholds | evades | confesses
+
+// How someone takes the ledger.
+pub type Reaction = calmed | frightened | untroubled | unmoved | not_again
+
+// Going through the ledger takes a quarter of an hour.
+const ledger_ticks = 3
 
 // Something that she did or noticed, which the script puts into words.
 pub type Event =
@@ -14,9 +20,14 @@ pub type Event =
   | day_began(Int)
   | asked(Person, Belief, Answer)
   | question_frightened(Person)
+  | showed_ledger(Person, Belief, Reaction)  // with what they believe afterward
 
 // What her notebook says about one person.
-pub data Note { answer: Answer? = none }
+pub data Note {
+  answer: Answer? = none,
+  has_seen_ledger: Bool = false,
+  was_calmed_by_ledger: Bool = false,
+}
 
 pub type Game {
   pub readonly number: Int,
@@ -48,7 +59,7 @@ pub fn Game.named_by(self, person: Person) -> Person? {
 pub fn Game.leads(self) -> List<Person> {
   Person.all.filter(person => match @note(person).answer {
     some(:names(_) | :confesses) => false
-    some(:evades) => true
+    some(:withholds | :evades) => true
     some(:knows_nothing) | none => @named_by(person) is not none
   })
 }
@@ -89,6 +100,32 @@ pub fn Game.ask(edit self, person: Person) {
   @talk_with(person, 1)
 }
 
+pub fn Game.show_ledger(edit self, person: Person) {
+  if not @can_talk_to(person) { return }
+
+  reaction = @reaction_to_ledger(person)
+  @notes[Int(person)].has_seen_ledger = true
+  match reaction {
+    :calmed => {
+      @town.calm(person)
+      @notes[Int(person)].was_calmed_by_ledger = true
+    }
+    :frightened => @town.frighten(person, :short_ledger)
+    :untroubled | :unmoved | :not_again => {}
+  }
+
+  @journal.push(:showed_ledger(person, @town.rumor.belief(person), reaction))
+  @talk_with(person, ledger_ticks)
+}
+
+// The ledger is honest, so once the shop really is short it's evidence for the rumor.
+fn Game.reaction_to_ledger(self, person: Person) -> Reaction {
+  if @town.bags_to_spare() <= 0 { return :frightened }
+  if not @town.rumor.believes(person) { return :untroubled }
+  if person.nature == :stubborn { return :unmoved }
+  if @note(person).was_calmed_by_ledger { :not_again } else { :calmed }
+}
+
 fn Game.can_talk_to(self, person: Person) -> Bool { not @is_over() and @nearby().has(person) }
 
 fn Game.talk_with(edit self, person: Person, ticks: Int) {
@@ -104,10 +141,17 @@ fn Game.answer_from(self, person: Person) -> Answer {
   claim if result is :confesses { person == @town.rumor.original_teller }
   claim if result is :knows_nothing { not @town.rumor.believes(person) }
 
+  // Nobody can stall her for good.
+  claim if result is :withholds { not @note(person).has_seen_ledger }
+  claim if result is :evades {
+    person == @town.rumor.original_teller and @named_by(person) is none
+  }
+
   if person == @town.rumor.original_teller {
     return if @named_by(person) is none { :evades } else { :confesses }
   }
 
   hearing = @town.rumor.first_hearing(person) else return :knows_nothing
+  if person.nature == :discreet and not @note(person).has_seen_ledger { return :withholds }
   :names(hearing.source)
 }

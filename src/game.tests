@@ -1,9 +1,16 @@
 // Puts her beside someone at once, wherever they are.
 fn Game.meet(edit self, person: Person) { @at = @town.position(person) }
 
+// Asks, and shows the ledger if that's what it takes.
 fn Game.answer_of(edit self, person: Person) -> Answer? {
   @meet(person)
   @ask(person)
+  if @note(person).answer == :withholds {
+    @show_ledger(person)
+    @meet(person)
+    @ask(person)
+  }
+
   @note(person).answer
 }
 
@@ -54,4 +61,44 @@ test "her question gives the rumor to a nervous person, and to nobody else" {
   expect game.answer_of(person) == :knows_nothing
   source = game.town.rumor.first_hearing(person)?.source
   expect (source == :sign(:your_question)) == (person.nature == :nervous)
+}
+
+fn Game.reaction_of(edit self, person: Person) -> Reaction {
+  @meet(person)
+  reaction = @reaction_to_ledger(person)
+  @show_ledger(person)
+  reaction
+}
+
+test "someone discreet names nobody until they've seen the ledger" {
+  var game = Game.new(1)
+  game.ask(:edgar)
+  expect game.note(:edgar).answer == :withholds and game.leads() == [:edgar]
+  game.show_ledger(:edgar)
+  expect game.town.now == 4
+  game.ask(:edgar)
+  expect game.note(:edgar).answer == :names(:told_by(:olive)) and game.leads() == [:olive]
+}
+
+test "the ledger calms a person once, and isn't wasted on them while they're calm" {
+  var game = Game.new(1)
+  expect game.reaction_of(:ada) == :untroubled
+  game.town.frighten(:ada, :your_question)
+  expect game.reaction_of(:ada) == :calmed and game.town.rumor.belief(:ada) == :reassured
+  game.town.frighten(:ada, :your_question)
+  expect game.reaction_of(:ada) == :not_again and game.town.rumor.believes(:ada)
+}
+
+test "the ledger doesn't calm the stubborn" {
+  var game = Game.new(1)
+  expect game.reaction_of(:jonah) == :unmoved and game.town.rumor.believes(:jonah)
+}
+
+test "the ledger frightens once the shop really is short" {
+  var game = Game.new(1)
+  while game.town.bags_to_spare() > 0 { game.wait(1) }
+  for _ in 0..2 { game.town.calm(:ada) }
+  heard = game.town.rumor.hearings.size
+  expect game.reaction_of(:ada) == :frightened and game.town.rumor.believes(:ada)
+  expect game.town.rumor.hearings[heard].source == :sign(:short_ledger)
 }

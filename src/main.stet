@@ -4,7 +4,7 @@ import io
 import screen_io { ScreenIo }
 import terminal
 import extra/term_ui as ui
-import ./game { Game }
+import ./app { App }
 import ./view
 
 // Trace a rumor of a sugar shortage before it makes itself true.
@@ -21,9 +21,9 @@ const random_towns = 9999
 const time_to_stop = 5s
 
 // Takes over the terminal, runs the view until it ends, and then puts the terminal back.
-fn run_on_screen(edit game: Game) -> ui.Ending {
+fn run_on_screen(edit app: App) -> ui.Ending {
   (ending, received) = terminal.full_screen(time_to_stop, screen => with ScreenIo = screen.io() {
-    ui.run(edit game, (edit draft, edit provider) => with ui.View = edit provider {
+    ui.run(edit app, (edit draft, edit provider) => with ui.View = edit provider {
       view.show(edit draft)
     })
   })
@@ -35,8 +35,8 @@ fn run_on_screen(edit game: Game) -> ui.Ending {
 
 fn main() -> u8 {
   options = cli.read<Options>("plenty-of-sugar") catch e { return cli.report(e) }
-  var game = Game.new(options.town else (1 + Random.below(random_towns)))
-  ending = run_on_screen(edit game) catch e {
+  var app = App.new(options.town else (1 + Random.below(random_towns)))
+  ending = run_on_screen(edit app) catch e {
     return io.report(1, "plenty-of-sugar: can't use the terminal: {e}")
   }
 

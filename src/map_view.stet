@@ -17,7 +17,7 @@ table scenery_style(char: Char) -> Style {
 pub table belief_style(belief: Belief) -> Style {
   :unaware   => Style { bold: true }
   :worried   => Style { color: :yellow, bold: true }
-  :frantic   => Style { color: :red, bold: true, underline: true }
+  :frantic   => Style { color: :red, bold: true, reverse: true }
   :reassured => Style { color: :cyan, bold: true }
 }
 
@@ -26,6 +26,7 @@ pub table chat_mark(topic: Topic) -> (Str, Style) {
   :rumor      => ("!!", Style { color: :yellow })
 }
 
+pub const lead_style = Style { color: :black, background: :white }
 pub const basket_style = Style { color: :magenta }
 
 // Believers are in capitals, so that they stand out without color.
@@ -34,7 +35,7 @@ fn initials(person: Person, belief: Belief) -> Text {
   if belief.is_afraid { letters.upper_ascii() } else { letters }
 }
 
-pub fn draw(edit frame: Frame, game: Game) {
+pub fn draw(edit frame: Frame, game: Game, partner: Person?) {
   for row, line in streets.picture {
     for column, char in line.char_list() { frame.put(column, row, "{char}", scenery_style(char)) }
   }
@@ -51,9 +52,16 @@ pub fn draw(edit frame: Frame, game: Game) {
     put(edit frame, game.town.position(chat.speaker).toward(:north), mark, style)
   }
 
-  for person in Person.all {
+  leads = game.leads()
+  for person in leads {
+    put(edit frame, game.town.position(person).toward(:north), "??", lead_style)
+  }
+
+  // Where people overlap, the ones who matter to her are drawn on top.
+  for person in Person.all.sorted_by(person => (partner == person, leads.has(person))) {
     belief = game.town.rumor.belief(person)
-    put(edit frame, game.town.position(person), initials(person, belief), belief_style(belief))
+    style = Style { ..belief_style(belief), underline: partner == person }
+    put(edit frame, game.town.position(person), initials(person, belief), style)
   }
 
   put(edit frame, game.at, "@ ", Style { bold: true, reverse: true })

@@ -72,6 +72,16 @@ pub fn Rumor.first_hearing(self, person: Person) -> Hearing? {
   @hearings.first_where(hearing => hearing.who == person)
 }
 
+// How many people it passed through before it first reached this person.
+pub fn Rumor.retellings(self, person: Person) -> Size {
+  var count: Size = 0, latest = person
+  while @first_hearing(latest)?.source is some(source) and source.person() is some(giver) {
+    (count, latest) = (count + 1, giver)
+  }
+
+  count
+}
+
 // Whether the rumor could reach `who` from this source.
 pub fn Rumor.can_reach(self, who: Person, source: Source) -> Bool {
   match source {

@@ -9,6 +9,7 @@ test "the rumor passes from friend to friend, and each remembers who told them" 
   rumor.frighten(:cora, :told_by(:bert), 9)
   expect rumor.belief(:cora) == :worried
   expect rumor.first_hearing(:cora) == Hearing { who: :cora, source: :told_by(:bert), at: 9 }
+  expect rumor.retellings(:ada) == 0 and rumor.retellings(:cora) == 2
   expect rumor.first_hearing(:dot) is none
 }
 

@@ -62,14 +62,19 @@ pub fn Town.ending(self) -> Ending? {
 }
 
 // How many more bags the town would buy before Friday if everyone were calm.
-pub fn Town.calm_demand(self) -> Int {
+fn Town.calm_demand(self) -> Int {
   @sugar.needed_for(calendar.shopping_days - calendar.day(@now))
 }
+
+// How many bags would be left on Friday if everyone were calm. Without any, the rumor is true.
+pub fn Town.bags_to_spare(self) -> Int { @sugar.shelves - @calm_demand() }
 
 // Keeps someone standing still for the next few ticks.
 pub fn Town.hold(edit self, person: Person, ticks: Int) { @errands.hold(person, @now + 1 + ticks) }
 
 pub fn Town.frighten(edit self, who: Person, sign: Sign) { @rumor.frighten(who, :sign(sign), @now) }
+
+pub fn Town.calm(edit self, who: Person) { @rumor.calm(who) }
 
 // Lets five minutes pass, unless the week has ended.
 pub fn Town.tick(edit self) {

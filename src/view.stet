@@ -1,32 +1,58 @@
 // What the screen shows, and what each key does.
 import extra/term_ui as ui
-import extra/tui { Run, Style }
+import extra/tui { Frame, Run, Style }
+import ./app { App }
 import ./calendar
-import ./game { Game }
 import ./map_view
+import ./script
+import ./sidebar
 import ./streets
 import ./town { Town }
 
 const bold = Style { bold: true }
 
 // This runs again after every key, so the state changes only inside a handler.
-pub fn show(edit game: Game) {
-  status_bar(game.town)
-  ui.canvas(height: :fixed(streets.height), (edit frame) => map_view.draw(edit frame, game))
-  match game.town.ending() {
+pub fn show(edit app: App) {
+  status_bar(app.game.town)
+  ui.row(height: :fixed(streets.height), gap: 1, () => {
+    ui.canvas(width: :fixed(2 * streets.width), (edit frame) => {
+      map_view.draw(edit frame, app.game, app.partner())
+    })
+
+    ui.column(width: :fill, () => sidebar.show(app))
+  })
+
+  ui.separator()
+  ui.canvas((edit frame) => draw_journal(edit frame, app))
+  match app.game.town.ending() {
     some(:delivered) => ui.label("The delivery has come.")
     some(:sold_out) => ui.label("The shelves are bare.")
     none => {}
   }
 
-  if ui.is_pressed(:up) { game.walk(:north) }
-  if ui.is_pressed(:down) { game.walk(:south) }
-  if ui.is_pressed(:left) { game.walk(:west) }
-  if ui.is_pressed(:right) { game.walk(:east) }
-  if ui.is_pressed(:char(' '), help: "wait") { game.wait(1) }
-  if ui.is_pressed(:char('z'), help: "an hour") { game.wait(calendar.ticks_per_hour) }
+  if ui.is_pressed(:up) { app.perform(:walk(:north)) }
+  if ui.is_pressed(:down) { app.perform(:walk(:south)) }
+  if ui.is_pressed(:left) { app.perform(:walk(:west)) }
+  if ui.is_pressed(:right) { app.perform(:walk(:east)) }
+  if ui.is_pressed(:tab) { app.choose_next_partner() }
+  if ui.is_pressed(:char('a'), help: "ask") { app.perform(:ask) }
+  if ui.is_pressed(:char('l'), help: "ledger") { app.perform(:show_ledger) }
+  if ui.is_pressed(:char(' '), help: "wait") { app.perform(:wait) }
+  if ui.is_pressed(:char('z'), help: "an hour") { app.perform(:wait_an_hour) }
   if ui.is_pressed(:char('q'), help: "quit") { ui.quit() }
   ui.key_help()
+}
+
+// Shows as much of the journal's end as fits, with older entries dimmed.
+fn draw_journal(edit frame: Frame, app: App) {
+  journal = app.game.journal
+  var rows = List<List<Run>>()
+  for at in max(journal.size - frame.rows, 0)..journal.size {
+    style = Style { dim: at < app.news_start }
+    rows.append(tui.wrap([Run { text: script.words(app.game, journal[at]), style }], frame.columns))
+  }
+
+  for row, runs in rows.last_items(frame.rows) { frame.put_row(0, row, runs) }
 }
 
 fn status_bar(town: Town) {
@@ -36,7 +62,7 @@ fn status_bar(town: Town) {
     runs: [
       Run { text: when.pad_end(17), style: bold },
       Run { text: "Shelves {sugar.shelves} ", style: bold },
-      margin(sugar.shelves - town.calm_demand()),
+      margin(town.bags_to_spare()),
       Run { text: "   Pantries {sugar.in_pantries()}   Used {sugar.used}" },
     ],
     wraps: false,

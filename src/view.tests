@@ -5,9 +5,9 @@ const down = "\x1b[B"
 
 // Returns the text on the screen after these keys are typed.
 fn screen_after(keys: Str) -> Text {
-  var game = Game.new(1), session = ui.Session.new((80, 24))
+  var app = App.new(1), session = ui.Session.new((80, 24))
   session.send_keys(keys)
-  frame = session.render((edit provider) => with ui.View = edit provider { show(edit game) })
+  frame = session.render((edit provider) => with ui.View = edit provider { show(edit app) })
   frame.text()
 }
 
@@ -28,4 +28,16 @@ test "the status bar accounts for the sugar" {
 
 test "doing nothing empties the shelves" {
   expect screen_after("z".repeat(40)).contains("The shelves are bare.")
+}
+
+test "the first customer gives a lead, once he has seen the ledger" {
+  expect screen_after("").contains("▸ Edgar  worried")
+  expect screen_after("a").contains("Let me see your ledger first.")
+  expect screen_after("ala").contains("I had it from Olive.")
+  expect screen_after("ala").contains("? Olive, says Edgar")
+}
+
+test "there's nobody to ask in an empty street" {
+  screen = screen_after(down.repeat(3) + "a")
+  expect screen.contains("Nobody within reach") and screen.contains("Monday 8:15")
 }

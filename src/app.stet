@@ -1,0 +1,47 @@
+// The state of the interface around a game, and what each of the player's commands does.
+import ./calendar
+import ./game { Game }
+import ./people { Person }
+import ./streets { Direction }
+
+pub type Command = walk(Direction) | wait | wait_an_hour | ask | show_ledger
+
+pub type App {
+  pub readonly game: Game,
+  // The journal's entries from here on are the latest news.
+  pub readonly news_start: Size = 0,
+  chosen: Person? = none,
+}
+
+pub fn App.new(town_number: Int) -> App { App { game: Game.new(town_number) } }
+
+// Who she would talk to: the one that she chose, or else a lead, or else whoever is nearest.
+pub fn App.partner(self) -> Person? {
+  nearby = @game.nearby()
+  if @chosen is some(person) and nearby.has(person) { return person }
+  leads = @game.leads()
+  nearby.first_where(person => leads.has(person)) else nearby.first()
+}
+
+pub fn App.choose_next_partner(edit self) {
+  current = @partner() else return
+  nearby = @game.nearby()
+  at = nearby.find(current) else panic("her partner is nearby")
+  @chosen = nearby[(at + 1) % nearby.size]
+}
+
+pub fn App.perform(edit self, command: Command) {
+  journal_size = @game.journal.size
+
+  // A conversation stays with one person until she walks off.
+  @chosen = if command is :walk(_) { none } else { @partner() }
+  match command {
+    :walk(direction) => @game.walk(direction)
+    :wait => @game.wait(1)
+    :wait_an_hour => @game.wait(calendar.ticks_per_hour)
+    :ask => if @chosen is some(person) { @game.ask(person) }
+    :show_ledger => if @chosen is some(person) { @game.show_ledger(person) }
+  }
+
+  if @game.journal.size > journal_size { @news_start = journal_size }
+}

@@ -1,0 +1,111 @@
+// Puts what happens into words.
+import ./calendar
+import ./game { Answer, Event, Game, Reaction }
+import ./people { Person }
+import ./rumor { Belief, Source }
+import ./stories
+
+pub fn words(game: Game, event: Event) -> Text {
+  match event {
+    :week_began =>
+      "Monday. \"Double again,\" mutters the grocer, eyeing his first customer. \"Somebody has "
+        + "said that we're out of sugar. Find out who, before it's true.\""
+    :day_began(day) => mornings[day - 1]
+    :asked(person, belief, answer) => says(person, reply(game, person, belief, answer))
+    :showed_ledger(person, belief, reaction) =>
+      "You open the ledger. " + says(person, verdict(belief, reaction) + offer(game, person))
+    :question_frightened(person) => "{person.title} turns pale. \"But why do you ask? Is it "
+      + "running out?\" Now you've done it."
+  }
+}
+
+const mornings: List<Text> = [
+  "Tuesday. Every household has used a bag. You take down the shutters.",
+  "Wednesday. The grocer has counted the sugar twice before breakfast.",
+  "Thursday. One more day. The grocer has stopped taking it in his tea.",
+  "Friday. Hooves on the cobbles!",
+]
+
+expect mornings.size == calendar.shopping_days
+
+fn says(person: Person, speech: Str) -> Text { "{person.title}: \"{speech}\"" }
+
+fn reply(game: Game, person: Person, belief: Belief, answer: Answer) -> Text {
+  story = stories.of_town(game.number)
+  match answer {
+    :knows_nothing => "Sugar? Nobody's said a word to me. {small_talk(person)}"
+    :names(source) if belief.is_afraid =>
+      "{fear(person)} They say {version(game, person)}. " + attribution(source)
+    :names(source) => "I did think that {version(game, person)}. {attribution(source)}"
+    :withholds => "I don't name names on your say-so. Let me see your ledger first."
+    :evades => "Who told me? Oh, one hears things. Why, has somebody given you my name?"
+    :confesses => "Oh dear. Nobody told me. {story.excuse}"
+  }
+}
+
+table verdict(belief: Belief, reaction: Reaction) -> Str {
+  :worried | :calmed     => "That's not as bad as I feared. But I'll get a little extra in."
+  _        | :calmed     => "Well, it does add up. I'll buy what I need and no more."
+  _        | :frightened => "But this won't last till Friday! So it's true!"
+  _        | :untroubled => "Very neat. I wasn't worried, you know."
+  _        | :unmoved    => "Anyone can write numbers. I'll believe it when I see sugar."
+  _        | :not_again  => "You've shown me that once, and I'm still not easy."
+}
+
+// Reminds her to ask again.
+fn offer(game: Game, person: Person) -> Str {
+  if game.note(person).answer == :withholds { " Now, what did you want to ask?" } else { "" }
+}
+
+fn version(game: Game, person: Person) -> Text {
+  stories.of_town(game.number).version(game.town.rumor.retellings(person))
+}
+
+fn attribution(source: Source) -> Text {
+  match source {
+    :told_by(teller) => "I had it from {teller.title}."
+    :basket_of(owner) => "Nobody had to tell me. I saw {owner.title}'s basket."
+    :sign(:thin_shelves) => "I saw your shelves with my own eyes."
+    :sign(:short_ledger) => "It was in your own ledger."
+    :sign(:your_question) => "Why, it was you who put it in my head!"
+    :misreading => "I saw it for myself."
+  }
+}
+
+table small_talk(person: Person) -> Str {
+  :ada   => "And stand up straight."
+  :bert  => "And I read all the postcards."
+  :cora  => "I've been up all night with the damsons."
+  :dot   => "Is it good? Do tell."
+  :edgar => "Good day to you."
+  :flo   => "Good drying weather, isn't it?"
+  :gus   => "Mind the hammer."
+  :hetty => "I've enough to fret about with my lodgers."
+  :ivy   => "I've been out since four with twins."
+  :jonah => "Wind's backing westerly."
+  :kit   => "And I'd know. You could do with a trim."
+  :lil   => "Your hem is coming down, dear."
+  :mabel => "I take honey, as a rule."
+  :ned   => "I've been practicing, so I hear very little."
+  :olive => "And do keep your voice down."
+  :percy => "Shall we see you on Sunday?"
+}
+
+table fear(person: Person) -> Str {
+  :ada   => "It's simple arithmetic."
+  :bert  => "It's all up and down my round!"
+  :cora  => "Forty pounds of damsons, and no sugar!"
+  :dot   => "Haven't you heard? Everybody has!"
+  :edgar => "One merely keeps a prudent reserve."
+  :flo   => "I've five children to think of."
+  :gus   => "Four spoons a cup, and I'll not take fewer."
+  :hetty => "My lodgers will give notice!"
+  :ivy   => "Sweet tea is half my medicine."
+  :jonah => "I've been on short rations before."
+  :kit   => "Not a word of a lie!"
+  :lil   => "A stitch in time, dear."
+  :mabel => "My bees need their winter syrup."
+  :ned   => "I couldn't get through the hymn for worry."
+  :olive => "I have it on good authority."
+  :percy => "One thinks of Joseph and the lean years."
+}

@@ -1,0 +1,51 @@
+// The column beside the map: who is within reach, and who to look for next.
+import extra/term_ui as ui
+import extra/tui { Run, Style }
+import ./app { App }
+import ./game { Game }
+import ./map_view
+import ./people { Person }
+
+const heading = Style { dim: true }
+
+// The most people that each list has room for.
+const listed = 4
+
+pub fn show(app: App) {
+  ui.column(height: :fixed(listed + 3), () => company(app))
+  leads(app.game)
+}
+
+fn company(app: App) {
+  partner = app.partner() else return ui.label("Nobody within reach", style: heading)
+  others = app.game.nearby().filter(person => person != partner)
+  ui.label(if others.is_empty() { "With you" } else { "With you (Tab: next)" }, style: heading)
+  person_line(app.game, "▸ ", partner)
+  ui.label("  {partner.nature.name} {partner.trade}")
+  for person in others.first_items(listed - 1) { person_line(app.game, "  ", person) }
+}
+
+fn person_line(game: Game, marker: Str, person: Person) {
+  belief = game.town.rumor.belief(person)
+  text = "{marker}{person.title.pad_end(7)}{belief.name.replace("_", " ")}"
+  bags = game.town.basket(person)
+  basket = if bags == 0 { "" } else { " {bags.with_noun("bag", "bags")}" }
+  ui.styled_text(
+    [Run { text, style: map_view.belief_style(belief) }, Run { text: basket }],
+    wraps: false,
+  )
+}
+
+fn leads(game: Game) {
+  ui.label("Leads", style: heading)
+  if game.leads().is_empty() { return ui.text("Ask someone in CAPITALS who told them.") }
+  for person in game.leads().first_items(listed) {
+    reason = if game.named_by(person) is some(witness) {
+      ", says {witness.title}"
+    } else {
+      " was evasive"
+    }
+
+    ui.label("? {person.title}{reason}")
+  }
+}
