@@ -4,7 +4,7 @@ import ./game { Game }
 import ./people { Person }
 import ./streets { Direction }
 
-pub type Command = walk(Direction) | wait | wait_an_hour | ask | show_ledger
+pub type Command = walk(Direction) | wait | wait_an_hour | ask | show_ledger | shift_sack
 
 pub type App {
   pub readonly game: Game,
@@ -37,6 +37,7 @@ pub fn App.perform(edit self, command: Command) {
   @chosen = if command is :walk(_) { none } else { @partner() }
   match command {
     :walk(direction) => @game.walk(direction)
+    :shift_sack => @game.shift_sack()
     :wait => @game.wait(1)
     :wait_an_hour => @game.wait(calendar.ticks_per_hour)
     :ask => if @chosen is some(person) { @game.ask(person) }

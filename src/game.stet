@@ -2,7 +2,7 @@
 import ./calendar
 import ./people { Person, population }
 import ./rumor { Belief, Source }
-import ./streets { Cell, Direction }
+import ./streets { Cell, Direction, Place }
 import ./town { Town, talking_distance }
 
 // What someone says when she asks who told them.
@@ -14,6 +14,10 @@ pub type Reaction = calmed | frightened | untroubled | unmoved | not_again
 // Going through the ledger takes a quarter of an hour.
 const ledger_ticks = 3
 
+// The sack is heavy, but it can be seen from further off than she can talk.
+const sack_step_ticks = 2
+const sack_sight = 3
+
 // Something that she did or noticed, which the script puts into words.
 pub type Event =
   | week_began
@@ -21,12 +25,19 @@ pub type Event =
   | asked(Person, Belief, Answer)
   | question_frightened(Person)
   | showed_ledger(Person, Belief, Reaction)  // with what they believe afterward
+  | took_sack
+  | returned_sack
+  | saw_sack(Person, Belief)  // with what they believe afterward
+  | refused(Refusal)
+
+pub type Refusal = hands_full | not_at_shop | too_little_sugar
 
 // What her notebook says about one person.
 pub data Note {
   answer: Answer? = none,
   has_seen_ledger: Bool = false,
   was_calmed_by_ledger: Bool = false,
+  was_calmed_by_sack: Bool = false,
 }
 
 pub type Game {
@@ -42,6 +53,8 @@ pub fn Game.new(number: Int) -> Game { Game { number, town: Town.new(number) } }
 pub fn Game.is_over(self) -> Bool { @town.ending() is not none }
 
 pub fn Game.note(self, person: Person) -> Note { @notes[Int(person)] }
+
+pub fn Game.has_sack(self) -> Bool { @town.sugar.is_sack_out }
 
 // The people that she can talk to, nearest first.
 pub fn Game.nearby(self) -> List<Person> {
@@ -69,6 +82,35 @@ pub fn Game.walk(edit self, direction: Direction) {
   next = @at.toward(direction)
   if @is_over() or not next.is_open() { return }
   @at = next
+  if @has_sack() { @parade_sack() }
+  @wait(if @has_sack() { sack_step_ticks } else { 1 })
+}
+
+// A sack at the grocer's own door is no news, and nobody is impressed by it twice.
+fn Game.parade_sack(edit self) {
+  if @is_at_shop() { return }
+  for person in @town.people_near(@at, sack_sight) {
+    if @note(person).was_calmed_by_sack or not @town.rumor.believes(person) { continue }
+    @town.calm(person)
+    @notes[Int(person)].was_calmed_by_sack = true
+    @journal.push(:saw_sack(person, @town.rumor.belief(person)))
+  }
+}
+
+pub fn Game.is_at_shop(self) -> Bool { Place.shop.spots().has(@at) }
+
+// Picks the sack up at the shop, or puts it back there.
+pub fn Game.shift_sack(edit self) {
+  if @is_over() { return }
+  if not @is_at_shop() { return @journal.push(:refused(:not_at_shop)) }
+  if @has_sack() {
+    @town.return_sack()
+    @journal.push(:returned_sack)
+  } else {
+    if not @town.take_sack() { return @journal.push(:refused(:too_little_sugar)) }
+    @journal.push(:took_sack)
+  }
+
   @wait(1)
 }
 
@@ -102,6 +144,7 @@ pub fn Game.ask(edit self, person: Person) {
 
 pub fn Game.show_ledger(edit self, person: Person) {
   if not @can_talk_to(person) { return }
+  if @has_sack() { return @journal.push(:refused(:hands_full)) }
 
   reaction = @reaction_to_ledger(person)
   @notes[Int(person)].has_seen_ledger = true

@@ -102,3 +102,52 @@ test "the ledger frightens once the shop really is short" {
   expect game.reaction_of(:ada) == :frightened and game.town.rumor.believes(:ada)
   expect game.town.rumor.hearings[heard].source == :sign(:short_ledger)
 }
+
+// Takes a step with the sack, from wherever this person is standing.
+fn Game.parade_past(edit self, person: Person) {
+  @meet(person)
+  @walk(Direction.all.first_where(way => @at.toward(way).is_open()) else panic("no way out"))
+}
+
+test "the sack is fetched and returned only at the shop, and halves her pace" {
+  var game = Game.new(1)
+  game.shift_sack()
+  for _ in 0..2 { game.walk(:south) }
+  game.shift_sack()
+  expect game.has_sack() and game.town.now == 5 and game.journal.last() == :refused(:not_at_shop)
+  game.walk(:north)
+  game.shift_sack()
+  expect not game.has_sack()
+}
+
+test "the sack calms even the stubborn, once, and only those who see it" {
+  var game = Game.new(1)
+  game.shift_sack()
+  game.parade_past(:jonah)
+  expect game.town.rumor.belief(:jonah) == :reassured and game.town.rumor.believes(:olive)
+  game.town.frighten(:jonah, :your_question)
+  game.parade_past(:jonah)
+  expect game.town.rumor.believes(:jonah)
+}
+
+test "the sack impresses nobody at the shop, and keeps the ledger shut" {
+  var game = Game.new(1)
+  game.shift_sack()
+  game.walk(:south)
+  game.meet(:edgar)
+  game.show_ledger(:edgar)
+  expect game.town.rumor.believes(:edgar) and game.journal.last() == :refused(:hands_full)
+}
+
+test "the sack goes back overnight, and can't be used to hide the last bags" {
+  var game = Game.new(1)
+  game.shift_sack()
+  game.wait(calendar.ticks_per_day)
+  expect not game.has_sack()
+  while not game.is_over() {
+    if not game.has_sack() { game.shift_sack() }
+    game.wait(1)
+  }
+
+  expect game.town.ending() == :sold_out and game.town.sugar.for_sale() == 0
+}

@@ -75,7 +75,9 @@ fn Town.maybe_glance(edit self, onlooker: Person, owner: Person) {
 // Shelves look thin if they have under half a bag a household for each day that's left.
 fn Town.eye_shelves(edit self, shopper: Person) {
   days_left = calendar.shopping_days - calendar.day(@now)
-  if @sugar.shelves < days_left * population / 2 { @maybe_frighten(shopper, :sign(:thin_shelves)) }
+  if @sugar.for_sale() < days_left * population / 2 {
+    @maybe_frighten(shopper, :sign(:thin_shelves))
+  }
 }
 
 fn Town.maybe_frighten(edit self, who: Person, source: Source) {

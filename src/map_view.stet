@@ -64,7 +64,10 @@ pub fn draw(edit frame: Frame, game: Game, partner: Person?) {
     put(edit frame, game.town.position(person), initials(person, belief), style)
   }
 
-  put(edit frame, game.at, "@ ", Style { bold: true, reverse: true })
+  put(edit frame, game.at, if game.has_sack() { "@S" } else { "@ " }, Style {
+    bold: true,
+    reverse: true,
+  })
 }
 
 fn put(edit frame: Frame, cell: Cell, text: Str, style: Style) {

@@ -1,9 +1,10 @@
 // Puts what happens into words.
 import ./calendar
-import ./game { Answer, Event, Game, Reaction }
+import ./game { Answer, Event, Game, Reaction, Refusal }
 import ./people { Person }
 import ./rumor { Belief, Source }
 import ./stories
+import ./sugar
 
 pub fn words(game: Game, event: Event) -> Text {
   match event {
@@ -14,6 +15,16 @@ pub fn words(game: Game, event: Event) -> Text {
     :asked(person, belief, answer) => says(person, reply(game, person, belief, answer))
     :showed_ledger(person, belief, reaction) =>
       "You open the ledger. " + says(person, verdict(belief, reaction) + offer(game, person))
+    :took_sack => "You heave {sugar.sack_size} bags off the shelves and onto your shoulder, in a "
+      + "sack marked SUGAR. Now to be seen with it, away from the shop."
+    :returned_sack => "You put the sack's sugar back on the shelves."
+    :saw_sack(person, belief) => "{person.title} stares at the sack"
+      + if belief.is_afraid {
+        ", and looks a little less wild."
+      } else {
+        ". \"Why, there's plenty!\""
+      }
+    :refused(refusal) => excuse(refusal)
     :question_frightened(person) => "{person.title} turns pale. \"But why do you ask? Is it "
       + "running out?\" Now you've done it."
   }
@@ -27,6 +38,12 @@ const mornings: List<Text> = [
 ]
 
 expect mornings.size == calendar.shopping_days
+
+table excuse(refusal: Refusal) -> Str {
+  :hands_full       => "You can't open the ledger with a sack in your arms. Take it back first."
+  :not_at_shop      => "The sack is fetched and returned on the dotted paving outside the grocer's."
+  :too_little_sugar => "Filling the sack would leave the shelves bare."
+}
 
 fn says(person: Person, speech: Str) -> Text { "{person.title}: \"{speech}\"" }
 

@@ -4,11 +4,21 @@ import ./people { Person, population }
 // What the shop has on Monday morning. A calm town buys 64 bags by Friday.
 pub const opening_stock = 80
 
+pub const sack_size = 6
+
 pub type Bags = Int where 0 <= it <= opening_stock
 
-pub type Sugar { pub readonly shelves: Bags, pantries: [Bags; population], pub readonly used: Bags }
+pub type Sugar {
+  pub readonly shelves: Bags,
+  pantries: [Bags; population],
+  pub readonly used: Bags,
+  // The sack's bags still count as the shelves', but nobody can buy them.
+  pub readonly is_sack_out: Bool = false,
+}
   // Every bag is on a shelf, in a pantry or used.
   claim @shelves + @pantries.sum() + @used == opening_stock
+  // The sack really is full.
+  claim if @is_sack_out { @shelves >= sack_size }
 
 pub fn Sugar.new() -> Sugar {
   Sugar { shelves: opening_stock, pantries: [0; population], used: 0 }
@@ -18,8 +28,21 @@ pub fn Sugar.pantry(self, person: Person) -> Bags { @pantries[Int(person)] }
 
 pub fn Sugar.in_pantries(self) -> Int { @pantries.sum() }
 
+pub fn Sugar.for_sale(self) -> Bags {
+  if @is_sack_out { @shelves - sack_size } else { @shelves }
+}
+
+// Returns false if filling the sack would leave nothing to sell.
+pub fn Sugar.take_sack(edit self) -> Bool {
+  if @shelves <= sack_size { return false }
+  @is_sack_out = true
+  true
+}
+
+pub fn Sugar.return_sack(edit self) { @is_sack_out = false }
+
 pub fn Sugar.sell(edit self, buyer: Person, bags: Bags) {
-  require bags <= @shelves
+  require bags <= @for_sale()
 
   claim @shelves == old @shelves - bags and @used == old @used
   claim @pantry(buyer) == (old self).pantry(buyer) + bags

@@ -14,3 +14,12 @@ test "one household's hoard doesn't feed another" {
   sugar.sell(:cora, 10)
   expect sugar.needed_for(2) == 30
 }
+
+test "the sack's bags aren't for sale, and it never takes the last of them" {
+  var sugar = Sugar.new()
+  sugar.sell(:cora, opening_stock - 7)
+  expect sugar.take_sack() and sugar.for_sale() == 1 and sugar.shelves == 7
+  sugar.return_sack()
+  sugar.sell(:cora, 1)
+  expect not sugar.take_sack() and sugar.for_sale() == 6
+}

@@ -49,10 +49,10 @@ pub fn Town.people_near(self, cell: Cell, distance: Int) -> List<Person> {
 pub fn Town.basket(self, person: Person) -> Bags { @baskets[Int(person)] }
 
 pub fn Town.ending(self) -> Ending? {
-  claim (result == :delivered) == (@now == calendar.delivery and @sugar.shelves > 0)
-  claim (result == :sold_out) == (@sugar.shelves == 0)
+  claim (result == :delivered) == (@now == calendar.delivery and @sugar.for_sale() > 0)
+  claim (result == :sold_out) == (@sugar.for_sale() == 0)
 
-  if @sugar.shelves == 0 {
+  if @sugar.for_sale() == 0 {
     :sold_out
   } else if @now == calendar.delivery {
     :delivered
@@ -76,6 +76,10 @@ pub fn Town.frighten(edit self, who: Person, sign: Sign) { @rumor.frighten(who, 
 
 pub fn Town.calm(edit self, who: Person) { @rumor.calm(who) }
 
+pub fn Town.take_sack(edit self) -> Bool { @sugar.take_sack() }
+
+pub fn Town.return_sack(edit self) { @sugar.return_sack() }
+
 // Lets five minutes pass, unless the week has ended.
 pub fn Town.tick(edit self) {
   if @ending() is not none { return }
@@ -97,6 +101,7 @@ pub fn Town.tick(edit self) {
 }
 
 fn Town.pass_night(edit self) {
+  @sugar.return_sack()
   @sugar.use_overnight()
   @baskets = [0; population]
   @chats.clear()
@@ -122,11 +127,11 @@ fn Town.serve(edit self, shopper: Person) {
   // The sale depends on the shopper's own belief and pantry, and on what there is to sell.
   claim @sugar.pantry(shopper) - (old @sugar).pantry(shopper) == min(
     bags_wanted((old @rumor).belief(shopper), (old @sugar).pantry(shopper)),
-    old @sugar.shelves,
+    (old @sugar).for_sale(),
   )
   claim @basket(shopper) == old @sugar.shelves - @sugar.shelves
 
-  bags = min(bags_wanted(@rumor.belief(shopper), @sugar.pantry(shopper)), @sugar.shelves)
+  bags = min(bags_wanted(@rumor.belief(shopper), @sugar.pantry(shopper)), @sugar.for_sale())
   @sugar.sell(shopper, bags)
   @baskets[Int(shopper)] = bags
 }

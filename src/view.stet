@@ -37,6 +37,7 @@ pub fn show(edit app: App) {
   if ui.is_pressed(:tab) { app.choose_next_partner() }
   if ui.is_pressed(:char('a'), help: "ask") { app.perform(:ask) }
   if ui.is_pressed(:char('l'), help: "ledger") { app.perform(:show_ledger) }
+  if ui.is_pressed(:char('s'), help: "sack") { app.perform(:shift_sack) }
   if ui.is_pressed(:char(' '), help: "wait") { app.perform(:wait) }
   if ui.is_pressed(:char('z'), help: "an hour") { app.perform(:wait_an_hour) }
   if ui.is_pressed(:char('q'), help: "quit") { ui.quit() }
@@ -58,10 +59,11 @@ fn draw_journal(edit frame: Frame, app: App) {
 fn status_bar(town: Town) {
   when = "{calendar.day_name(town.now)} {calendar.clock(town.now)}"
   sugar = town.sugar
+  sack = if sugar.is_sack_out { "+{sugar.shelves - sugar.for_sale()} in sack" } else { "" }
   ui.styled_text(
     runs: [
       Run { text: when.pad_end(17), style: bold },
-      Run { text: "Shelves {sugar.shelves} ", style: bold },
+      Run { text: "Shelves {sugar.for_sale()}{sack} ", style: bold },
       margin(town.bags_to_spare()),
       Run { text: "   Pantries {sugar.in_pantries()}   Used {sugar.used}" },
     ],

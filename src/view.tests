@@ -41,3 +41,7 @@ test "there's nobody to ask in an empty street" {
   screen = screen_after(down.repeat(3) + "a")
   expect screen.contains("Nobody within reach") and screen.contains("Monday 8:15")
 }
+
+test "the sack shows on the map and in the status bar" {
+  expect screen_after("s").contains("@S") and screen_after("s").contains("Shelves 72+6 in sack")
+}
