@@ -10,8 +10,8 @@ import ./streets { Cell, Direction, Place }
 const latest_shopping = 6 * calendar.ticks_per_hour
 
 // How many ticks a person stays at a place.
-const shortest_stay = 8
-const longest_stay = 20
+const shortest_stay = 10
+const longest_stay = 28
 
 // Townspeople dawdle for one tick in this many, so that the player can catch up with them.
 const dawdle_period = 4
@@ -81,24 +81,44 @@ pub fn Errands.advance(
     walker.ticks_to_stay -= 1
     if walker.errand == :home(person) { return :at_home }
   } else {
-    @send(person, @next_errand(person, friendships, edit rng), edit rng)
+    @start_next_errand(person, friendships, edit rng)
   }
 
   none
 }
 
-// Half of the time a person goes wherever a friend is going, unless that's the shop.
-fn Errands.next_errand(self, person: Person, friendships: Friendships, edit rng: Rng) -> Place {
+// Half of the time a person goes to join a friend.
+fn Errands.start_next_errand(edit self, person: Person, friendships: Friendships, edit rng: Rng) {
   if rng.chance(0.5) and rng.choice(friendships.friends_of(person)) is some(friend) {
-    if @walker(friend).errand != :shop { return @walker(friend).errand }
+    if @can_join(friend) { return @join(person, friend, edit rng) }
   }
 
-  rng.choice(streets.meeting_places) else panic("the town has meeting places")
+  place = rng.choice(streets.meeting_places) else panic("the town has meeting places")
+  @send(person, place, edit rng)
 }
 
-// People share a spot only if the place is full.
+// Sends someone who is standing idle to find a friend, unless they're together already.
+pub fn Errands.call_on(edit self, person: Person, friend: Person, edit rng: Rng) {
+  is_idle = @walker(person).steps.is_empty() and @walker(person).errand != :shop
+  is_beside = @walker(person).goal.distance(@walker(friend).goal) <= streets.talking_distance
+  if is_idle and not is_beside and @can_join(friend) { @join(person, friend, edit rng) }
+}
+
+// Following a friend to the shop would make a second visit.
+fn Errands.can_join(self, friend: Person) -> Bool { @walker(friend).errand != :shop }
+
+fn Errands.join(edit self, person: Person, friend: Person, edit rng: Rng) {
+  Walker { errand, goal, .. } = copy @walker(friend)
+  spots = errand.spots().filter(spot => spot.distance(goal) <= streets.talking_distance)
+  @send_to_one_of(spots, person, errand, edit rng)
+}
+
 fn Errands.send(edit self, person: Person, errand: Place, edit rng: Rng) {
-  spots = errand.spots()
+  @send_to_one_of(errand.spots(), person, errand, edit rng)
+}
+
+// People share a spot only if all of them are taken.
+fn Errands.send_to_one_of(edit self, spots: [Cell], person: Person, errand: Place, edit rng: Rng) {
   free = spots.filter(spot => not @walkers.any(other => other.goal == spot))
   goal = rng.choice(free) else rng.choice(spots) else panic("every place has a spot")
 

@@ -2,14 +2,14 @@
 import ./calendar
 import ./people { Person, population }
 import ./rumor { Belief, Source }
-import ./streets { Cell, Direction, Place }
-import ./town { Town, talking_distance }
+import ./streets { Cell, Direction, Place, talking_distance }
+import ./town { Town }
 
 // What someone says when she asks who told them.
 pub type Answer = knows_nothing | names(Source) | withholds | evades | confesses
 
 // How someone takes the ledger.
-pub type Reaction = calmed | frightened | untroubled | unmoved | not_again
+pub type Reaction = retracts | calmed | frightened | untroubled | unmoved | not_again
 
 // Going through the ledger takes a quarter of an hour.
 const ledger_ticks = 3
@@ -68,11 +68,12 @@ pub fn Game.named_by(self, person: Person) -> Person? {
   })
 }
 
-// The people who have been named, or were evasive, and still owe her an answer.
+// The people who have been named, or were evasive, and still owe her an answer or a retraction.
 pub fn Game.leads(self) -> List<Person> {
+  if @town.rumor.is_retracted() { return [] }
   Person.all.filter(person => match @note(person).answer {
-    some(:names(_) | :confesses) => false
-    some(:withholds | :evades) => true
+    some(:names(_)) => false
+    some(:withholds | :evades | :confesses) => true
     some(:knows_nothing) | none => @named_by(person) is not none
   })
 }
@@ -149,6 +150,7 @@ pub fn Game.show_ledger(edit self, person: Person) {
   reaction = @reaction_to_ledger(person)
   @notes[Int(person)].has_seen_ledger = true
   match reaction {
+    :retracts => @town.retract()
     :calmed => {
       @town.calm(person)
       @notes[Int(person)].was_calmed_by_ledger = true
@@ -163,7 +165,9 @@ pub fn Game.show_ledger(edit self, person: Person) {
 
 // The ledger is honest, so once the shop really is short it's evidence for the rumor.
 fn Game.reaction_to_ledger(self, person: Person) -> Reaction {
+  if @town.rumor.belief(person) == :set_right { return :untroubled }
   if @town.bags_to_spare() <= 0 { return :frightened }
+  if @note(person).answer == :confesses { return :retracts }
   if not @town.rumor.believes(person) { return :untroubled }
   if person.nature == :stubborn { return :unmoved }
   if @note(person).was_calmed_by_ledger { :not_again } else { :calmed }

@@ -36,7 +36,7 @@ test "she can't ask someone who is out of reach" {
   expect not game.nearby().has(:ada) and game.note(:ada).answer is none and game.town.now == 0
 }
 
-test "the trail leads from the first customer to the original teller" (number: Int) {
+test "the trail leads from the first customer to the original teller, who retracts" (number: Int) {
   var game = Game.new(number), witness = game.nearby()[0]
   for _ in 0..4 {
     some(:names(:told_by(teller))) = game.answer_of(witness) else panic("the trail went cold")
@@ -45,13 +45,16 @@ test "the trail leads from the first customer to the original teller" (number: I
   }
 
   expect game.answer_of(witness) == :confesses and witness == game.town.rumor.original_teller
-  expect game.leads().is_empty()
+  expect game.leads() == [witness] and not game.town.rumor.is_retracted()
+  expect game.reaction_of(witness) == :retracts
+  expect game.leads().is_empty() and game.town.rumor.is_retracted()
 }
 
 test "the original teller doesn't own up until somebody names them" {
   var game = Game.new(1)
   teller = game.town.rumor.original_teller
   expect game.answer_of(teller) == :evades and game.leads() == [teller]
+  expect game.reaction_of(teller) != :retracts
 }
 
 test "her question gives the rumor to a nervous person, and to nobody else" {

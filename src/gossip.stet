@@ -1,9 +1,6 @@
 // How news gets about: friends chat, passers-by glance into baskets, and shoppers eye the shelves.
 part of town
 
-// No building is thin enough to be talked or seen through at this distance.
-pub const talking_distance = 2
-
 // A chat keeps two people standing for a few ticks, and then they have nothing to say for a while.
 const chat_ticks = 3
 const ticks_between_chats = 12
@@ -11,7 +8,7 @@ const ticks_between_chats = 12
 // The chance in each tick that someone notices a heavy basket beside them.
 const glance_chance = 0.2
 
-pub type Topic = small_talk | rumor
+pub type Topic = small_talk | rumor | retraction
 
 pub data Chat { speaker: Person, listener: Person, topic: Topic, began: Time }
 
@@ -23,13 +20,20 @@ table chat_chance(nature: Nature) -> F64 {
 
 // The chance that a word or a sight adds to someone's fear.
 table fright_chance(belief: Belief, nature: Nature) -> F64 {
-  :unaware   | :nervous => 1.0
-  :unaware   | _        => 0.7
-  :reassured | :nervous => 0.6
-  :reassured | _        => 0.3
-  :worried   | :nervous => 0.4
-  :worried   | _        => 0.08
-  :frantic   | _        => 0.0
+  :unaware               | :nervous => 1.0
+  :unaware               | _        => 0.7
+  :reassured             | :nervous => 0.6
+  :reassured             | _        => 0.3
+  :worried               | :nervous => 0.4
+  :worried               | _        => 0.08
+  :frantic or :set_right | _        => 0.0
+}
+
+table topic_between(speaker: Belief, listener: Belief) -> Topic {
+  :set_right             | :set_right => :small_talk
+  :set_right             | _          => :retraction
+  :worried or :frantic   | _          => :rumor
+  :unaware or :reassured | _          => :small_talk
 }
 
 pub fn Town.ongoing_chats(self) -> List<Chat> {
@@ -40,7 +44,8 @@ fn Town.gossip(edit self) {
   now = @now
   @chats.retain(chat => now < chat.began + ticks_between_chats)
   for person in Person.all {
-    for other in @people_near(@position(person), talking_distance) {
+    @carry_retraction(person)
+    for other in @people_near(@position(person), streets.talking_distance) {
       if other == person { continue }
       @maybe_chat(person, other)
       @maybe_glance(person, other)
@@ -48,16 +53,29 @@ fn Town.gossip(edit self) {
   }
 }
 
+// The original teller and the chatty go looking for friends who haven't heard the retraction, once
+// their shopping is home. The rest just mention it to any that they meet.
+fn Town.carry_retraction(edit self, person: Person) {
+  if @rumor.belief(person) != :set_right or @basket(person) > 0 { return }
+  if person != @rumor.original_teller and person.nature != :chatty { return }
+  untold =
+    @rumor.friendships.friends_of(person).filter(friend => @rumor.belief(friend) != :set_right)
+  if untold.min_by(friend => @position(friend).distance(@position(person))) is some(friend) {
+    @errands.call_on(person, friend, edit @rng)
+  }
+}
+
 fn Town.maybe_chat(edit self, speaker: Person, listener: Person) {
   if not @rumor.friendships.joins(speaker, listener) { return }
   if @has_just_chatted(speaker) or @has_just_chatted(listener) { return }
-  if not @rng.chance(chat_chance(speaker.nature)) { return }
+  topic = topic_between(@rumor.belief(speaker), @rumor.belief(listener))
+  if topic != :retraction and not @rng.chance(chat_chance(speaker.nature)) { return }
 
-  topic: Topic = if @rumor.believes(speaker) { :rumor } else { :small_talk }
   @chats.push(Chat { speaker, listener, topic, began: @now })
   for person in [speaker, listener] { @errands.hold(person, @now + chat_ticks) }
   match topic {
     :rumor => @maybe_frighten(listener, :told_by(speaker))
+    :retraction => @rumor.pass_retraction(speaker, listener, @now)
     :small_talk => {}
   }
 }

@@ -19,11 +19,13 @@ pub table belief_style(belief: Belief) -> Style {
   :worried   => Style { color: :yellow, bold: true }
   :frantic   => Style { color: :red, bold: true, reverse: true }
   :reassured => Style { color: :cyan, bold: true }
+  :set_right => Style { color: :green, bold: true }
 }
 
 pub table chat_mark(topic: Topic) -> (Str, Style) {
   :small_talk => ("..", Style {})
   :rumor      => ("!!", Style { color: :yellow })
+  :retraction => ("ok", Style { color: :green })
 }
 
 pub const lead_style = Style { color: :black, background: :white }

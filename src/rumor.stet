@@ -9,6 +9,7 @@ pub table Belief | is_afraid: Bool {
   worried        | true
   frantic        | true
   reassured      | false  // but can be frightened again
+  set_right      | false  // by the retraction, for good
 }
 
 // What can frighten someone without another townsperson's help.
@@ -31,11 +32,15 @@ pub fn Source.person(self) -> Person? {
 // One occasion on which somebody came to believe the rumor.
 pub data Hearing { who: Person, source: Source, at: Time }
 
+// Somebody's learning that the rumor was taken back. Only the original teller has no `from`.
+pub data Retraction { who: Person, from: Person?, at: Time }
+
 pub type Rumor {
   pub readonly friendships: Friendships,
   pub readonly original_teller: Person,
   beliefs: [Belief; population],
   pub readonly hearings: List<Hearing>,
+  pub readonly retractions: List<Retraction> = [],
 }
   // Nobody believes the rumor without having heard it or seen evidence.
   claim every person: Person {
@@ -52,6 +57,19 @@ pub type Rumor {
   // It's told only between friends.
   claim every hearing in @hearings {
     if hearing.source is :told_by(teller) { @friendships.joins(teller, hearing.who) }
+  }
+  // People are set right by the retraction and by nothing else, and then they stay so.
+  claim every person: Person {
+    (@beliefs[Int(person)] == :set_right)
+      == any retraction in @retractions { retraction.who == person }
+  }
+  // The retraction starts with the original teller, and passes from friend to friend.
+  claim every i in 0..@retractions.size {
+    match @retractions[i].from {
+      none => @retractions[i].who == @original_teller
+      some(friend) => @friendships.joins(friend, @retractions[i].who)
+        and any j in 0..i { @retractions[j].who == friend }
+    }
   }
 
 pub fn Rumor.new(take friendships: Friendships, original_teller: Person) -> Rumor {
@@ -84,6 +102,7 @@ pub fn Rumor.retellings(self, person: Person) -> Size {
 
 // Whether the rumor could reach `who` from this source.
 pub fn Rumor.can_reach(self, who: Person, source: Source) -> Bool {
+  if @belief(who) == :set_right { return false }
   match source {
     :misreading => false
     :told_by(teller) => @believes(teller) and @friendships.joins(teller, who)
@@ -113,7 +132,7 @@ pub fn Rumor.frighten(edit self, who: Person, source: Source, now: Time) {
       @beliefs[Int(who)] = :worried
     }
     :worried => @beliefs[Int(who)] = :frantic
-    :frantic => {}
+    :frantic | :set_right => {}
   }
 }
 
@@ -126,6 +145,29 @@ pub fn Rumor.calm(edit self, who: Person) {
   match @belief(who) {
     :frantic => @beliefs[Int(who)] = :worried
     :worried => @beliefs[Int(who)] = :reassured
-    :unaware | :reassured => {}
+    :unaware | :reassured | :set_right => {}
   }
+}
+
+pub fn Rumor.is_retracted(self) -> Bool { @belief(@original_teller) == :set_right }
+
+// The original teller takes it back.
+pub fn Rumor.retract(edit self, now: Time) {
+  claim @is_retracted()
+
+  if @is_retracted() { return }
+  @retractions.push(Retraction { who: @original_teller, from: none, at: now })
+  @beliefs[Int(@original_teller)] = :set_right
+}
+
+// Sets `who` right, if `from` is a friend who knows of the retraction.
+pub fn Rumor.pass_retraction(edit self, from: Person, who: Person, now: Time) {
+  claim if (old self).belief(from) == :set_right and @friendships.joins(from, who) {
+    @belief(who) == :set_right
+  }
+
+  if @belief(from) != :set_right or @belief(who) == :set_right { return }
+  if not @friendships.joins(from, who) { return }
+  @retractions.push(Retraction { who, from, at: now })
+  @beliefs[Int(who)] = :set_right
 }

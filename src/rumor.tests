@@ -42,3 +42,16 @@ test "fear rises and falls a step at a time, and a relapse has a source of its o
   expect rumor.hearings.map(hearing => hearing.source) == [:misreading, :sign(:short_ledger)]
   expect rumor.first_hearing(:ada)?.source == :misreading
 }
+
+test "the retraction follows friendships from the original teller, and nothing undoes it" {
+  var rumor = rumor_from_ada()
+  rumor.pass_retraction(:ada, :bert, 1)
+  rumor.retract(2)
+  rumor.pass_retraction(:ada, :cora, 3)
+  rumor.pass_retraction(:ada, :bert, 4)
+  rumor.pass_retraction(:bert, :ada, 5)
+  expect rumor.retractions
+    == [Retraction { who: :ada, from: none, at: 2 }, Retraction { who: :bert, from: :ada, at: 4 }]
+  rumor.frighten(:bert, :sign(:thin_shelves), 6)
+  expect rumor.belief(:bert) == :set_right and rumor.belief(:cora) == :unaware
+}

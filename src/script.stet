@@ -50,17 +50,23 @@ fn says(person: Person, speech: Str) -> Text { "{person.title}: \"{speech}\"" }
 fn reply(game: Game, person: Person, belief: Belief, answer: Answer) -> Text {
   story = stories.of_town(game.number)
   match answer {
+    :knows_nothing if belief == :set_right =>
+      "I only heard that it was all a mistake. " + small_talk(person)
     :knows_nothing => "Sugar? Nobody's said a word to me. {small_talk(person)}"
     :names(source) if belief.is_afraid =>
       "{fear(person)} They say {version(game, person)}. " + attribution(source)
     :names(source) => "I did think that {version(game, person)}. {attribution(source)}"
     :withholds => "I don't name names on your say-so. Let me see your ledger first."
     :evades => "Who told me? Oh, one hears things. Why, has somebody given you my name?"
-    :confesses => "Oh dear. Nobody told me. {story.excuse}"
+    :confesses if belief == :set_right =>
+      "Don't rub it in. I'm telling my friends as fast as I can."
+    :confesses => "Oh dear. Nobody told me. {story.excuse} Show me the ledger, and if I'm wrong "
+      + "I'll say so."
   }
 }
 
 table verdict(belief: Belief, reaction: Reaction) -> Str {
+  _        | :retracts   => "So there was plenty all along! I take it back, and I'll tell my friends so."
   :worried | :calmed     => "That's not as bad as I feared. But I'll get a little extra in."
   _        | :calmed     => "Well, it does add up. I'll buy what I need and no more."
   _        | :frightened => "But this won't last till Friday! So it's true!"

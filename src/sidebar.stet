@@ -38,14 +38,30 @@ fn person_line(game: Game, marker: Str, person: Person) {
 
 fn leads(game: Game) {
   ui.label("Leads", style: heading)
-  if game.leads().is_empty() { return ui.text("Ask someone in CAPITALS who told them.") }
+  if game.leads().is_empty() { return ui.text(advice(game)) }
   for person in game.leads().first_items(listed) {
-    reason = if game.named_by(person) is some(witness) {
-      ", says {witness.title}"
-    } else {
-      " was evasive"
-    }
-
-    ui.label("? {person.title}{reason}")
+    ui.label("? {person.title}{reason(game, person)}")
   }
+}
+
+fn advice(game: Game) -> Text {
+  rumor = game.town.rumor
+  if not rumor.is_retracted() { return "Ask someone in CAPITALS who told them." }
+  believers = Person.all.count(person => rumor.believes(person))
+  "{rumor.original_teller.title} took it back. "
+    + if believers == 0 {
+      "Nobody believes it now. Wait for Friday."
+    } else {
+      "Word has to reach {believers} more. Calm them before they shop."
+    }
+}
+
+fn reason(game: Game, lead: Person) -> Text {
+  note = game.note(lead)
+  if note.answer == :confesses { return " began it: ledger!" }
+  if note.answer == :withholds {
+    return if note.has_seen_ledger { " will talk now" } else { " wants the ledger" }
+  }
+
+  if game.named_by(lead) is some(witness) { ", says {witness.title}" } else { " was evasive" }
 }

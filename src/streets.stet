@@ -32,6 +32,9 @@ pub table Direction | dx: Int | dy: Int {
   east              | 1       | 0
 }
 
+// No building is thin enough to be talked or seen through at this distance.
+pub const talking_distance = 2
+
 pub const shop_door = Cell { x: 12, y: 6 }
 
 // Whether each cell is open ground, row by row.

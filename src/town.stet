@@ -76,6 +76,8 @@ pub fn Town.frighten(edit self, who: Person, sign: Sign) { @rumor.frighten(who, 
 
 pub fn Town.calm(edit self, who: Person) { @rumor.calm(who) }
 
+pub fn Town.retract(edit self) { @rumor.retract(@now) }
+
 pub fn Town.take_sack(edit self) -> Bool { @sugar.take_sack() }
 
 pub fn Town.return_sack(edit self) { @sugar.return_sack() }
@@ -119,7 +121,7 @@ fn bags_wanted(belief: Belief, pantry: Bags) -> Bags {
   match belief {
     :worried => 2
     :frantic => 4
-    :unaware | :reassured => if pantry == 0 { 1 } else { 0 }
+    :unaware | :reassured | :set_right => if pantry == 0 { 1 } else { 0 }
   }
 }
 

@@ -86,3 +86,20 @@ test "left alone, the rumor spreads by word and by basket, and makes itself true
 
   expect told >= 40 and glanced >= 40
 }
+
+test "the retraction passes only between people who meet, and reaches most of the town" {
+  for seed in 1..=20 {
+    var town = Town.new(seed)
+    town.retract()
+    while town.ending() is none {
+      known = town.rumor.retractions.size
+      town.tick()
+      for retraction in town.rumor.retractions[known..] {
+        friend = retraction.from else panic("only the first retraction is from nobody")
+        expect town.position(friend).distance(town.position(retraction.who)) <= 2
+      }
+    }
+
+    expect town.rumor.retractions.size > population / 2
+  }
+}
