@@ -6,7 +6,7 @@ import ./streets { Cell, Direction, Place, talking_distance }
 import ./town { Town }
 
 // What someone says when she asks who told them.
-pub type Answer = knows_nothing | names(Source) | withholds | evades | confesses
+pub type Answer = knows_nothing | names(Source) | wants_ledger | wants_sack | evades | confesses
 
 // How someone takes the ledger.
 pub type Reaction = retracts | calmed | frightened | untroubled | unmoved | not_again
@@ -36,6 +36,7 @@ pub type Refusal = hands_full | not_at_shop | too_little_sugar
 pub data Note {
   answer: Answer? = none,
   has_seen_ledger: Bool = false,
+  has_seen_sack: Bool = false,
   was_calmed_by_ledger: Bool = false,
   was_calmed_by_sack: Bool = false,
 }
@@ -56,6 +57,12 @@ pub fn Game.note(self, person: Person) -> Note { @notes[Int(person)] }
 
 pub fn Game.has_sack(self) -> Bool { @town.sugar.is_sack_out }
 
+// Whether this person has asked to be shown something, and hasn't been yet.
+pub fn Note.is_waiting_for_proof(self) -> Bool {
+  (@answer == :wants_ledger and not @has_seen_ledger)
+    or (@answer == :wants_sack and not @has_seen_sack)
+}
+
 // The people that she can talk to, nearest first.
 pub fn Game.nearby(self) -> List<Person> {
   @town.people_near(@at, talking_distance).sorted_by(person => @town.position(person).distance(@at))
@@ -73,7 +80,7 @@ pub fn Game.leads(self) -> List<Person> {
   if @town.rumor.is_retracted() { return [] }
   Person.all.filter(person => match @note(person).answer {
     some(:names(_)) => false
-    some(:withholds | :evades | :confesses) => true
+    some(:wants_ledger | :wants_sack | :evades | :confesses) => true
     some(:knows_nothing) | none => @named_by(person) is not none
   })
 }
@@ -91,11 +98,17 @@ pub fn Game.walk(edit self, direction: Direction) {
 fn Game.parade_sack(edit self) {
   if @is_at_shop() { return }
   for person in @town.people_near(@at, sack_sight) {
-    if @note(person).was_calmed_by_sack or not @town.rumor.believes(person) { continue }
+    @notes[Int(person)].has_seen_sack = true
+    if @note(person).was_calmed_by_sack or not @can_be_calmed(person) { continue }
     @town.calm(person)
     @notes[Int(person)].was_calmed_by_sack = true
     @journal.push(:saw_sack(person, @town.rumor.belief(person)))
   }
+}
+
+// The original teller trusts their own eyes until they're confronted.
+fn Game.can_be_calmed(self, person: Person) -> Bool {
+  @town.rumor.believes(person) and person != @town.rumor.original_teller
 }
 
 pub fn Game.is_at_shop(self) -> Bool { Place.shop.spots().has(@at) }
@@ -169,7 +182,7 @@ fn Game.reaction_to_ledger(self, person: Person) -> Reaction {
   if @town.bags_to_spare() <= 0 { return :frightened }
   if @note(person).answer == :confesses { return :retracts }
   if not @town.rumor.believes(person) { return :untroubled }
-  if person.nature == :stubborn { return :unmoved }
+  if person.nature == :stubborn or not @can_be_calmed(person) { return :unmoved }
   if @note(person).was_calmed_by_ledger { :not_again } else { :calmed }
 }
 
@@ -189,7 +202,8 @@ fn Game.answer_from(self, person: Person) -> Answer {
   claim if result is :knows_nothing { not @town.rumor.believes(person) }
 
   // Nobody can stall her for good.
-  claim if result is :withholds { not @note(person).has_seen_ledger }
+  claim if result is :wants_ledger { not @note(person).has_seen_ledger }
+  claim if result is :wants_sack { not @note(person).has_seen_sack }
   claim if result is :evades {
     person == @town.rumor.original_teller and @named_by(person) is none
   }
@@ -199,6 +213,7 @@ fn Game.answer_from(self, person: Person) -> Answer {
   }
 
   hearing = @town.rumor.first_hearing(person) else return :knows_nothing
-  if person.nature == :discreet and not @note(person).has_seen_ledger { return :withholds }
+  if person.nature == :discreet and not @note(person).has_seen_ledger { return :wants_ledger }
+  if person.nature == :stubborn and not @note(person).has_seen_sack { return :wants_sack }
   :names(hearing.source)
 }

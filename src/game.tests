@@ -1,12 +1,12 @@
 // Puts her beside someone at once, wherever they are.
 fn Game.meet(edit self, person: Person) { @at = @town.position(person) }
 
-// Asks, and shows the ledger if that's what it takes.
+// Asks, and shows the ledger or the sack if that's what it takes.
 fn Game.answer_of(edit self, person: Person) -> Answer? {
   @meet(person)
   @ask(person)
-  if @note(person).answer == :withholds {
-    @show_ledger(person)
+  if @note(person).is_waiting_for_proof() {
+    if @note(person).answer == :wants_sack { @show_sack(person) } else { @show_ledger(person) }
     @meet(person)
     @ask(person)
   }
@@ -76,7 +76,7 @@ fn Game.reaction_of(edit self, person: Person) -> Reaction {
 test "someone discreet names nobody until they've seen the ledger" {
   var game = Game.new(1)
   game.ask(:edgar)
-  expect game.note(:edgar).answer == :withholds and game.leads() == [:edgar]
+  expect game.note(:edgar).answer == :wants_ledger and game.leads() == [:edgar]
   game.show_ledger(:edgar)
   expect game.town.now == 4
   game.ask(:edgar)
@@ -94,7 +94,8 @@ test "the ledger calms a person once, and isn't wasted on them while they're cal
 
 test "the ledger doesn't calm the stubborn" {
   var game = Game.new(1)
-  expect game.reaction_of(:jonah) == :unmoved and game.town.rumor.believes(:jonah)
+  game.town.frighten(:gus, :your_question)
+  expect game.reaction_of(:gus) == :unmoved and game.town.rumor.believes(:gus)
 }
 
 test "the ledger frightens once the shop really is short" {
@@ -112,6 +113,34 @@ fn Game.parade_past(edit self, person: Person) {
   @walk(Direction.all.first_where(way => @at.toward(way).is_open()) else panic("no way out"))
 }
 
+// Fetches the sack, parades it past this person and puts it back.
+fn Game.show_sack(edit self, person: Person) {
+  @at = streets.shop_door
+  @shift_sack()
+  while not @note(person).has_seen_sack and not @is_over() { @parade_past(person) }
+  @at = streets.shop_door
+  @shift_sack()
+}
+
+test "someone stubborn names nobody until they've seen the sack" {
+  var game = Game.new(1)
+  game.town.frighten(:gus, :your_question)
+  game.meet(:gus)
+  game.show_ledger(:gus)
+  game.ask(:gus)
+  expect game.note(:gus).answer == :wants_sack and game.leads() == [:gus]
+  game.show_sack(:gus)
+  expect game.answer_of(:gus) is some(:names(_))
+}
+
+test "neither the ledger nor the sack calms the original teller before they own up" {
+  var game = Game.new(1)
+  teller = game.town.rumor.original_teller
+  expect game.reaction_of(teller) == :unmoved
+  game.show_sack(teller)
+  expect game.town.rumor.believes(teller) and not game.note(teller).was_calmed_by_sack
+}
+
 test "the sack is fetched and returned only at the shop, and halves her pace" {
   var game = Game.new(1)
   game.shift_sack()
@@ -126,11 +155,12 @@ test "the sack is fetched and returned only at the shop, and halves her pace" {
 test "the sack calms even the stubborn, once, and only those who see it" {
   var game = Game.new(1)
   game.shift_sack()
-  game.parade_past(:jonah)
-  expect game.town.rumor.belief(:jonah) == :reassured and game.town.rumor.believes(:olive)
-  game.town.frighten(:jonah, :your_question)
-  game.parade_past(:jonah)
-  expect game.town.rumor.believes(:jonah)
+  game.town.frighten(:gus, :your_question)
+  game.parade_past(:gus)
+  expect game.town.rumor.belief(:gus) == :reassured and game.town.rumor.believes(:olive)
+  game.town.frighten(:gus, :your_question)
+  game.parade_past(:gus)
+  expect game.town.rumor.believes(:gus)
 }
 
 test "the sack impresses nobody at the shop, and keeps the ledger shut" {

@@ -5,7 +5,7 @@ pub type Nature =
   | chatty    // passes news on more readily
   | nervous   // takes fright easily, even at a question
   | discreet  // names no names before seeing the ledger
-  | stubborn  // isn't calmed by the ledger
+  | stubborn  // isn't calmed by the ledger, and names no names before seeing the sack
 
 pub const population = 16
 

@@ -56,7 +56,8 @@ fn reply(game: Game, person: Person, belief: Belief, answer: Answer) -> Text {
     :names(source) if belief.is_afraid =>
       "{fear(person)} They say {version(game, person)}. " + attribution(source)
     :names(source) => "I did think that {version(game, person)}. {attribution(source)}"
-    :withholds => "I don't name names on your say-so. Let me see your ledger first."
+    :wants_sack => "Come back with a full sack, and I'll tell you who said there wasn't one."
+    :wants_ledger => "I don't name names on your say-so. Let me see your ledger first."
     :evades => "Who told me? Oh, one hears things. Why, has somebody given you my name?"
     :confesses if belief == :set_right =>
       "Don't rub it in. I'm telling my friends as fast as I can."
@@ -71,13 +72,13 @@ table verdict(belief: Belief, reaction: Reaction) -> Str {
   _        | :calmed     => "Well, it does add up. I'll buy what I need and no more."
   _        | :frightened => "But this won't last till Friday! So it's true!"
   _        | :untroubled => "Very neat. I wasn't worried, you know."
-  _        | :unmoved    => "Anyone can write numbers. I'll believe it when I see sugar."
+  _        | :unmoved    => "Anyone can write numbers. I go by my own eyes."
   _        | :not_again  => "You've shown me that once, and I'm still not easy."
 }
 
 // Reminds her to ask again.
 fn offer(game: Game, person: Person) -> Str {
-  if game.note(person).answer == :withholds { " Now, what did you want to ask?" } else { "" }
+  if game.note(person).answer == :wants_ledger { " Now, what did you want to ask?" } else { "" }
 }
 
 fn version(game: Game, person: Person) -> Text {

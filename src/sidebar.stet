@@ -59,8 +59,9 @@ fn advice(game: Game) -> Text {
 fn reason(game: Game, lead: Person) -> Text {
   note = game.note(lead)
   if note.answer == :confesses { return " began it: ledger!" }
-  if note.answer == :withholds {
-    return if note.has_seen_ledger { " will talk now" } else { " wants the ledger" }
+  if note.answer is some(:wants_ledger | :wants_sack) {
+    if not note.is_waiting_for_proof() { return " will talk now" }
+    return if note.answer == :wants_sack { " wants the sack" } else { " wants the ledger" }
   }
 
   if game.named_by(lead) is some(witness) { ", says {witness.title}" } else { " was evasive" }
