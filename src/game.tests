@@ -38,7 +38,7 @@ test "she can't ask someone who is out of reach" {
 
 test "the trail leads from the first customer to the original teller, who retracts" (number: Int) {
   var game = Game.new(number), witness = game.nearby()[0]
-  for _ in 0..4 {
+  for _ in 0..5 {
     some(:names(:told_by(teller))) = game.answer_of(witness) else panic("the trail went cold")
     expect game.leads() == [teller] and game.named_by(teller) == witness
     witness = teller
@@ -75,6 +75,7 @@ fn Game.reaction_of(edit self, person: Person) -> Reaction {
 
 test "someone discreet names nobody until they've seen the ledger" {
   var game = Game.new(1)
+  game.meet(:edgar)
   game.ask(:edgar)
   expect game.note(:edgar).answer == :wants_ledger and game.leads() == [:edgar]
   game.show_ledger(:edgar)
@@ -167,9 +168,9 @@ test "the sack impresses nobody at the shop, and keeps the ledger shut" {
   var game = Game.new(1)
   game.shift_sack()
   game.walk(:south)
-  game.meet(:edgar)
-  game.show_ledger(:edgar)
-  expect game.town.rumor.believes(:edgar) and game.journal.last() == :refused(:hands_full)
+  game.meet(:mabel)
+  game.show_ledger(:mabel)
+  expect game.town.rumor.believes(:mabel) and game.journal.last() == :refused(:hands_full)
 }
 
 test "the sack goes back overnight, and can't be used to hide the last bags" {

@@ -2,7 +2,7 @@
 import ./people { Person, population }
 
 // What the shop has on Monday morning. A calm town buys 64 bags by Friday.
-pub const opening_stock = 80
+pub const opening_stock = 76
 
 pub const sack_size = 6
 

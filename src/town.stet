@@ -11,7 +11,7 @@ import ./streets { Cell }
 import ./sugar { Bags, Sugar }
 
 // How many times the rumor has been passed on by Monday morning.
-const early_tellings = 4
+const early_tellings = 5
 
 pub type Town {
   pub readonly now: Time,

@@ -1,7 +1,7 @@
-test "the week begins with five believers, and one of them at the shop" (seed: Int) {
+test "the week begins with six believers, and one of them at the shop" (seed: Int) {
   town = Town.new(seed)
   believers = Person.all.filter(person => town.rumor.believes(person))
-  expect believers.size == 5 and believers.has(town.rumor.original_teller)
+  expect believers.size == 6 and believers.has(town.rumor.original_teller)
   expect believers.count(person => town.position(person).distance(streets.shop_door) == 1) == 1
 }
 

@@ -4,8 +4,8 @@ const up = "\x1b[A"
 const down = "\x1b[B"
 
 // Returns the text on the screen after these keys are typed.
-fn screen_after(keys: Str) -> Text {
-  var app = App.new(1), session = ui.Session.new((80, 24))
+fn screen_after(keys: Str, town_number: Int = 3) -> Text {
+  var app = App.new(town_number), session = ui.Session.new((80, 24))
   session.send_keys(keys)
   frame = session.render((edit provider) => with ui.View = edit provider { show(edit app) })
   frame.text()
@@ -22,8 +22,8 @@ test "the arrows walk" {
 }
 
 test "the status bar accounts for the sugar" {
-  expect screen_after("").contains("Shelves 80 (16 to spare)   Pantries 0   Used 0")
-  expect screen_after(" ").contains("Shelves 78 (16 to spare)   Pantries 2   Used 0")
+  expect screen_after("").contains("Shelves 76 (12 to spare)   Pantries 0   Used 0")
+  expect screen_after(" ").contains("Shelves 74 (12 to spare)   Pantries 2   Used 0")
 }
 
 test "doing nothing empties the shelves" {
@@ -31,17 +31,17 @@ test "doing nothing empties the shelves" {
 }
 
 test "the first customer gives a lead, once he has seen the ledger" {
-  expect screen_after("").contains("▸ Edgar  worried")
+  expect screen_after("").contains("▸ Percy  worried")
   expect screen_after("a").contains("Let me see your ledger first.")
-  expect screen_after("ala").contains("I had it from Olive.")
-  expect screen_after("ala").contains("? Olive, says Edgar")
+  expect screen_after("ala").replace("\n", " ").contains("I had it from Ned.")
+  expect screen_after("ala").contains("? Ned, says Percy")
 }
 
 test "there's nobody to ask in an empty street" {
-  screen = screen_after(down.repeat(3) + "a")
+  screen = screen_after(down.repeat(3) + "a", town_number: 1)
   expect screen.contains("Nobody within reach") and screen.contains("Monday 8:15")
 }
 
 test "the sack shows on the map and in the status bar" {
-  expect screen_after("s").contains("@S") and screen_after("s").contains("Shelves 72+6 in sack")
+  expect screen_after("s").contains("@S") and screen_after("s").contains("Shelves 68+6 in sack")
 }

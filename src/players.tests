@@ -1,0 +1,112 @@
+// Simple players, which go only by what the screen shows. They check that the game can be won, and
+// that winning takes some work.
+import random
+import ./game { Game }
+import ./people { Person }
+import ./streets { Cell }
+
+pub type Strategy =
+  | idle
+  | soothe  // uses the ledger and the sack, and never asks who began it
+  | trace   // gets the retraction, and then waits
+  | trace_and_soothe
+
+// `dithering` is the share of turns that are wasted, as a person would waste some.
+pub fn play(number: Int, strategy: Strategy, dithering: F64 = 0.0) -> Game {
+  var game = Game.new(number), rng = random.new(number)
+  while not game.is_over() {
+    if rng.chance(dithering) {
+      game.wait(1)
+    } else if strategy is :trace | :trace_and_soothe and not game.town.rumor.is_retracted() {
+      follow_trail(edit game)
+    } else if strategy is :soothe | :trace_and_soothe {
+      soothe(edit game)
+    } else {
+      game.wait(1)
+    }
+  }
+
+  game
+}
+
+fn follow_trail(edit game: Game) {
+  unasked = believers(game).filter(person => game.note(person).answer is none)
+  person = nearest(game, game.leads()) else nearest(game, unasked) else return game.wait(1)
+  note = game.note(person)
+  needs_sack = note.answer == :wants_sack and note.is_waiting_for_proof()
+  needs_ledger = note.answer == :confesses or (note.is_waiting_for_proof() and not needs_sack)
+  if (needs_sack and not game.has_sack()) or (needs_ledger and game.has_sack()) {
+    return shift_sack(edit game)
+  }
+
+  if needs_sack or not game.nearby().has(person) {
+    return head_for(edit game, game.town.position(person))
+  }
+
+  if needs_ledger { game.show_ledger(person) } else { game.ask(person) }
+}
+
+// Lets time pass if there's too little sugar to fill it.
+fn shift_sack(edit game: Game) {
+  if not game.is_at_shop() { return head_for(edit game, streets.shop_door) }
+  game.shift_sack()
+  if game.journal.last() is some(:refused(_)) { game.wait(1) }
+}
+
+// Carries the sack while it would do more good than the ledger.
+fn soothe(edit game: Game) {
+  calmable = believers(game).filter(person => not is_unmoved(game, person))
+  for_sack = calmable.filter(person => not game.note(person).was_calmed_by_sack)
+  for_ledger = calmable.filter(person => {
+    person.nature != :stubborn and not game.note(person).was_calmed_by_ledger
+  })
+
+  wants_sack = if game.has_sack() {
+    for_sack.size > 0
+  } else {
+    for_sack.size > for_ledger.size and (game.is_at_shop() or for_ledger.is_empty())
+  }
+
+  if wants_sack != game.has_sack() { return shift_sack(edit game) }
+  person = nearest(game, if wants_sack { for_sack } else { for_ledger }) else return game.wait(1)
+  if not wants_sack and game.nearby().has(person) { return game.show_ledger(person) }
+  head_for(edit game, game.town.position(person))
+}
+
+// Whether the original teller has already shrugged off a try at calming them.
+fn is_unmoved(game: Game, person: Person) -> Bool {
+  note = game.note(person)
+  person == game.town.rumor.original_teller and (note.has_seen_ledger or note.has_seen_sack)
+}
+
+fn believers(game: Game) -> List<Person> {
+  Person.all.filter(person => game.town.rumor.believes(person))
+}
+
+fn nearest(game: Game, people: [Person]) -> Person? {
+  people.min_by(person => game.town.position(person).distance(game.at))
+}
+
+fn head_for(edit game: Game, goal: Cell) {
+  if streets.route(game.at, goal).first() is some(step) { game.walk(step) } else { game.wait(1) }
+}
+
+// A person wastes about this share of their turns.
+const human_dithering = 0.4
+
+fn wins_in_50(strategy: Strategy, dithering: F64) -> Int {
+  List
+    .filled_by(50, i => play(i + 1, strategy, dithering).town.ending())
+    .count(end => end == :delivered)
+}
+
+test "doing nothing always loses" { expect wins_in_50(:idle, 0.0) == 0 }
+
+test "brisk, thorough play nearly always wins" { expect wins_in_50(:trace_and_soothe, 0.0) >= 45 }
+
+test "at a person's pace, it usually takes both the retraction and some soothing" {
+  set_time_limit(120s)
+  expect wins_in_50(:trace_and_soothe, human_dithering) >= 30
+  expect wins_in_50(:trace, human_dithering) < 30
+  expect wins_in_50(:soothe, human_dithering) < 25
+}
