@@ -6,12 +6,18 @@ import ./streets { Direction }
 
 pub type Command = walk(Direction) | wait | wait_an_hour | ask | show_ledger | shift_sack
 
+pub type Page = street | closing
+
 pub type App {
+  pub page: Page = :street,
   pub readonly game: Game,
   // The journal's entries from here on are the latest news.
   pub readonly news_start: Size = 0,
   chosen: Person? = none,
 }
+
+// A random town gets a number that's short enough to pass on.
+pub fn random_town() -> Int { 1 + Random.below(9999) }
 
 pub fn App.new(town_number: Int) -> App { App { game: Game.new(town_number) } }
 

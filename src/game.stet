@@ -3,7 +3,7 @@ import ./calendar
 import ./people { Person, population }
 import ./rumor { Belief, Source }
 import ./streets { Cell, Direction, Place, talking_distance }
-import ./town { Town }
+import ./town { Ending, Town }
 
 // What someone says when she asks who told them.
 pub type Answer = knows_nothing | names(Source) | wants_ledger | wants_sack | evades | confesses
@@ -22,6 +22,7 @@ const sack_sight = 3
 pub type Event =
   | week_began
   | day_began(Int)
+  | week_ended(Ending)
   | asked(Person, Belief, Answer)
   | question_frightened(Person)
   | showed_ledger(Person, Belief, Reaction)  // with what they believe afterward
@@ -128,11 +129,14 @@ pub fn Game.shift_sack(edit self) {
   @wait(1)
 }
 
-// Stops early if the day ends.
+// Stops early if the day or the game ends.
 pub fn Game.wait(edit self, ticks: Int) {
+  if @is_over() { return }
+
   today = calendar.day(@town.now)
   for _ in 0..ticks {
     @town.tick()
+    if @town.ending() is some(ending) { return @journal.push(:week_ended(ending)) }
     if calendar.day(@town.now) != today {
       @at = streets.shop_door
       return @journal.push(:day_began(today + 1))

@@ -4,7 +4,7 @@ import io
 import screen_io { ScreenIo }
 import terminal
 import extra/term_ui as ui
-import ./app { App }
+import ./app { App, random_town }
 import ./view
 
 // Trace a rumor of a sugar shortage before it makes itself true.
@@ -13,9 +13,6 @@ data Options {
 }
 
 Options is cli.Cli { town as "--town NUMBER" }
-
-// A random town gets a number that's short enough to pass on.
-const random_towns = 9999
 
 // How long the program has to finish after a signal such as SIGTERM.
 const time_to_stop = 5s
@@ -35,7 +32,7 @@ fn run_on_screen(edit app: App) -> ui.Ending {
 
 fn main() -> u8 {
   options = cli.read<Options>("plenty-of-sugar") catch e { return cli.report(e) }
-  var app = App.new(options.town else (1 + Random.below(random_towns)))
+  var app = App.new(options.town else random_town())
   ending = run_on_screen(edit app) catch e {
     return io.report(1, "plenty-of-sugar: can't use the terminal: {e}")
   }

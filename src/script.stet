@@ -12,6 +12,10 @@ pub fn words(game: Game, event: Event) -> Text {
       "Monday. \"Double again,\" mutters the grocer, eyeing his first customer. \"Somebody has "
         + "said that we're out of sugar. Find out who, before it's true.\""
     :day_began(day) => mornings[day - 1]
+    :week_ended(:delivered) =>
+      "Friday. Hooves on the cobbles! The delivery has come, and the " + "shelves have lasted."
+    :week_ended(:sold_out) =>
+      "The last bag goes over the counter. The shelves are bare, and the " + "rumor is true."
     :asked(person, belief, answer) => says(person, reply(game, person, belief, answer))
     :showed_ledger(person, belief, reaction) =>
       "You open the ledger. " + says(person, verdict(belief, reaction) + offer(game, person))
@@ -34,10 +38,9 @@ const mornings: List<Text> = [
   "Tuesday. Every household has used a bag. You take down the shutters.",
   "Wednesday. The grocer has counted the sugar twice before breakfast.",
   "Thursday. One more day. The grocer has stopped taking it in his tea.",
-  "Friday. Hooves on the cobbles!",
 ]
 
-expect mornings.size == calendar.shopping_days
+expect mornings.size == calendar.shopping_days - 1
 
 table excuse(refusal: Refusal) -> Str {
   :hands_full       => "You can't open the ledger with a sack in your arms. Take it back first."

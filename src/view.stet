@@ -1,8 +1,9 @@
 // What the screen shows, and what each key does.
 import extra/term_ui as ui
 import extra/tui { Frame, Run, Style }
-import ./app { App }
+import ./app { App, random_town }
 import ./calendar
+import ./closing_page
 import ./map_view
 import ./script
 import ./sidebar
@@ -13,6 +14,22 @@ const bold = Style { bold: true }
 
 // This runs again after every key, so the state changes only inside a handler.
 pub fn show(edit app: App) {
+  match app.page {
+    :street => street(edit app)
+    :closing => closing(edit app)
+  }
+
+  if ui.is_pressed(:char('q'), help: "quit") { ui.quit() }
+  ui.key_help()
+}
+
+fn closing(edit app: App) {
+  closing_page.show(app.game)
+  if ui.is_pressed(:char('r'), help: "replay this town") { app = App.new(app.game.number) }
+  if ui.is_pressed(:char('n'), help: "new town") { app = App.new(random_town()) }
+}
+
+fn street(edit app: App) {
   status_bar(app.game.town)
   ui.row(height: :fixed(streets.height), gap: 1, () => {
     ui.canvas(width: :fixed(2 * streets.width), (edit frame) => {
@@ -24,12 +41,11 @@ pub fn show(edit app: App) {
 
   ui.separator()
   ui.canvas((edit frame) => draw_journal(edit frame, app))
-  match app.game.town.ending() {
-    some(:delivered) => ui.label("The delivery has come.")
-    some(:sold_out) => ui.label("The shelves are bare.")
-    none => {}
-  }
+  if not app.game.is_over() { return play_keys(edit app) }
+  if ui.is_pressed(:enter, help: "see the family tree") { app.page = :closing }
+}
 
+fn play_keys(edit app: App) {
   if ui.is_pressed(:up) { app.perform(:walk(:north)) }
   if ui.is_pressed(:down) { app.perform(:walk(:south)) }
   if ui.is_pressed(:left) { app.perform(:walk(:west)) }
@@ -40,8 +56,6 @@ pub fn show(edit app: App) {
   if ui.is_pressed(:char('s'), help: "sack") { app.perform(:shift_sack) }
   if ui.is_pressed(:char(' '), help: "wait") { app.perform(:wait) }
   if ui.is_pressed(:char('z'), help: "an hour") { app.perform(:wait_an_hour) }
-  if ui.is_pressed(:char('q'), help: "quit") { ui.quit() }
-  ui.key_help()
 }
 
 // Shows as much of the journal's end as fits, with older entries dimmed.

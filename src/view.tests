@@ -1,4 +1,5 @@
 // A Session runs the view with no terminal.
+import ./people { Person }
 
 const up = "\x1b[A"
 const down = "\x1b[B"
@@ -26,8 +27,23 @@ test "the status bar accounts for the sugar" {
   expect screen_after(" ").contains("Shelves 74 (12 to spare)   Pantries 2   Used 0")
 }
 
+const idle_week = "z".repeat(40)
+
 test "doing nothing empties the shelves" {
-  expect screen_after("z".repeat(40)).contains("The shelves are bare.")
+  expect screen_after(idle_week).contains("The shelves are bare,")
+}
+
+test "the closing page has the accounts and the family tree, which scrolls" {
+  screen = screen_after(idle_week + "\r")
+  expect screen.contains("Town 3: it made itself true on") and screen.contains("0 on the shelves")
+  expect screen.contains("Ada saw an ant on the shop's step") and screen.contains("Ivy told by Ada")
+  both = screen + screen_after(idle_week + "\r" + down.repeat(20))
+  for person in Person.all { expect both.contains(person.title) }
+}
+
+test "a finished game can be replayed, or followed by another" {
+  expect screen_after(idle_week + "\rr") == screen_after("")
+  expect screen_after(idle_week + "\rn").contains("Monday 8:00")
 }
 
 test "the first customer gives a lead, once he has seen the ledger" {

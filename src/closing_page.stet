@@ -1,0 +1,63 @@
+// The page at the end of a game: how it went, and the family trees.
+import extra/term_ui as ui
+import extra/tui { Run, Style }
+import ./calendar
+import ./family_tree { Row }
+import ./game { Game }
+import ./map_view
+import ./people { Person }
+import ./stories
+import ./sugar
+
+const bold = Style { bold: true }
+
+pub fn show(game: Game) {
+  rumor = game.town.rumor
+  story = stories.of_town(game.number)
+  retellings = Person.all.map(person => rumor.retellings(person)).max() else panic("no people")
+  ui.label("Town {game.number}: {headline(game)}", style: bold)
+  ui.separator()
+  ui.scroll("closing", () => {
+    ui.text(accounts(game))
+    ui.text("It began as \"{story.version(0)}\", and grew to \"{story.version(retellings)}\".")
+    tree(game, "The rumor's family tree", family_tree.of_rumor(rumor, story))
+    if rumor.is_retracted() {
+      tree(game, "The retraction's family tree", family_tree.of_retraction(rumor))
+    }
+
+    untouched = Person.all.filter(person => rumor.first_hearing(person) is none)
+    if not untouched.is_empty() {
+      ui.label("")
+      ui.text("Never believed it: {untouched.map(person => person.title).join(", ")}")
+    }
+  })
+}
+
+fn headline(game: Game) -> Text {
+  town = game.town
+  if town.ending() == :sold_out {
+    return "it made itself true on {calendar.day_name(town.now)} at {calendar.clock(town.now)}."
+  }
+
+  if town.sugar.in_pantries() == 0 { return "plenty of sugar, and not a bag hoarded!" }
+  if town.sugar.shelves <= 3 { "the shelves lasted, by a spoonful." } else { "plenty of sugar!" }
+}
+
+fn accounts(game: Game) -> Text {
+  bags = game.town.sugar
+  "Of {sugar.opening_stock} bags: {bags.shelves} on the shelves, {bags.in_pantries()} in pantries "
+    + "and {bags.used} used."
+}
+
+// Each name has the color of what that person believed at the end.
+fn tree(game: Game, title: Str, rows: [Row]) {
+  ui.label("")
+  ui.label(title, style: bold)
+  for row in rows {
+    ui.styled_text([
+      Run { text: row.branches, style: Style { dim: true } },
+      Run { text: row.who.title, style: map_view.belief_style(game.town.rumor.belief(row.who)) },
+      Run { text: " {row.source}" },
+    ])
+  }
+}
