@@ -6,7 +6,7 @@ import ./streets { Direction }
 
 pub type Command = walk(Direction) | wait | wait_an_hour | ask | show_ledger | shift_sack
 
-pub type Page = street | closing
+pub type Page = help | street | notebook | giving_up | closing
 
 pub type App {
   pub page: Page = :street,

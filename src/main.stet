@@ -33,6 +33,7 @@ fn run_on_screen(edit app: App) -> ui.Ending {
 fn main() -> u8 {
   options = cli.read<Options>("plenty-of-sugar") catch e { return cli.report(e) }
   var app = App.new(options.town else random_town())
+  app.page = :help
   ending = run_on_screen(edit app) catch e {
     return io.report(1, "plenty-of-sugar: can't use the terminal: {e}")
   }

@@ -28,11 +28,12 @@ pub table chat_mark(topic: Topic) -> (Str, Style) {
   :retraction => ("ok", Style { color: :green })
 }
 
+pub const player_style = Style { bold: true, reverse: true }
 pub const lead_style = Style { color: :black, background: :white }
 pub const basket_style = Style { color: :magenta }
 
 // Believers are in capitals, so that they stand out without color.
-fn initials(person: Person, belief: Belief) -> Text {
+pub fn initials(person: Person, belief: Belief) -> Text {
   letters = person.title.first_bytes(2)
   if belief.is_afraid { letters.upper_ascii() } else { letters }
 }

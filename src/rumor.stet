@@ -4,12 +4,12 @@ import ./calendar { Time }
 import ./friendships { Friendships }
 import ./people { Person, population }
 
-pub table Belief | is_afraid: Bool {
-  unaware        | false
-  worried        | true
-  frantic        | true
-  reassured      | false  // but can be frightened again
-  set_right      | false  // by the retraction, for good
+pub table Belief | label: Str  | is_afraid: Bool {
+  unaware        | "unaware"   | false
+  worried        | "worried"   | true
+  frantic        | "frantic"   | true
+  reassured      | "reassured" | false  // but can be frightened again
+  set_right      | "set right" | false  // by the retraction, for good
 }
 
 // What can frighten someone without another townsperson's help.

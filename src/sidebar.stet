@@ -27,7 +27,7 @@ fn company(app: App) {
 
 fn person_line(game: Game, marker: Str, person: Person) {
   belief = game.town.rumor.belief(person)
-  text = "{marker}{person.title.pad_end(7)}{belief.name.replace("_", " ")}"
+  text = "{marker}{person.title.pad_end(7)}{belief.label}"
   bags = game.town.basket(person)
   basket = if bags == 0 { "" } else { " {bags.with_noun("bag", "bags")}" }
   ui.styled_text(

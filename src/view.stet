@@ -4,7 +4,9 @@ import extra/tui { Frame, Run, Style }
 import ./app { App, random_town }
 import ./calendar
 import ./closing_page
+import ./help_page
 import ./map_view
+import ./notebook_page
 import ./script
 import ./sidebar
 import ./streets
@@ -12,16 +14,61 @@ import ./town { Town }
 
 const bold = Style { bold: true }
 
+const min_columns = 80
+const min_rows = 24
+
 // This runs again after every key, so the state changes only inside a handler.
 pub fn show(edit app: App) {
+  ui.with_size((columns, rows) => {
+    if columns < min_columns or rows < min_rows { too_small() } else { page(edit app) }
+    ui.key_help()
+  })
+}
+
+// The game is paused, so that no turn is played blind.
+fn too_small() {
+  ui.text("Please enlarge the window to {min_columns} by {min_rows}.")
+  if ui.is_pressed(:char('q'), help: "quit") { ui.quit() }
+}
+
+fn page(edit app: App) {
   match app.page {
-    :street => street(edit app)
+    :help => {
+      help_page.show()
+      if ui.is_pressed(:enter, help: "play") or is_leaving(:char('?')) { app.page = :street }
+    }
+    :notebook => {
+      notebook_page.show(app.game)
+      if ui.is_pressed(:enter, help: "back") or is_leaving(:char('n')) { app.page = :street }
+    }
+    :giving_up => {
+      street(app)
+      if ui.is_pressed(:char('y'), help: "yes, give up this game") { ui.quit() }
+      if ui.is_pressed(:char('n'), help: "no, play on") or ui.is_pressed(:escape) {
+        app.page = :street
+      }
+
+      return
+    }
+    :street => {
+      street(app)
+      if not app.game.is_over() {
+        play_keys(edit app)
+      } else if ui.is_pressed(:enter, help: "see the family tree") {
+        app.page = :closing
+      }
+    }
     :closing => closing(edit app)
   }
 
-  if ui.is_pressed(:char('q'), help: "quit") { ui.quit() }
-  ui.key_help()
+  // Q is next to A, so a slip of the finger mustn't end a game that's under way.
+  if ui.is_pressed(:char('q'), help: "quit") {
+    if app.game.town.now == 0 or app.game.is_over() { ui.quit() } else { app.page = :giving_up }
+  }
 }
+
+// Escape closes a page, and so does the key that opened it.
+fn is_leaving(opening_key: tui.Key) -> Bool { ui.is_pressed(:escape) or ui.is_pressed(opening_key) }
 
 fn closing(edit app: App) {
   closing_page.show(app.game)
@@ -29,7 +76,7 @@ fn closing(edit app: App) {
   if ui.is_pressed(:char('n'), help: "new town") { app = App.new(random_town()) }
 }
 
-fn street(edit app: App) {
+fn street(app: App) {
   status_bar(app.game.town)
   ui.row(height: :fixed(streets.height), gap: 1, () => {
     ui.canvas(width: :fixed(2 * streets.width), (edit frame) => {
@@ -41,8 +88,6 @@ fn street(edit app: App) {
 
   ui.separator()
   ui.canvas((edit frame) => draw_journal(edit frame, app))
-  if not app.game.is_over() { return play_keys(edit app) }
-  if ui.is_pressed(:enter, help: "see the family tree") { app.page = :closing }
 }
 
 fn play_keys(edit app: App) {
@@ -56,6 +101,8 @@ fn play_keys(edit app: App) {
   if ui.is_pressed(:char('s'), help: "sack") { app.perform(:shift_sack) }
   if ui.is_pressed(:char(' '), help: "wait") { app.perform(:wait) }
   if ui.is_pressed(:char('z'), help: "an hour") { app.perform(:wait_an_hour) }
+  if ui.is_pressed(:char('n'), help: "notebook") { app.page = :notebook }
+  if ui.is_pressed(:char('?'), help: "help") { app.page = :help }
 }
 
 // Shows as much of the journal's end as fits, with older entries dimmed.

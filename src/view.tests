@@ -1,4 +1,5 @@
 // A Session runs the view with no terminal.
+import ./app { Page }
 import ./people { Person }
 
 const up = "\x1b[A"
@@ -60,4 +61,34 @@ test "there's nobody to ask in an empty street" {
 
 test "the sack shows on the map and in the status bar" {
   expect screen_after("s").contains("@S") and screen_after("s").contains("Shelves 68+6 in sack")
+}
+
+test "the help and the notebook fit the screen, and reading them takes no time" {
+  expect screen_after("?").contains("ok the retraction") and not screen_after("?").contains("…")
+  expect screen_after("alan").contains("Percy reassured discreet Ned            ledger      ")
+  expect screen_after("?a\rnl n") == screen_after("")
+}
+
+fn has_quit_after(keys: Str) -> Bool {
+  var app = App.new(3), session = ui.Session.new((80, 24))
+  session.send_keys(keys)
+  _ = session.render((edit provider) => with ui.View = edit provider { show(edit app) })
+  session.has_quit()
+}
+
+test "quitting asks first, but only if a game is under way" {
+  expect has_quit_after("q") and has_quit_after(idle_week + "q") and has_quit_after(" qy")
+  expect not has_quit_after(" qq") and screen_after(" qn") == screen_after(" ")
+}
+
+test "a window of any size is drawn, and a small one pauses the game" (
+  columns: u8,
+  rows: u8,
+  shown: Page,
+) {
+  var app = App.new(3), session = ui.Session.new((Int(columns), Int(rows)))
+  app.page = shown
+  session.send_keys(" ")
+  _ = session.render((edit provider) => with ui.View = edit provider { show(edit app) })
+  expect (app.game.town.now == 1) == (shown == :street and columns >= 80 and rows >= 24)
 }

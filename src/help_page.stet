@@ -1,0 +1,64 @@
+// The first page, which explains the game.
+import extra/term_ui as ui
+import extra/tui { Run, Style }
+import ./map_view
+import ./rumor { Belief }
+import ./town { Topic }
+
+const bold = Style { bold: true }
+
+const keys: List<(Text, Text)> = [
+  ("arrows", "Walk. The town moves only when you do, five minutes to a step."),
+  ("a", "Ask who told them. Don't put ideas into nervous heads."),
+  ("l", "Show the stockroom ledger. It calms a person once, and the discreet"),
+  ("", "won't talk without it."),
+  ("s", "Fetch or return a full sack, at the shop. Walking the streets with it"),
+  ("", "calms each onlooker once, and the stubborn won't talk without it."),
+  ("Tab", "Turn to someone else within reach."),
+  ("Space z", "Wait five minutes, or an hour."),
+]
+
+pub fn show() {
+  ui.label("PLENTY OF SUGAR", style: bold, align: :center)
+  ui.separator()
+  ui.text(
+    "Somebody has said that sugar is running out. It isn't, unless people keep buying double. You "
+      + "are the grocer's assistant, and the shelves must last until Friday. Follow the rumor from "
+      + "teller to teller, get whoever began it to own up, and show them the ledger. Their "
+      + "retraction will go from friend to friend, and it's the only calm that lasts."
+  )
+  ui.label("")
+  for (key, meaning) in keys {
+    ui.styled_text([Run { text: key.pad_end(9), style: bold }, Run { text: meaning }])
+  }
+
+  ui.label("")
+  legend()
+  ui.spacer()
+}
+
+fn legend() {
+  ui.styled_text(Belief.all.flat_map(belief => {
+    sample(map_view.initials(:ada, belief), map_view.belief_style(belief), belief.label)
+  }))
+
+  ui.styled_text(
+    sample("@ ", map_view.player_style, "you")
+      + sample("??", map_view.lead_style, "a lead")
+      + sample("2", map_view.basket_style, "bags in a basket")
+  )
+  ui.styled_text(
+    chat_sample(:small_talk, "small talk")
+      + chat_sample(:rumor, "the rumor")
+      + chat_sample(:retraction, "the retraction")
+  )
+}
+
+fn chat_sample(topic: Topic, meaning: Str) -> List<Run> {
+  (mark, style) = map_view.chat_mark(topic)
+  sample(mark, style, meaning)
+}
+
+fn sample(mark: Str, style: Style, meaning: Str) -> List<Run> {
+  [Run { text: mark, style }, Run { text: " {meaning}   " }]
+}
