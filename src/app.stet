@@ -4,7 +4,7 @@ import ./game { Game }
 import ./people { Person }
 import ./streets { Direction }
 
-pub type Command = walk(Direction) | wait | wait_an_hour | ask | show_ledger | shift_sack
+pub type Command = walk(Direction) | wait | wait_long | ask | show_ledger | shift_sack
 
 pub type Page = help | street | notebook | giving_up | closing
 
@@ -45,7 +45,8 @@ pub fn App.perform(edit self, command: Command) {
     :walk(direction) => @game.walk(direction)
     :shift_sack => @game.shift_sack()
     :wait => @game.wait(1)
-    :wait_an_hour => @game.wait(calendar.ticks_per_hour)
+    :wait_long if @game.is_quiet() => while @game.is_quiet() { @game.wait(1) }
+    :wait_long => @game.wait(calendar.ticks_per_hour)
     :ask => if @chosen is some(person) { @game.ask(person) }
     :show_ledger => if @chosen is some(person) { @game.show_ledger(person) }
   }

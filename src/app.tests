@@ -1,3 +1,5 @@
+import ./players
+
 test "Tab goes around everyone within reach, and the conversation stays with the one chosen" {
   var app = App.new(1)
   while app.game.nearby().size < 2 and not app.game.is_over() { app.perform(:wait) }
@@ -12,4 +14,17 @@ test "Tab goes around everyone within reach, and the conversation stays with the
   chosen = app.partner() else panic("somebody is near")
   app.perform(:ask)
   expect app.game.note(chosen).answer is not none and app.partner() == chosen
+}
+
+test "a long wait is an hour, until nobody believes, and then it runs to Friday" {
+  var app = App.new(3)
+  app.perform(:wait_long)
+  expect app.game.town.now == 12
+  while not app.game.is_quiet() and not app.game.is_over() {
+    players.take_turn(edit app.game, :trace_and_soothe)
+  }
+
+  expect calendar.day(app.game.town.now) < 3
+  app.perform(:wait_long)
+  expect app.game.town.ending() == :delivered
 }

@@ -3,7 +3,7 @@ import ./calendar
 import ./people { Person, population }
 import ./rumor { Belief, Source }
 import ./streets { Cell, Direction, Place, talking_distance }
-import ./town { Ending, Town }
+import ./town { Chat, Ending, Town }
 
 // What someone says when she asks who told them.
 pub type Answer = knows_nothing | names(Source) | wants_ledger | wants_sack | evades | confesses
@@ -18,6 +18,9 @@ const ledger_ticks = 3
 const sack_step_ticks = 2
 const sack_sight = 3
 
+// How far off she can overhear a chat.
+const earshot = 3
+
 // Something that she did or noticed, which the script puts into words.
 pub type Event =
   | week_began
@@ -26,6 +29,8 @@ pub type Event =
   | asked(Person, Belief, Answer)
   | question_frightened(Person)
   | showed_ledger(Person, Belief, Reaction)  // with what they believe afterward
+  | will_talk(Person)
+  | overheard(Chat)
   | took_sack
   | returned_sack
   | saw_sack(Person, Belief)  // with what they believe afterward
@@ -53,6 +58,9 @@ pub type Game {
 pub fn Game.new(number: Int) -> Game { Game { number, town: Town.new(number) } }
 
 pub fn Game.is_over(self) -> Bool { @town.ending() is not none }
+
+// Whether there's nothing left for her to do, unless somebody takes fright again.
+pub fn Game.is_quiet(self) -> Bool { not @is_over() and @town.rumor.believer_count() == 0 }
 
 pub fn Game.note(self, person: Person) -> Note { @notes[Int(person)] }
 
@@ -99,6 +107,11 @@ pub fn Game.walk(edit self, direction: Direction) {
 fn Game.parade_sack(edit self) {
   if @is_at_shop() { return }
   for person in @town.people_near(@at, sack_sight) {
+    if @note(person).answer == :wants_sack and not @note(person).has_seen_sack {
+      @journal.push(:will_talk(person))
+      @town.hold(person, sack_sight * sack_step_ticks)
+    }
+
     @notes[Int(person)].has_seen_sack = true
     if @note(person).was_calmed_by_sack or not @can_be_calmed(person) { continue }
     @town.calm(person)
@@ -130,7 +143,9 @@ pub fn Game.shift_sack(edit self) {
 }
 
 // Stops early if the day or the game ends.
-pub fn Game.wait(edit self, ticks: Int) {
+pub fn Game.wait(edit self, ticks: Int) { @pass_time(ticks, is_listening: true) }
+
+fn Game.pass_time(edit self, ticks: Int, is_listening: Bool) {
   if @is_over() { return }
 
   today = calendar.day(@town.now)
@@ -140,6 +155,17 @@ pub fn Game.wait(edit self, ticks: Int) {
     if calendar.day(@town.now) != today {
       @at = streets.shop_door
       return @journal.push(:day_began(today + 1))
+    }
+
+    if is_listening { @overhear() }
+  }
+}
+
+fn Game.overhear(edit self) {
+  for chat in @town.ongoing_chats() {
+    is_near = @town.position(chat.speaker).distance(@at) <= earshot
+    if is_near and chat.began == @town.now and chat.topic != :small_talk {
+      @journal.push(:overheard(chat))
     }
   }
 }
@@ -165,7 +191,6 @@ pub fn Game.show_ledger(edit self, person: Person) {
   if @has_sack() { return @journal.push(:refused(:hands_full)) }
 
   reaction = @reaction_to_ledger(person)
-  @notes[Int(person)].has_seen_ledger = true
   match reaction {
     :retracts => @town.retract()
     :calmed => {
@@ -177,6 +202,11 @@ pub fn Game.show_ledger(edit self, person: Person) {
   }
 
   @journal.push(:showed_ledger(person, @town.rumor.belief(person), reaction))
+  if @note(person).answer == :wants_ledger and not @note(person).has_seen_ledger {
+    @journal.push(:will_talk(person))
+  }
+
+  @notes[Int(person)].has_seen_ledger = true
   @talk_with(person, ledger_ticks)
 }
 
@@ -195,7 +225,7 @@ fn Game.can_talk_to(self, person: Person) -> Bool { not @is_over() and @nearby()
 fn Game.talk_with(edit self, person: Person, ticks: Int) {
   // They linger for a tick afterward, in case she has something to add.
   @town.hold(person, ticks + 1)
-  @wait(ticks)
+  @pass_time(ticks, is_listening: false)
 }
 
 // People give their first source and not their latest, which could lead in a circle.

@@ -79,7 +79,7 @@ test "someone discreet names nobody until they've seen the ledger" {
   game.ask(:edgar)
   expect game.note(:edgar).answer == :wants_ledger and game.leads() == [:edgar]
   game.show_ledger(:edgar)
-  expect game.town.now == 4
+  expect game.town.now == 4 and game.journal.last() == :will_talk(:edgar)
   game.ask(:edgar)
   expect game.note(:edgar).answer == :names(:told_by(:olive)) and game.leads() == [:olive]
 }
@@ -131,6 +131,7 @@ test "someone stubborn names nobody until they've seen the sack" {
   game.ask(:gus)
   expect game.note(:gus).answer == :wants_sack and game.leads() == [:gus]
   game.show_sack(:gus)
+  expect game.journal.count(event => event == :will_talk(:gus)) == 1
   expect game.answer_of(:gus) is some(:names(_))
 }
 
@@ -184,4 +185,21 @@ test "the sack goes back overnight, and can't be used to hide the last bags" {
   }
 
   expect game.town.ending() == :sold_out and game.town.sugar.for_sale() == 0
+}
+
+test "she overhears the rumor being told close by, once for each chat" {
+  var game = Game.new(1), count = 0
+  while not game.is_over() {
+    known = game.journal.size
+    game.meet(:jonah)
+    game.wait(1)
+    for event in game.journal[known..] {
+      :overheard(chat) = event else continue
+      expect chat.topic == :rumor and game.town.position(chat.speaker).distance(game.at) <= 3
+      expect game.journal.count(other => other == event) == 1
+      count += 1
+    }
+  }
+
+  expect count > 0
 }

@@ -15,18 +15,20 @@ pub type Strategy =
 pub fn play(number: Int, strategy: Strategy, dithering: F64 = 0.0) -> Game {
   var game = Game.new(number), rng = random.new(number)
   while not game.is_over() {
-    if rng.chance(dithering) {
-      game.wait(1)
-    } else if strategy is :trace | :trace_and_soothe and not game.town.rumor.is_retracted() {
-      follow_trail(edit game)
-    } else if strategy is :soothe | :trace_and_soothe {
-      soothe(edit game)
-    } else {
-      game.wait(1)
-    }
+    take_turn(edit game, if rng.chance(dithering) { :idle } else { strategy })
   }
 
   game
+}
+
+pub fn take_turn(edit game: Game, strategy: Strategy) {
+  if strategy is :trace | :trace_and_soothe and not game.town.rumor.is_retracted() {
+    follow_trail(edit game)
+  } else if strategy is :soothe | :trace_and_soothe {
+    soothe(edit game)
+  } else {
+    game.wait(1)
+  }
 }
 
 fn follow_trail(edit game: Game) {

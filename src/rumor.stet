@@ -85,6 +85,8 @@ pub fn Rumor.belief(self, person: Person) -> Belief { @beliefs[Int(person)] }
 
 pub fn Rumor.believes(self, person: Person) -> Bool { @belief(person).is_afraid }
 
+pub fn Rumor.believer_count(self) -> Int { Person.all.count(person => @believes(person)) }
+
 // How this person first came to believe the rumor, if they ever have.
 pub fn Rumor.first_hearing(self, person: Person) -> Hearing? {
   @hearings.first_where(hearing => hearing.who == person)

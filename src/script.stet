@@ -5,6 +5,7 @@ import ./people { Person }
 import ./rumor { Belief, Source }
 import ./stories
 import ./sugar
+import ./town { Chat }
 
 pub fn words(game: Game, event: Event) -> Text {
   match event {
@@ -14,11 +15,15 @@ pub fn words(game: Game, event: Event) -> Text {
     :day_began(day) => mornings[day - 1]
     :week_ended(:delivered) =>
       "Friday. Hooves on the cobbles! The delivery has come, and the " + "shelves have lasted."
+    :week_ended(:sold_out) if game.has_sack() => "The shelves are bare, and the last of the sugar "
+      + "is on your shoulder. By the time you're back, the whole town knows."
     :week_ended(:sold_out) =>
       "The last bag goes over the counter. The shelves are bare, and the " + "rumor is true."
     :asked(person, belief, answer) => says(person, reply(game, person, belief, answer))
     :showed_ledger(person, belief, reaction) =>
-      "You open the ledger. " + says(person, verdict(belief, reaction) + offer(game, person))
+      "You open the ledger. " + says(person, verdict(belief, reaction))
+    :will_talk(person) => "{person.title} is ready to name names, if you ask again."
+    :overheard(chat) => "{chat.speaker.title}, to {chat.listener.title}: \"{gossip(game, chat)}\""
     :took_sack => "You heave {sugar.sack_size} bags off the shelves and onto your shoulder, in a "
       + "sack marked SUGAR. Now to be seen with it, away from the shop."
     :returned_sack => "You put the sack's sugar back on the shelves."
@@ -79,9 +84,13 @@ table verdict(belief: Belief, reaction: Reaction) -> Str {
   _        | :not_again  => "You've shown me that once, and I'm still not easy."
 }
 
-// Reminds her to ask again.
-fn offer(game: Game, person: Person) -> Str {
-  if game.note(person).answer == :wants_ledger { " Now, what did you want to ask?" } else { "" }
+fn gossip(game: Game, chat: Chat) -> Text {
+  match chat.topic {
+    :rumor => "Don't spread it about, but {version(game, chat.speaker)}."
+    :retraction if chat.speaker == game.town.rumor.original_teller => "I was wrong about the sugar."
+    :retraction => "{game.town.rumor.original_teller.title} has taken it all back!"
+    :small_talk => "Nice day for it."
+  }
 }
 
 fn version(game: Game, person: Person) -> Text {

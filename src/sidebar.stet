@@ -37,7 +37,12 @@ fn person_line(game: Game, marker: Str, person: Person) {
 }
 
 fn leads(game: Game) {
-  ui.label("Leads", style: heading)
+  ui.label("{game.town.rumor.believer_count()} of {people.population} believe it", style: heading)
+  if game.is_over() { return }
+  if game.town.bags_to_spare() <= 0 {
+    return ui.text("There's no longer enough to go around. The rumor is coming true.")
+  }
+
   if game.leads().is_empty() { return ui.text(advice(game)) }
   for person in game.leads().first_items(listed) {
     ui.label("? {person.title}{reason(game, person)}")
@@ -46,14 +51,10 @@ fn leads(game: Game) {
 
 fn advice(game: Game) -> Text {
   rumor = game.town.rumor
+  if game.is_quiet() { return "All is calm. Press z to wait for Friday." }
   if not rumor.is_retracted() { return "Ask someone in CAPITALS who told them." }
-  believers = Person.all.count(person => rumor.believes(person))
-  "{rumor.original_teller.title} took it back. "
-    + if believers == 0 {
-      "Nobody believes it now. Wait for Friday."
-    } else {
-      "Word has to reach {believers} more. Calm them before they shop."
-    }
+  "{rumor.original_teller.title} has taken it back, but word travels slowly. Calm the rest before "
+    + "they shop."
 }
 
 fn reason(game: Game, lead: Person) -> Text {

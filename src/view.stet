@@ -100,7 +100,8 @@ fn play_keys(edit app: App) {
   if ui.is_pressed(:char('l'), help: "ledger") { app.perform(:show_ledger) }
   if ui.is_pressed(:char('s'), help: "sack") { app.perform(:shift_sack) }
   if ui.is_pressed(:char(' '), help: "wait") { app.perform(:wait) }
-  if ui.is_pressed(:char('z'), help: "an hour") { app.perform(:wait_an_hour) }
+  long_wait = if app.game.is_quiet() { "to Friday" } else { "an hour" }
+  if ui.is_pressed(:char('z'), help: long_wait) { app.perform(:wait_long) }
   if ui.is_pressed(:char('n'), help: "notebook") { app.page = :notebook }
   if ui.is_pressed(:char('?'), help: "help") { app.page = :help }
 }

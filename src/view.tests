@@ -92,3 +92,15 @@ test "a window of any size is drawn, and a small one pauses the game" (
   _ = session.render((edit provider) => with ui.View = edit provider { show(edit app) })
   expect (app.game.town.now == 1) == (shown == :street and columns >= 80 and rows >= 24)
 }
+
+test "the sidebar counts the believers, and says when it's too late" {
+  expect screen_after("").contains("6 of 16 believe it")
+  var keys = ""
+  while not screen_after(keys).contains(" short)") {
+    screen = screen_after(keys)
+    expect screen.contains("There's no longer enough") == screen.contains("(none to spare)")
+    keys.add("z")
+  }
+
+  expect screen_after(keys).contains("There's no longer enough")
+}
