@@ -19,7 +19,9 @@ pub type App {
 // A random town gets a number that's short enough to pass on.
 pub fn random_town() -> Int { 1 + Random.below(9999) }
 
-pub fn App.new(town_number: Int) -> App { App { game: Game.new(town_number) } }
+pub fn App.new(town_number: Int) -> App { App.showing(Game.new(town_number)) }
+
+pub fn App.showing(take game: Game) -> App { App { game } }
 
 // Who she would talk to: the one that she chose, or else a lead, or else whoever is nearest.
 pub fn App.partner(self) -> Person? {

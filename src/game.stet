@@ -233,7 +233,7 @@ fn Game.answer_from(self, person: Person) -> Answer {
   // Nobody lies.
   claim if result is :names(source) { @town.rumor.first_hearing(person)?.source == source }
   claim if result is :confesses { person == @town.rumor.original_teller }
-  claim if result is :knows_nothing { not @town.rumor.believes(person) }
+  claim if result is :knows_nothing { @town.rumor.first_hearing(person) is none }
 
   // Nobody can stall her for good.
   claim if result is :wants_ledger { not @note(person).has_seen_ledger }

@@ -2,6 +2,7 @@
 import sockets { FakeSignals }
 import system { FakeEnv, FakeLog, FakeStdin, FakeStdout }
 import unix { FakeTerminal }
+import extra/tui
 
 with Env = FakeEnv.new(),
   Log = FakeLog.new(),
@@ -36,4 +37,26 @@ test "the terminal is put back after SIGTERM" {
 test "it says so if there's no terminal" {
   Terminal.attached = false
   expect main() == 1 and Log.lines.any(line => line.contains("can't use the terminal"))
+}
+
+// Only changed cells are sent, so this replays the output up to where it leaves the full screen.
+fn last_screen() -> Text {
+  (drawn, _) = Stdout.out.cut_bytes("\x1b[?1049l")
+  var pane = tui.Pane.new(80, 24, 0)
+  _ = pane.push(drawn)
+  pane.frame(0).text()
+}
+
+test "--town chooses the town, and takes any whole number" {
+  run_as_written()
+  number = each(9, -1, Int.max_value(), Int.min_value())
+  Env.arguments = ["--town={number}"]
+  Stdin.after(1s, "\rn")
+  Stdin.after(2s, "q")
+  expect main() == 0 and last_screen().contains("Notebook for town {number}")
+}
+
+test "a town that isn't a number is refused" {
+  Env.arguments = ["--town", "Bath"]
+  expect main() == 2
 }

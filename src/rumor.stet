@@ -54,6 +54,10 @@ pub type Rumor {
       any j in 0..i { @hearings[j].who == giver }
     }
   }
+  // Only the original teller thought of it alone.
+  claim every hearing in @hearings {
+    hearing.source != :misreading or hearing.who == @original_teller
+  }
   // It's told only between friends.
   claim every hearing in @hearings {
     if hearing.source is :told_by(teller) { @friendships.joins(teller, hearing.who) }
@@ -89,6 +93,9 @@ pub fn Rumor.believer_count(self) -> Int { Person.all.count(person => @believes(
 
 // How this person first came to believe the rumor, if they ever have.
 pub fn Rumor.first_hearing(self, person: Person) -> Hearing? {
+  claim (result is none) == every hearing in @hearings { hearing.who != person }
+  claim if result is some(first) { first.who == person and @hearings.has(first) }
+
   @hearings.first_where(hearing => hearing.who == person)
 }
 
@@ -118,6 +125,9 @@ pub fn Rumor.can_reach(self, who: Person, source: Source) -> Bool {
 pub fn Rumor.frighten(edit self, who: Person, source: Source, now: Time) {
   claim every other: Person { other == who or @belief(other) == (old self).belief(other) }
   claim if (old self).can_reach(who, source) { @believes(who) } else { self == old self }
+
+  // Nobody catches it by word of mouth from someone who doesn't believe it.
+  claim if source is :told_by(teller) and not (old self).believes(teller) { self == old self }
 
   // A new believer is recorded with the source that convinced them, and nothing else is.
   claim @hearings

@@ -1,6 +1,8 @@
 // A Session runs the view with no terminal.
 import ./app { Page }
+import ./game { Game }
 import ./people { Person }
+import ./players
 
 const up = "\x1b[A"
 const down = "\x1b[B"
@@ -103,4 +105,31 @@ test "the sidebar counts the believers, and says when it's too late" {
   }
 
   expect screen_after(keys).contains("There's no longer enough")
+}
+
+test "any keys can be pressed on any page, and nothing is cut off" (
+  number: Int,
+  choices: List<u8>,
+) {
+  set_time_limit(120s)
+  var app = App.new(number), session = ui.Session.new((80, 24))
+  _ = session.render((edit provider) => with ui.View = edit provider { show(edit app) })
+  for choice in choices {
+    events = session.active_events()
+    session.send_event(events[choice % events.size])
+    frame = session.render((edit provider) => with ui.View = edit provider { show(edit app) })
+    expect not frame.text().contains("…")
+  }
+}
+
+test "every screen of a well played game fits, with the latest news in full" {
+  var game = Game.new(each(1..=4)), session = ui.Session.new((80, 24))
+  while not game.is_over() {
+    players.take_turn(edit game, :trace_and_soothe)
+    var app = App.showing(game)
+    frame = session.render((edit provider) => with ui.View = edit provider { show(edit app) })
+    expect not frame.text().contains("…")
+    latest = script.words(app.game, app.game.journal.last() else panic("it's never empty"))
+    expect frame.text().replace("\n", " ").contains(latest)
+  }
 }

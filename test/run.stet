@@ -1,6 +1,5 @@
 // Types into the built program, PROGRAM, on a terminal of its own, and checks what it draws.
-//
-// Keep this to starting, a key or two and quitting. Test whole screens with a ui.Session.
+// It takes a step, and then waits out the week, as far as the family tree.
 import exec
 import net
 import settings
@@ -25,7 +24,6 @@ fn main() {
     input_permit: exec.any_input(),
   }
 
-  // To pass arguments, write "{program} ARG" in place of `program`.
   :started(child) = exec.start(program, options) else panic("it didn't start")
   terminal = Exec.stream(child, :input) else panic("it has no terminal")
   var screen = tui.Pane.new(80, 24, 0)
@@ -34,7 +32,11 @@ fn main() {
   wait_for(terminal, edit screen, "Monday 8:00")
   terminal.add("\x1b[B".bytes)
   wait_for(terminal, edit screen, "Monday 8:05")
-  terminal.add("qy".bytes)
+  terminal.add("z".repeat(40).bytes)
+  wait_for(terminal, edit screen, "see the family tree")
+  terminal.add("\r".bytes)
+  wait_for(terminal, edit screen, "The rumor's family tree")
+  terminal.add("q".bytes)
 
   // Read to the end, since it can't end while the terminal's buffer is full.
   while tasks.limit_waits(10s, () => terminal.next()) is not none {}
