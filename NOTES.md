@@ -12,3 +12,18 @@
 5. A retraction starts only with the original teller, and passes only from friend to friend, as the rumor does.
 6. Nobody lies to me about who told them, so the trail can always be followed to the original teller.
 7. I win exactly when the shelves last until Friday, and they would if nobody believed the rumor.
+
+## Other rules that a player would notice
+- Days run from 8:00 to 18:00, Monday to Thursday. A step or a question takes 5 minutes, a step with the sack 10, and the ledger 15. She starts each day at the shop, with the sack put back.
+- The shop starts with 76 bags. Each of the 16 households shops once a day and uses one bag a night.
+- A calm shopper buys one bag if their pantry is empty, a worried one always buys two, and a frantic one four.
+- The game is lost the moment that nothing is for sale, even if the sack's six bags are still on her shoulder. She can't fill the sack if that would take the last bags.
+- "To spare" is what would be left on Friday if everyone were calm from now on. Once there's none, the ledger frightens people, and the original teller won't retract.
+- The week starts with six believers in one chain of friends, the last of whom is at the counter.
+- A friend's word, a basket of two or more bags, or shelves with under eight bags for each day left may each make a calm person worried, or a worried one frantic. The nervous frighten most easily, and the chatty chat most.
+- Asking a nervous person who hasn't heard the rumor gives it to them, and the family tree says so.
+- The ledger and the sack each take one step of fear away, once per person. The ledger doesn't calm the stubborn, and neither calms the original teller. Someone who was calmed can be frightened again.
+- The sack is seen within three steps, but only while she walks, and not on the paving outside the shop. She can't show the ledger while she carries it.
+- She can talk within two steps and overhear within three. Everyone's mood shows on the map, but their sources don't.
+- The original teller and the chatty seek out friends to pass the retraction on. Others mention it when they meet one.
+- Quitting a game that's under way asks first. Games aren't saved.
