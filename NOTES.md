@@ -15,7 +15,7 @@
 
 ## Other rules that a player would notice
 - Days run from 8:00 to 18:00, Monday to Thursday. A step or a question takes 5 minutes, a step with the sack 10, and the ledger 15. She starts each day at the shop, with the sack put back.
-- The shop starts with 76 bags. Each of the 16 households shops once a day and uses one bag a night.
+- The shop starts with 76 bags. Each of the 16 households shops once a day and uses one bag a night. Someone who would otherwise miss closing time walks on to the shop, even in the middle of a conversation.
 - A calm shopper buys one bag if their pantry is empty, a worried one always buys two, and a frantic one four.
 - The game is lost the moment that nothing is for sale, even if the sack's six bags are still on her shoulder. She can't fill the sack if that would take the last bags.
 - "To spare" is what would be left on Friday if everyone were calm from now on. Once there's none, the ledger frightens people, and the original teller won't retract.

@@ -26,6 +26,18 @@ pub type Walker {
   held_until: Int = 0,
 }
 
+pub fn Walker.has_shopped(self) -> Bool { @shopping_time is none }
+
+// The most ticks that it takes to be served without stopping: to set off, to walk and to pay.
+fn Walker.ticks_to_be_served(self) -> Int {
+  if @errand == :shop { @steps.size + 1 } else { streets.longest_route + 2 }
+}
+
+// Whether they could still be served today if they went straight to the shop after this tick.
+pub fn Walker.is_in_time(self, now: Time) -> Bool {
+  @has_shopped() or now % calendar.ticks_per_day + @ticks_to_be_served() < calendar.ticks_per_day
+}
+
 pub type Errands { walkers: List<Walker> }
 
 // Starts a day, with everyone on their own doorstep.
@@ -50,7 +62,7 @@ pub fn Errands.start_at_shop(edit self, person: Person) {
   (walker.errand, walker.goal, walker.steps) = (:shop, walker.at, [])
 }
 
-// Keeps someone standing where they are, as during a conversation.
+// Keeps someone standing where they are, as during a conversation, unless they'd miss the shop.
 pub fn Errands.hold(edit self, person: Person, until: Int) {
   edit walker = @walker(person)
   walker.held_until = max(walker.held_until, until)
@@ -67,11 +79,12 @@ pub fn Errands.advance(
   edit rng: Rng,
 ) -> Arrival? {
   edit walker = @walker(person)
-  if now < walker.held_until { return none }
+  is_hurrying = not walker.is_in_time(now)
+  if now < walker.held_until and not is_hurrying { return none }
   if walker.shopping_time is some(due) and now >= due and walker.errand != :shop {
     @send(person, :shop, edit rng)
   } else if not walker.steps.is_empty() {
-    is_dawdling = (now + Int(person)) % dawdle_period == 0
+    is_dawdling = not is_hurrying and (now + Int(person)) % dawdle_period == 0
     if not is_dawdling and walker.steps.pop() is some(step) { walker.at = walker.at.toward(step) }
   } else if walker.errand == :shop {
     walker.shopping_time = none

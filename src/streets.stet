@@ -55,8 +55,13 @@ pub fn Cell.toward(self, direction: Direction) -> Cell {
 // The number of steps between two cells if nothing is in the way.
 pub fn Cell.distance(self, other: Cell) -> Int { (@x - other.x).abs() + (@y - other.y).abs() }
 
+// No two open cells are more steps apart than this.
+pub const longest_route = 35
+
+pub type Route = List<Direction> where it.size <= longest_route
+
 // Returns the steps of a shortest walk between two open cells.
-pub fn route(from: Cell, to: Cell) -> List<Direction> {
+pub fn route(from: Cell, to: Cell) -> Route {
   require from.is_open() and to.is_open()
 
   steps_left = steps_to(to)

@@ -24,6 +24,11 @@ test "every open cell can be walked to, over open ground" {
   }
 }
 
+test "no walk is longer than the longest route, which shoppers count on" {
+  cells = open_cells(0, 0, width, height)
+  expect cells.flat_map(goal => steps_to(goal).filter_map(steps => steps)).max() == longest_route
+}
+
 test "a route goes around a building by the nearer side" {
   expect route(shop_door, Cell { x: 12, y: 2 }).size == 12
   expect route(shop_door, shop_door).is_empty()

@@ -133,3 +133,9 @@ test "every screen of a well played game fits, with the latest news in full" {
     expect frame.text().replace("\n", " ").contains(latest)
   }
 }
+
+test "a customer who is kept talking all day still shops before closing time" {
+  screen = screen_after("a".repeat(120), town_number: 9)
+  expect screen.contains("Tuesday 8:00") and screen.contains("Used 16")
+  expect not screen.contains("13 to spare")
+}
