@@ -2,6 +2,7 @@
 
 ## Open questions
 - SPEC.md gives a bag three places to be, but also has baskets and a sack. Here a bag that's being carried counts where it's going: a basket is part of its owner's pantry, and the sack is part of the shelves, though nobody can buy from it.
+- SPEC.md doesn't say whether bare shelves lose the game while the sack is full. Here they do, so with six bags or fewer to spare, she can lose a calm town by keeping the sack. She's warned first.
 - SPEC.md doesn't say why the original teller believes. Here they saw something and misread it, so they too have a source.
 
 ## Rules that must always hold
@@ -17,7 +18,8 @@
 - Days run from 8:00 to 18:00, Monday to Thursday. A step or a question takes 5 minutes, a step with the sack 10, and the ledger 15. She starts each day at the shop, with the sack put back.
 - The shop starts with 76 bags. Each of the 16 households shops once a day and uses one bag a night. Someone who would otherwise miss closing time walks on to the shop, even in the middle of a conversation.
 - A calm shopper buys one bag if their pantry is empty, a worried one always buys two, and a frantic one four.
-- The game is lost the moment that nothing is for sale, even if the sack's six bags are still on her shoulder. She can't fill the sack if that would take the last bags.
+- The game is lost the moment that nothing is for sale, even if the sack's six bags are still on her shoulder. She can't fill the sack if that would take the last bags. The sidebar warns her while the day's calm shoppers would empty the shelves without it.
+- The wait for Friday stops as soon as somebody takes fright, which thin shelves can still cause.
 - "To spare" is what would be left on Friday if everyone were calm from now on. Once there's none, the ledger frightens people, and the original teller won't retract.
 - The week starts with six believers in one chain of friends, the last of whom is at the counter.
 - A friend's word, a basket of two or more bags, or shelves with under eight bags for each day left may each make a calm person worried, or a worried one frantic. The nervous frighten most easily, and the chatty chat most.

@@ -14,7 +14,7 @@ It needs a UTF-8 terminal of at least 80 by 24. The town moves only when you do.
 | l | Show the stockroom ledger, which calms a person once. The discreet won't talk without it |
 | s | Fetch or return a full sack at the shop. Walking the streets with it calms each onlooker once. The stubborn won't talk without it |
 | Tab | Turn to someone else within reach |
-| Space, z | Wait five minutes, or an hour. If nobody believes the rumor, z waits for Friday |
+| Space, z | Wait five minutes, or an hour. If nobody believes the rumor, the sack is back and there's sugar to spare, z waits for Friday |
 | n, ?, q | Notebook, help, quit |
 
 Believers are drawn in capitals. The original teller owns up once somebody has named them, and retracts when you then show the ledger. Win or lose, the game closes with the rumor's family tree.

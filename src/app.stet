@@ -47,7 +47,7 @@ pub fn App.perform(edit self, command: Command) {
     :walk(direction) => @game.walk(direction)
     :shift_sack => @game.shift_sack()
     :wait => @game.wait(1)
-    :wait_long if @game.is_quiet() => while @game.is_quiet() { @game.wait(1) }
+    :wait_long if @game.is_quiet() => @game.wait_for_friday()
     :wait_long => @game.wait(calendar.ticks_per_hour)
     :ask => if @chosen is some(person) { @game.ask(person) }
     :show_ledger => if @chosen is some(person) { @game.show_ledger(person) }

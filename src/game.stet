@@ -60,7 +60,10 @@ pub fn Game.new(number: Int) -> Game { Game { number, town: Town.new(number) } }
 pub fn Game.is_over(self) -> Bool { @town.ending() is not none }
 
 // Whether there's nothing left for her to do, unless somebody takes fright again.
-pub fn Game.is_quiet(self) -> Bool { not @is_over() and @town.rumor.believer_count() == 0 }
+pub fn Game.is_quiet(self) -> Bool {
+  is_calm = @town.rumor.believer_count() == 0
+  is_calm and not @is_over() and not @has_sack() and @town.bags_to_spare() > 0
+}
 
 pub fn Game.note(self, person: Person) -> Note { @notes[Int(person)] }
 
@@ -144,6 +147,11 @@ pub fn Game.shift_sack(edit self) {
 
 // Stops early if the day or the game ends.
 pub fn Game.wait(edit self, ticks: Int) { @pass_time(ticks, is_listening: true) }
+
+// Stops early if there's something for her to do again.
+pub fn Game.wait_for_friday(edit self) {
+  while @is_quiet() { @wait(1) }
+}
 
 fn Game.pass_time(edit self, ticks: Int, is_listening: Bool) {
   if @is_over() { return }

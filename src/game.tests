@@ -1,3 +1,5 @@
+import ./players
+
 // Puts her beside someone at once, wherever they are.
 fn Game.meet(edit self, person: Person) { @at = @town.position(person) }
 
@@ -202,4 +204,22 @@ test "she overhears the rumor being told close by, once for each chat" {
   }
 
   expect count > 0
+}
+
+test "in a calm town, keeping the sack all day loses exactly when she was warned" {
+  var warned = 0, unwarned = 0
+  for number in 1..=30 {
+    var game = players.play_until_calm(number)
+    heard = game.town.rumor.hearings.size
+    while game.is_quiet() or (game.has_sack() and not game.is_over()) {
+      if not game.has_sack() { game.shift_sack() }
+      is_warned = game.town.needs_sack_back()
+      game.wait(calendar.ticks_per_day)
+      if game.town.rumor.hearings.size > heard { break }
+      expect (game.town.ending() == :sold_out) == is_warned
+      if is_warned { warned += 1 } else { unwarned += 1 }
+    }
+  }
+
+  expect warned > 0 and unwarned > 0
 }

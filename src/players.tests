@@ -21,6 +21,16 @@ pub fn play(number: Int, strategy: Strategy, dithering: F64 = 0.0) -> Game {
   game
 }
 
+// Plays well until nobody believes the rumor, or the game is over.
+pub fn play_until_calm(number: Int, dithering: F64 = 0.0) -> Game {
+  var game = Game.new(number), rng = random.new(number)
+  while not game.is_over() and game.town.rumor.believer_count() > 0 {
+    take_turn(edit game, if rng.chance(dithering) { :idle } else { :trace_and_soothe })
+  }
+
+  game
+}
+
 pub fn take_turn(edit game: Game, strategy: Strategy) {
   if strategy is :trace | :trace_and_soothe and not game.town.rumor.is_retracted() {
     follow_trail(edit game)

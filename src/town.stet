@@ -69,6 +69,11 @@ fn Town.calm_demand(self) -> Int {
 // How many bags would be left on Friday if everyone were calm. Without any, the rumor is true.
 pub fn Town.bags_to_spare(self) -> Int { @sugar.shelves - @calm_demand() }
 
+// Whether even calm shoppers would empty the shelves today, unless the sack is brought back.
+pub fn Town.needs_sack_back(self) -> Bool {
+  @sugar.is_sack_out and @sugar.for_sale() <= @sugar.needed_for(1)
+}
+
 // Keeps someone standing still for the next few ticks.
 pub fn Town.hold(edit self, person: Person, ticks: Int) { @errands.hold(person, @now + 1 + ticks) }
 

@@ -9,7 +9,12 @@ const down = "\x1b[B"
 
 // Returns the text on the screen after these keys are typed.
 fn screen_after(keys: Str, town_number: Int = 3) -> Text {
-  var app = App.new(town_number), session = ui.Session.new((80, 24))
+  var app = App.new(town_number)
+  press(edit app, keys)
+}
+
+fn press(edit app: App, keys: Str) -> Text {
+  var session = ui.Session.new((80, 24))
   session.send_keys(keys)
   frame = session.render((edit provider) => with ui.View = edit provider { show(edit app) })
   frame.text()
@@ -138,4 +143,38 @@ test "a customer who is kept talking all day still shops before closing time" {
   screen = screen_after("a".repeat(120), town_number: 9)
   expect screen.contains("Tuesday 8:00") and screen.contains("Used 16")
   expect not screen.contains("13 to spare")
+}
+
+// The town was calmed in time, but its last six bags to spare are on her shoulder.
+fn calm_thursday_with_sack() -> App {
+  var game = players.play_until_calm(25)
+  while calendar.day_name(game.town.now) != "Thursday" { game.wait(1) }
+  game.shift_sack()
+  App.showing(game)
+}
+
+test "she isn't offered Friday while she has the sack, and is warned that the shelves need it" {
+  var app = calm_thursday_with_sack()
+  screen = press(edit app, "")
+  expect screen.contains("12+6 in sack (6 to spare)") and screen.contains("0 of 16 believe it")
+  expect screen.contains("Take the sack back, or") and not screen.contains("Friday")
+  expect press(edit app, "z").contains("Thursday 9:05")
+
+  back = press(edit app, "s")
+  expect back.contains("All is calm. Press z") and not back.contains("Take the sack back, or")
+  expect press(edit app, "z").contains("Friday 8:00") and app.game.town.ending() == :delivered
+}
+
+test "if she keeps the sack anyway, the shelves run bare" {
+  var app = calm_thursday_with_sack()
+  expect press(edit app, "z".repeat(9)).contains("The shelves are bare, and the last of the sugar")
+  expect press(edit app, "\r").contains("6 on the shelves (you had them in the sack)")
+}
+
+test "she isn't offered Friday in a town that was calmed too late" {
+  var app = App.showing(players.play_until_calm(32, dithering: 0.4))
+  if app.game.has_sack() { _ = press(edit app, "s") }
+  screen = press(edit app, "")
+  expect screen.contains("(1 short)") and screen.contains("0 of 16 believe it")
+  expect not app.game.has_sack() and screen.contains("z an hour")
 }
