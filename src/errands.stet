@@ -3,7 +3,7 @@
 import random { Rng }
 import ./calendar { Time }
 import ./friendships { Friendships }
-import ./people { Person }
+import ./people { Person, population }
 import ./streets { Cell, Direction, Place }
 
 // Everyone sets off for the shop within this many ticks of morning, to arrive before it closes.
@@ -39,9 +39,20 @@ pub fn Walker.is_in_time(self, now: Time) -> Bool {
 }
 
 pub type Errands { walkers: List<Walker> }
+  claim @walkers.size == population
+  // Only a turn at the counter counts as the day's shopping, and it's never forgotten.
+  claim every method except [advance, walker] {
+    every person: Person {
+      @walker(person).shopping_time == (old self).walker(person).shopping_time
+    }
+  }
+  // Nobody heads for the shop twice in a day.
+  claim every walker in @walkers { not (walker.has_shopped() and walker.errand == :shop) }
 
 // Starts a day, with everyone on their own doorstep.
 pub fn Errands.new(morning: Time, edit rng: Rng) -> Errands {
+  claim every person: Person { not result.walker(person).has_shopped() }
+
   walkers = Person.all.map(person => Walker {
     at: streets.doorstep(person),
     errand: :home(person),
@@ -57,6 +68,8 @@ pub fn Errands.walker(self, person: Person) -> edit Walker { @walkers[Int(person
 
 // Puts someone at the shop's counter, to be served at the next tick.
 pub fn Errands.start_at_shop(edit self, person: Person) {
+  proved require not @walker(person).has_shopped()
+
   edit walker = @walker(person)
   walker.at = streets.shop_door.toward(:east)
   (walker.errand, walker.goal, walker.steps) = (:shop, walker.at, [])
@@ -78,6 +91,13 @@ pub fn Errands.advance(
   friendships: Friendships,
   edit rng: Rng,
 ) -> Arrival? {
+  spec had_shopped = (old self).walker(person).has_shopped()
+  claim if result == :at_counter { not had_shopped }
+  claim @walker(person).has_shopped() == (had_shopped or result == :at_counter)
+  claim every other: Person {
+    other == person or @walker(other) == (old self).walker(other)
+  }
+
   edit walker = @walker(person)
   is_hurrying = not walker.is_in_time(now)
   if now < walker.held_until and not is_hurrying { return none }
@@ -87,8 +107,8 @@ pub fn Errands.advance(
     is_dawdling = not is_hurrying and (now + Int(person)) % dawdle_period == 0
     if not is_dawdling and walker.steps.pop() is some(step) { walker.at = walker.at.toward(step) }
   } else if walker.errand == :shop {
-    walker.shopping_time = none
     @send(person, :home(person), edit rng)
+    @walker(person).shopping_time = none
     return :at_counter
   } else if walker.ticks_to_stay > 0 {
     walker.ticks_to_stay -= 1
@@ -121,17 +141,28 @@ pub fn Errands.call_on(edit self, person: Person, friend: Person, edit rng: Rng)
 fn Errands.can_join(self, friend: Person) -> Bool { @walker(friend).errand != :shop }
 
 fn Errands.join(edit self, person: Person, friend: Person, edit rng: Rng) {
+  proved require @can_join(friend)
+
   Walker { errand, goal, .. } = copy @walker(friend)
   spots = errand.spots().filter(spot => spot.distance(goal) <= streets.talking_distance)
   @send_to_one_of(spots, person, errand, edit rng)
 }
 
 fn Errands.send(edit self, person: Person, errand: Place, edit rng: Rng) {
+  proved require errand != :shop or not @walker(person).has_shopped()
+
   @send_to_one_of(errand.spots(), person, errand, edit rng)
 }
 
 // People share a spot only if all of them are taken.
 fn Errands.send_to_one_of(edit self, spots: [Cell], person: Person, errand: Place, edit rng: Rng) {
+  proved require errand != :shop or not @walker(person).has_shopped()
+
+  claim @walker(person).errand == errand
+  claim every other: Person {
+    other == person or @walker(other) == (old self).walker(other)
+  }
+
   free = spots.filter(spot => not @walkers.any(other => other.goal == spot))
   goal = rng.choice(free) else rng.choice(spots) else panic("every place has a spot")
 

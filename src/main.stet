@@ -5,7 +5,13 @@ import screen_io { ScreenIo }
 import terminal
 import extra/term_ui as ui
 import ./app { App, random_town }
+import ./sugar
+import ./town
 import ./view
+
+// Sugar is sold only at the counter.
+claim never uses sugar.Sugar.sell except [town.Town.serve]
+claim never uses town.Town.serve except [town.Town.tick]
 
 // Trace a rumor of a sugar shortage before it makes itself true.
 data Options {

@@ -19,6 +19,11 @@ pub type Sugar {
   claim @shelves + @pantries.sum() + @used == opening_stock
   // The sack really is full.
   claim if @is_sack_out { @shelves >= sack_size }
+  // Only a sale takes a bag off the shelves, or adds one to a pantry.
+  claim every method except [sell] {
+    @shelves == old @shelves
+      and every person: Person { @pantry(person) <= (old self).pantry(person) }
+  }
 
 pub fn Sugar.new() -> Sugar {
   Sugar { shelves: opening_stock, pantries: [0; population], used: 0 }
@@ -29,6 +34,8 @@ pub fn Sugar.pantry(self, person: Person) -> Bags { @pantries[Int(person)] }
 pub fn Sugar.in_pantries(self) -> Int { @pantries.sum() }
 
 pub fn Sugar.for_sale(self) -> Bags {
+  claim result + (if @is_sack_out { 6 } else { 0 }) == @shelves
+
   if @is_sack_out { @shelves - sack_size } else { @shelves }
 }
 
@@ -54,7 +61,6 @@ pub fn Sugar.sell(edit self, buyer: Person, bags: Bags) {
 
 // Each household that has any sugar uses one bag a night.
 pub fn Sugar.use_overnight(edit self) {
-  claim @shelves == old @shelves
   claim every person: Person { @pantry(person) == max((old self).pantry(person) - 1, 0) }
 
   for edit pantry in @pantries {

@@ -24,6 +24,16 @@ pub type Town {
   glances: Set<(Person, Person)> = Set(),  // who has looked into whose basket today
   rng: Rng,
 }
+  // A pantry grows only at its owner's turn at the counter, which is their one turn of the day.
+  claim every method except [serve] { @sold_only_at_turns(old self) }
+
+spec fn Town.sold_only_at_turns(self, earlier: Town) -> Bool {
+  every person: Person {
+    if @sugar.pantry(person) > earlier.sugar.pantry(person) {
+      not earlier.has_shopped(person) and @has_shopped(person)
+    }
+  }
+}
 
 pub type Ending = delivered | sold_out
 
@@ -41,6 +51,8 @@ pub fn Town.new(seed: Int) -> Town {
 }
 
 pub fn Town.position(self, person: Person) -> Cell { @errands.walker(person).at }
+
+spec fn Town.has_shopped(self, person: Person) -> Bool { @errands.walker(person).has_shopped() }
 
 pub fn Town.people_near(self, cell: Cell, distance: Int) -> List<Person> {
   Person.all.filter(person => @position(person).distance(cell) <= distance)
@@ -89,11 +101,19 @@ pub fn Town.return_sack(edit self) { @sugar.return_sack() }
 
 // Lets five minutes pass, unless the week has ended.
 pub fn Town.tick(edit self) {
+  // Whoever is served has just come to the counter.
+  claim before Town.serve(_, shopper) {
+    last Errands.advance(_, person) returned some(:at_counter) and person == shopper
+  }
+
   if @ending() is not none { return }
 
   @now += 1
   if @now % calendar.ticks_per_day == 0 { return @pass_night() }
   for person in Person.all {
+    invariant @sold_only_at_turns(old self)
+    invariant every other: Person { not (old self).has_shopped(other) or @has_shopped(other) }
+
     match @errands.advance(person, @now, @rumor.friendships, edit @rng) {
       some(:at_counter) => {
         @eye_shelves(person)
@@ -132,10 +152,18 @@ fn bags_wanted(belief: Belief, pantry: Bags) -> Bags {
 
 fn Town.serve(edit self, shopper: Person) {
   // The sale depends on the shopper's own belief and pantry, and on what there is to sell.
-  claim @sugar.pantry(shopper) - (old @sugar).pantry(shopper) == min(
-    bags_wanted((old @rumor).belief(shopper), (old @sugar).pantry(shopper)),
-    (old @sugar).for_sale(),
-  )
+  spec had = (old @sugar).pantry(shopper)
+  claim @sugar.pantry(shopper) - had == min((old @sugar).for_sale(), match @rumor.belief(shopper) {
+    :frantic => 4
+    :worried => 2
+    :unaware | :reassured | :set_right => if had == 0 { 1 } else { 0 }
+  })
+
+  claim every other: Person {
+    other == shopper or @sugar.pantry(other) == (old @sugar).pantry(other)
+  }
+
+  claim @rumor == old @rumor
   claim @basket(shopper) == old @sugar.shelves - @sugar.shelves
 
   bags = min(bags_wanted(@rumor.belief(shopper), @sugar.pantry(shopper)), @sugar.for_sale())

@@ -43,6 +43,27 @@ test "a panic empties the shelves, and then time stops" {
   expect town.now == end
 }
 
+// What Bert buys with this many bags at home, after this many frights. Ada's panic is hers alone.
+fn bought_by_bert(frights: Int, pantry: Bags) -> Int {
+  var town = Town.new(1)
+  town.rumor.calm(:bert)
+  for _ in 0..2 { town.frighten(:ada, :short_ledger) }
+  for _ in 0..frights { town.frighten(:bert, :short_ledger) }
+  town.sugar.sell(:bert, pantry)
+  town.serve(:bert)
+  town.sugar.pantry(:bert) - pantry
+}
+
+test bought_by_bert {
+  0, 0 => 1
+  0, 1 => 0
+  1, 0 => 2
+  1, 9 => 2
+  2, 0 => 4
+  2, 9 => 4
+  3, 0 => 4
+}
+
 test "the last customer gets only what's left" {
   var town = Town.new(1)
   town.sugar.sell(:ada, town.sugar.shelves - 1)
