@@ -13,10 +13,13 @@ const day_names: List<Text> = ["Monday", "Tuesday", "Wednesday", "Thursday", "Fr
 // Monday is day 0.
 pub fn day(time: Time) -> Int { time / ticks_per_day }
 
+// The ticks since the day began.
+pub fn time_of_day(time: Time) -> Int { time % ticks_per_day }
+
 pub fn day_name(time: Time) -> Text { day_names[day(time)] }
 
 pub fn clock(time: Time) -> Text {
-  ticks = time % ticks_per_day
+  ticks = time_of_day(time)
   "{8 + ticks / ticks_per_hour}:{(ticks % ticks_per_hour * 5).zero_pad(2)}"
 }
 

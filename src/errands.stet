@@ -9,6 +9,8 @@ import ./streets { Cell, Direction, Place }
 // Everyone sets off for the shop within this many ticks of morning, to arrive before it closes.
 const latest_shopping = 6 * calendar.ticks_per_hour
 
+type ShoppingTime = Int where 0 <= it < latest_shopping
+
 // How many ticks a person stays at a place.
 const shortest_stay = 10
 const longest_stay = 28
@@ -22,7 +24,7 @@ pub type Walker {
   goal: Cell,
   steps: List<Direction> = [],  // the next one is last
   ticks_to_stay: Int,
-  shopping_time: Int?,  // none once they've been to the shop today
+  shopping_time: ShoppingTime?,  // none once they've been to the shop today
   held_until: Int = 0,
 }
 
@@ -35,7 +37,7 @@ fn Walker.ticks_to_be_served(self) -> Int {
 
 // Whether they could still be served today if they went straight to the shop after this tick.
 pub fn Walker.is_in_time(self, now: Time) -> Bool {
-  @has_shopped() or now % calendar.ticks_per_day + @ticks_to_be_served() < calendar.ticks_per_day
+  @has_shopped() or calendar.time_of_day(now) + @ticks_to_be_served() < calendar.ticks_per_day
 }
 
 pub type Errands { walkers: List<Walker> }
@@ -46,19 +48,27 @@ pub type Errands { walkers: List<Walker> }
       @walker(person).shopping_time == (old self).walker(person).shopping_time
     }
   }
+  // Nothing makes anyone late for the shop.
+  claim every pub method except [advance, walker] {
+    every person: Person {
+      @walker(person).has_shopped()
+        or @walker(person).ticks_to_be_served() <= (old self).walker(person).ticks_to_be_served()
+    }
+  }
   // Nobody heads for the shop twice in a day.
   claim every walker in @walkers { not (walker.has_shopped() and walker.errand == :shop) }
 
 // Starts a day, with everyone on their own doorstep.
-pub fn Errands.new(morning: Time, edit rng: Rng) -> Errands {
+pub fn Errands.new(edit rng: Rng) -> Errands {
   claim every person: Person { not result.walker(person).has_shopped() }
+  claim every person: Person { result.walker(person).is_in_time(0) }
 
   walkers = Person.all.map(person => Walker {
     at: streets.doorstep(person),
     errand: :home(person),
     goal: streets.doorstep(person),
     ticks_to_stay: rng.below(shortest_stay),
-    shopping_time: morning + rng.below(latest_shopping),
+    shopping_time: rng.below(latest_shopping),
   })
 
   Errands { walkers }
@@ -93,6 +103,12 @@ pub fn Errands.advance(
 ) -> Arrival? {
   spec had_shopped = (old self).walker(person).has_shopped()
   claim if result == :at_counter { not had_shopped }
+
+  // However long they're held, they never fall too far behind.
+  claim if calendar.time_of_day(now) > 0 and (old self).walker(person).is_in_time(now - 1) {
+    @walker(person).is_in_time(now)
+  }
+
   claim @walker(person).has_shopped() == (had_shopped or result == :at_counter)
   claim every other: Person {
     other == person or @walker(other) == (old self).walker(other)
@@ -101,7 +117,9 @@ pub fn Errands.advance(
   edit walker = @walker(person)
   is_hurrying = not walker.is_in_time(now)
   if now < walker.held_until and not is_hurrying { return none }
-  if walker.shopping_time is some(due) and now >= due and walker.errand != :shop {
+  if walker.shopping_time is some(due)
+      and calendar.time_of_day(now) >= due
+      and walker.errand != :shop {
     @send(person, :shop, edit rng)
   } else if not walker.steps.is_empty() {
     is_dawdling = not is_hurrying and (now + Int(person)) % dawdle_period == 0

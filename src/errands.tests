@@ -1,7 +1,7 @@
 test "everyone walks a step at a time, shops once a day and then goes home" (seed: Int) {
   var rng = random.new(seed)
   friendships = Friendships.around(Person.all, edit rng)
-  var errands = Errands.new(0, edit rng), shoppers = List<Person>()
+  var errands = Errands.new(edit rng), shoppers = List<Person>()
   for now in 1..calendar.ticks_per_day {
     for person in Person.all {
       before = errands.walker(person).at
@@ -20,7 +20,7 @@ test "everyone walks a step at a time, shops once a day and then goes home" (see
 test "someone who is held stays put, and then carries on" {
   var rng = random.new(1)
   friendships = Friendships.around(Person.all, edit rng)
-  var errands = Errands.new(0, edit rng)
+  var errands = Errands.new(edit rng)
   errands.start_at_shop(:gus)
   errands.hold(:gus, 5)
   for now in 1..5 {
@@ -34,7 +34,7 @@ test "someone who is held all day still gets to the counter, a step at a time" (
   var rng = random.new(seed)
   friendships = Friendships.around(Person.all, edit rng)
   morning = rng.below(calendar.shopping_days) * calendar.ticks_per_day
-  var errands = Errands.new(morning, edit rng), shoppers = List<Person>()
+  var errands = Errands.new(edit rng), shoppers = List<Person>()
   held_from = Person.all.map(_ => morning + rng.below(100))
   for now in morning + 1..morning + calendar.ticks_per_day {
     for person in Person.all {

@@ -54,6 +54,7 @@ pub type Game {
   pub readonly journal: List<Event> = [:week_began],
   notes: [Note; population] = [Note {}; population],
 }
+  claim @town.is_on_schedule()
 
 pub fn Game.new(number: Int) -> Game { Game { number, town: Town.new(number) } }
 

@@ -26,6 +26,20 @@ pub type Town {
 }
   // A pantry grows only at its owner's turn at the counter, which is their one turn of the day.
   claim every method except [serve] { @sold_only_at_turns(old self) }
+  claim every method except [serve, pass_night] {
+    if (old self).is_on_schedule() { @is_on_schedule() }
+  }
+
+// Everyone has been to the shop today and has sugar for tonight, or will still get there. This
+// doesn't hold in the middle of a tick, so it's Game that claims it of every town.
+pub spec fn Town.is_on_schedule(self) -> Bool {
+  @shoppers_have_sugar() and every person: Person { @errands.walker(person).is_in_time(@now) }
+}
+
+spec fn Town.shoppers_have_sugar(self) -> Bool {
+  @sugar.for_sale() == 0
+    or every person: Person { not @has_shopped(person) or @sugar.pantry(person) > 0 }
+}
 
 spec fn Town.sold_only_at_turns(self, earlier: Town) -> Bool {
   every person: Person {
@@ -39,13 +53,15 @@ pub type Ending = delivered | sold_out
 
 // The same seed always gives the same town. The last to have heard the rumor is at the counter.
 pub fn Town.new(seed: Int) -> Town {
+  claim result.is_on_schedule()
+
   var rng = random.new(seed), circle = copy Person.all[..]
   rng.shuffle(edit circle)
 
   var rumor = Rumor.new(Friendships.around(circle, edit rng), circle[0])
   for i in 0..early_tellings { rumor.frighten(circle[i + 1], :told_by(circle[i]), 0) }
 
-  var errands = Errands.new(0, edit rng)
+  var errands = Errands.new(edit rng)
   errands.start_at_shop(circle[early_tellings])
   Town { now: 0, rumor, errands, sugar: Sugar.new(), baskets: [0; population], rng }
 }
@@ -97,10 +113,24 @@ pub fn Town.retract(edit self) { @rumor.retract(@now) }
 
 pub fn Town.take_sack(edit self) -> Bool { @sugar.take_sack() }
 
-pub fn Town.return_sack(edit self) { @sugar.return_sack() }
+pub fn Town.return_sack(edit self) {
+  // Bare shelves end the game for good.
+  proved require @ending() is none
+
+  @sugar.return_sack()
+}
 
 // Lets five minutes pass, unless the week has ended.
 pub fn Town.tick(edit self) {
+  proved require @is_on_schedule()
+
+  // By nightfall every household has shopped, and then each uses one bag.
+  claim if calendar.day(@now) > calendar.day(old @now) {
+    every person: Person {
+      (old self).has_shopped(person) and @sugar.pantry(person) == (old @sugar).pantry(person) - 1
+    }
+  }
+
   // Whoever is served has just come to the counter.
   claim before Town.serve(_, shopper) {
     last Errands.advance(_, person) returned some(:at_counter) and person == shopper
@@ -109,8 +139,13 @@ pub fn Town.tick(edit self) {
   if @ending() is not none { return }
 
   @now += 1
-  if @now % calendar.ticks_per_day == 0 { return @pass_night() }
-  for person in Person.all {
+  if calendar.time_of_day(@now) == 0 { return @pass_night() }
+  for at, person in Person.all {
+    invariant @shoppers_have_sugar()
+    invariant every other: Person {
+      @errands.walker(other).is_in_time(if Int(other) < at { @now } else { old @now })
+    }
+
     invariant @sold_only_at_turns(old self)
     invariant every other: Person { not (old self).has_shopped(other) or @has_shopped(other) }
 
@@ -133,7 +168,7 @@ fn Town.pass_night(edit self) {
   @baskets = [0; population]
   @chats.clear()
   @glances.clear()
-  @errands = Errands.new(@now, edit @rng)
+  @errands = Errands.new(edit @rng)
 }
 
 // A household uses a bag a day, and that's all that a calm shopper buys for.
