@@ -55,6 +55,10 @@ pub type Game {
   notes: [Note; population] = [Note {}; population],
 }
   claim @town.is_on_schedule()
+  // Whatever she does, the figure that she's shown falls only while somebody believes the rumor.
+  claim every method {
+    @town.rumor.follows(old @town.rumor) and @town.keeps_spare_bags(old @town)
+  }
 
 pub fn Game.new(number: Int) -> Game { Game { number, town: Town.new(number) } }
 
@@ -151,10 +155,22 @@ pub fn Game.wait(edit self, ticks: Int) { @pass_time(ticks, is_listening: true) 
 
 // Stops early if there's something for her to do again.
 pub fn Game.wait_for_friday(edit self) {
-  while @is_quiet() { @wait(1) }
+  // If she's told that she can wait, she wins, unless somebody takes fright again.
+  claim if (old self).is_quiet() and @town.rumor.hearings.size == old @town.rumor.hearings.size {
+    @town.ending() == :delivered and @town.sugar.shelves == (old @town).bags_to_spare()
+  }
+
+  while @is_quiet() {
+    invariant @town.rumor.follows(old @town.rumor) and @town.keeps_spare_bags(old @town)
+    invariant if (old self).is_quiet() { not @has_sack() }
+
+    @wait(1)
+  }
 }
 
 fn Game.pass_time(edit self, ticks: Int, is_listening: Bool) {
+  claim if @has_sack() { (old self).has_sack() }
+
   if @is_over() { return }
 
   today = calendar.day(@town.now)
@@ -221,6 +237,12 @@ pub fn Game.show_ledger(edit self, person: Person) {
 
 // The ledger is honest, so once the shop really is short it's evidence for the rumor.
 fn Game.reaction_to_ledger(self, person: Person) -> Reaction {
+  spec can_be_moved = @town.rumor.belief(person) != :set_right
+  spec is_short = @town.bags_to_spare() < 1
+  claim (result == :frightened) == (can_be_moved and is_short)
+  claim (result == :retracts)
+    == (can_be_moved and not is_short and @note(person).answer == :confesses)
+
   if @town.rumor.belief(person) == :set_right { return :untroubled }
   if @town.bags_to_spare() <= 0 { return :frightened }
   if @note(person).answer == :confesses { return :retracts }

@@ -110,6 +110,26 @@ test "the ledger frightens once the shop really is short" {
   expect game.town.rumor.hearings[heard].source == :sign(:short_ledger)
 }
 
+test "the original teller retracts while there's a bag to spare, and not once there's none" {
+  var reactions = Set<(Int, Reaction)>()
+  for number in 1..=24 {
+    var game = Game.new(number)
+    teller = game.town.rumor.original_teller
+    while game.note(teller).answer != :confesses { players.take_turn(edit game, :trace) }
+    game.town.return_sack()  // She can't open the ledger while she has it.
+    while not game.is_over() {
+      var tried = copy game
+      reaction = tried.reaction_of(teller)
+      expect tried.town.rumor.is_retracted() == (reaction == :retracts)
+      reactions.add((game.town.bags_to_spare().clamp(-1, 2), reaction))
+      game.wait(3)
+    }
+  }
+
+  expect reactions
+    == Set.of([(2, Reaction.retracts), (1, :retracts), (0, :frightened), (-1, :frightened)])
+}
+
 // Takes a step with the sack, from wherever this person is standing.
 fn Game.parade_past(edit self, person: Person) {
   @meet(person)

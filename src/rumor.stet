@@ -75,6 +75,16 @@ pub type Rumor {
         and any j in 0..i { @retractions[j].who == friend }
     }
   }
+  // Each time that somebody comes to believe it is recorded, and no record is changed or lost.
+  claim every method { @follows(old self) }
+
+pub spec fn Rumor.follows(self, earlier: Rumor) -> Bool {
+  earlier.hearings.is_prefix_of(@hearings) and every person: Person {
+    if @believes(person) and not earlier.believes(person) {
+      any i in earlier.hearings.size..@hearings.size { @hearings[i].who == person }
+    }
+  }
+}
 
 pub fn Rumor.new(take friendships: Friendships, original_teller: Person) -> Rumor {
   claim every person: Person { result.believes(person) == (person == original_teller) }
@@ -89,7 +99,16 @@ pub fn Rumor.belief(self, person: Person) -> Belief { @beliefs[Int(person)] }
 
 pub fn Rumor.believes(self, person: Person) -> Bool { @belief(person).is_afraid }
 
-pub fn Rumor.believer_count(self) -> Int { Person.all.count(person => @believes(person)) }
+pub fn Rumor.believer_count(self) -> Int {
+  claim (result == 0) == every person: Person { not @believes(person) }
+
+  Person.all.count(person => @believes(person))
+}
+
+// Whether nobody believed it at that earlier time, and nobody has come to since.
+pub spec fn Rumor.is_calm_since(self, earlier: Rumor) -> Bool {
+  @hearings.size == earlier.hearings.size and every person: Person { not earlier.believes(person) }
+}
 
 // How this person first came to believe the rumor, if they ever have.
 pub fn Rumor.first_hearing(self, person: Person) -> Hearing? {

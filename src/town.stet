@@ -26,6 +26,9 @@ pub type Town {
 }
   // A pantry grows only at its owner's turn at the counter, which is their one turn of the day.
   claim every method except [serve] { @sold_only_at_turns(old self) }
+  claim every method { @rumor.follows(old @rumor) }
+  // Only hoarding changes what there is to spare, and nothing adds to it.
+  claim every method except [serve, pass_night] { @keeps_spare_bags(old self) }
   claim every method except [serve, pass_night] {
     if (old self).is_on_schedule() { @is_on_schedule() }
   }
@@ -41,6 +44,14 @@ spec fn Town.shoppers_have_sugar(self) -> Bool {
     or every person: Person { not @has_shopped(person) or @sugar.pantry(person) > 0 }
 }
 
+pub spec fn Town.keeps_spare_bags(self, earlier: Town) -> Bool {
+  if @rumor.is_calm_since(earlier.rumor) {
+    @bags_to_spare() == earlier.bags_to_spare()
+  } else {
+    @bags_to_spare() <= earlier.bags_to_spare()
+  }
+}
+
 spec fn Town.sold_only_at_turns(self, earlier: Town) -> Bool {
   every person: Person {
     if @sugar.pantry(person) > earlier.sugar.pantry(person) {
@@ -54,6 +65,9 @@ pub type Ending = delivered | sold_out
 // The same seed always gives the same town. The last to have heard the rumor is at the counter.
 pub fn Town.new(seed: Int) -> Town {
   claim result.is_on_schedule()
+
+  // A town that was calm from the start would last even with the sack out.
+  claim result.bags_to_spare() > sugar.sack_size
 
   var rng = random.new(seed), circle = copy Person.all[..]
   rng.shuffle(edit circle)
@@ -95,7 +109,12 @@ fn Town.calm_demand(self) -> Int {
 }
 
 // How many bags would be left on Friday if everyone were calm. Without any, the rumor is true.
-pub fn Town.bags_to_spare(self) -> Int { @sugar.shelves - @calm_demand() }
+pub fn Town.bags_to_spare(self) -> Int {
+  claim result <= @sugar.shelves
+  claim if @now == calendar.delivery { result == @sugar.shelves }
+
+  @sugar.shelves - @calm_demand()
+}
 
 // Whether even calm shoppers would empty the shelves today, unless the sack is brought back.
 pub fn Town.needs_sack_back(self) -> Bool {
@@ -124,6 +143,9 @@ pub fn Town.return_sack(edit self) {
 pub fn Town.tick(edit self) {
   proved require @is_on_schedule()
 
+  claim @now == old @now + if (old self).ending() is none { 1 } else { 0 }
+  claim if @sugar.is_sack_out { old @sugar.is_sack_out }
+
   // By nightfall every household has shopped, and then each uses one bag.
   claim if calendar.day(@now) > calendar.day(old @now) {
     every person: Person {
@@ -142,6 +164,7 @@ pub fn Town.tick(edit self) {
   if calendar.time_of_day(@now) == 0 { return @pass_night() }
   for at, person in Person.all {
     invariant @shoppers_have_sugar()
+    invariant @rumor.follows(old @rumor) and @keeps_spare_bags(old self)
     invariant every other: Person {
       @errands.walker(other).is_in_time(if Int(other) < at { @now } else { old @now })
     }
@@ -199,6 +222,11 @@ fn Town.serve(edit self, shopper: Person) {
   }
 
   claim @rumor == old @rumor
+  claim if @now < calendar.delivery {
+    spec lost = (old self).bags_to_spare() - @bags_to_spare()
+    lost == 0 or (lost > 0 and @rumor.believes(shopper))
+  }
+
   claim @basket(shopper) == old @sugar.shelves - @sugar.shelves
 
   bags = min(bags_wanted(@rumor.belief(shopper), @sugar.pantry(shopper)), @sugar.for_sale())

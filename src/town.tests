@@ -33,6 +33,34 @@ test "the shelves last if nobody believes the rumor" (seed: Int) {
   expect town.ending() == :delivered and town.sugar.used == 64 and town.sugar.in_pantries() == 0
 }
 
+// Spreads the retraction at once, so that nobody can take fright again.
+fn Town.set_everyone_right(edit self) {
+  @retract()
+  while Person.all.any(person => @rumor.belief(person) != :set_right) {
+    for from in Person.all {
+      for who in Person.all { @rumor.pass_retraction(from, who, @now) }
+    }
+  }
+}
+
+test "at any time, the bags to spare are what a town that calmed down then has left on Friday" {
+  var figures = Set<Int>()
+  for seed in 1..=4 {
+    var town = Town.new(seed)
+    while town.ending() is none {
+      var calmed = copy town
+      calmed.set_everyone_right()
+      calmed.run_to_end()
+      expect calmed.sugar.shelves == max(town.bags_to_spare(), 0)
+      expect (calmed.ending() == :delivered) == (town.bags_to_spare() > 0)
+      figures.add(town.bags_to_spare())
+      for _ in 0..17 { town.tick() }
+    }
+  }
+
+  expect figures.any(spare => 0 < spare < 12) and figures.any(spare => spare < 0)
+}
+
 test "a panic empties the shelves, and then time stops" {
   var town = Town.new(1)
   for person in Person.all[..] + Person.all { town.rumor.frighten(person, :sign(:short_ledger), 0) }

@@ -2,7 +2,7 @@
 import ./app { Page }
 import ./game { Game }
 import ./people { Person }
-import ./players
+import ./players { Strategy }
 
 const up = "\x1b[A"
 const down = "\x1b[B"
@@ -98,6 +98,32 @@ test "a window of any size is drawn, and a small one pauses the game" (
   session.send_keys(" ")
   _ = session.render((edit provider) => with ui.View = edit provider { show(edit app) })
   expect (app.game.town.now == 1) == (shown == :street and columns >= 80 and rows >= 24)
+}
+
+test "all week, the status bar agrees with a count of what each household still needs" {
+  strategy = each(Strategy.idle, :trace)
+  var game = Game.new(2)
+  while not game.is_over() {
+    town = game.town
+    nights = ["Thursday", "Wednesday", "Tuesday", "Monday"].find(calendar.day_name(town.now))
+      else panic("it isn't Friday yet")
+
+    var spare = Int(town.sugar.shelves)
+    for person in Person.all {
+      for night in 0..=nights {
+        if town.sugar.pantry(person) <= night { spare -= 1 }
+      }
+    }
+
+    var app = App.showing(game)
+    expect press(edit app, "").contains(match spare.sign() {
+      1 => "({spare} to spare)"
+      0 => "(none to spare)"
+      else => "({-spare} short)"
+    })
+
+    for _ in 0..5 { players.take_turn(edit game, strategy) }
+  }
 }
 
 test "the sidebar counts the believers, and says when it's too late" {
