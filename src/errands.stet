@@ -48,6 +48,10 @@ pub type Errands { walkers: List<Walker> }
       @walker(person).shopping_time == (old self).walker(person).shopping_time
     }
   }
+  // People move only at their own turn, so they stand still while a tick's gossip goes round.
+  claim every method except [advance, start_at_shop, walker] {
+    every person: Person { @walker(person).at == (old self).walker(person).at }
+  }
   // Nothing makes anyone late for the shop.
   claim every pub method except [advance, walker] {
     every person: Person {

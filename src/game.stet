@@ -1,7 +1,7 @@
 // The grocer's assistant, and what she can do. This module knows nothing about the screen.
 import ./calendar
 import ./people { Person, population }
-import ./rumor { Belief, Source }
+import ./rumor { Belief, Hearing, Sign, Source }
 import ./streets { Cell, Direction, Place, talking_distance }
 import ./town { Chat, Ending, Town }
 
@@ -197,6 +197,16 @@ fn Game.overhear(edit self) {
 
 // Asks who told this person that sugar is running out.
 pub fn Game.ask(edit self, person: Person) {
+  // Her question frightens only the one that she asks, and only if it's news to a nervous person.
+  spec puts_idea_in_head = (old self).is_with(person)
+    and person.nature == :nervous
+    and (old @town).rumor.belief(person) == :unaware
+  claim before Town.frighten(_, who, sign) {
+    puts_idea_in_head and who == person and sign == :your_question
+  }
+
+  claim if puts_idea_in_head { @has_recorded(old self, person, :your_question) }
+
   if not @can_talk_to(person) { return }
 
   answer = @answer_from(person)
@@ -212,6 +222,17 @@ pub fn Game.ask(edit self, person: Person) {
 }
 
 pub fn Game.show_ledger(edit self, person: Person) {
+  // The ledger frightens only the one that she shows it to, and only if the shop is really short.
+  spec is_shown = (old self).is_with(person) and not (old self).has_sack()
+  spec is_short = (old @town).bags_to_spare() < 1
+  claim before Town.frighten(_, who, sign) {
+    is_shown and is_short and who == person and sign == :short_ledger
+  }
+
+  claim if is_shown and is_short and (old @town).rumor.belief(person) is :unaware | :reassured {
+    @has_recorded(old self, person, :short_ledger)
+  }
+
   if not @can_talk_to(person) { return }
   if @has_sack() { return @journal.push(:refused(:hands_full)) }
 
@@ -251,7 +272,21 @@ fn Game.reaction_to_ledger(self, person: Person) -> Reaction {
   if @note(person).was_calmed_by_ledger { :not_again } else { :calmed }
 }
 
-fn Game.can_talk_to(self, person: Person) -> Bool { not @is_over() and @nearby().has(person) }
+spec fn Game.is_with(self, person: Person) -> Bool {
+  not @is_over() and streets.are_within(2, @at, @town.position(person))
+}
+
+// Whether the next person to believe it, after that earlier moment, was this one, by this sign.
+spec fn Game.has_recorded(self, earlier: Game, who: Person, sign: Sign) -> Bool {
+  @town.rumor.hearings.get(earlier.town.rumor.hearings.size)
+    == Hearing { who, source: :sign(sign), at: earlier.town.now }
+}
+
+fn Game.can_talk_to(self, person: Person) -> Bool {
+  claim result == @is_with(person)
+
+  not @is_over() and @nearby().has(person)
+}
 
 fn Game.talk_with(edit self, person: Person, ticks: Int) {
   // They linger for a tick afterward, in case she has something to add.

@@ -66,6 +66,12 @@ fn Town.carry_retraction(edit self, person: Person) {
 }
 
 fn Town.maybe_chat(edit self, speaker: Person, listener: Person) {
+  proved require @are_together(speaker, listener)
+
+  claim before Rumor.pass_retraction(_, from, who, at) {
+    from == speaker and who == listener and at == old @now
+  }
+
   if not @rumor.friendships.joins(speaker, listener) { return }
   if @has_just_chatted(speaker) or @has_just_chatted(listener) { return }
   topic = topic_between(@rumor.belief(speaker), @rumor.belief(listener))
@@ -86,6 +92,8 @@ fn Town.has_just_chatted(self, person: Person) -> Bool {
 
 // A basket is evidence if it has more than the usual one bag, but only at the first look.
 fn Town.maybe_glance(edit self, onlooker: Person, owner: Person) {
+  proved require @are_together(onlooker, owner)
+
   if @basket(owner) < 2 or not @rng.chance(glance_chance) { return }
   if @glances.add((onlooker, owner)) { @maybe_frighten(onlooker, :basket_of(owner)) }
 }
@@ -98,7 +106,29 @@ fn Town.eye_shelves(edit self, shopper: Person) {
   }
 }
 
+spec fn Town.are_together(self, one: Person, other: Person) -> Bool {
+  one != other and streets.are_within(2, @position(one), @position(other))
+}
+
+// Whether this person is really hearing the rumor from this source, or seeing it, right now.
+spec fn Town.is_exposed(self, who: Person, source: Source) -> Bool {
+  match source {
+    :told_by(teller) => @are_together(teller, who)
+      and @rumor.believes(teller)
+      and @chats.has(Chat { speaker: teller, listener: who, topic: :rumor, began: @now })
+    :basket_of(owner) => @are_together(who, owner) and @basket(owner) >= 2
+    :sign(:thin_shelves) => @sugar.for_sale() < 8 * (4 - calendar.day(@now))
+    :sign(:short_ledger | :your_question) | :misreading => false
+  }
+}
+
 fn Town.maybe_frighten(edit self, who: Person, source: Source) {
+  proved require @is_exposed(who, source)
+
+  claim before Rumor.frighten(_, frightened, recorded, at) {
+    frightened == who and recorded == source and at == old @now
+  }
+
   if @rng.chance(fright_chance(@rumor.belief(who), who.nature)) {
     @rumor.frighten(who, source, @now)
   }

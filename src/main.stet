@@ -5,13 +5,23 @@ import screen_io { ScreenIo }
 import terminal
 import extra/term_ui as ui
 import ./app { App, random_town }
-import ./sugar
-import ./town
+import ./game { Game }
+import ./rumor { Rumor }
+import ./sugar { Sugar }
+import ./town { Town }
 import ./view
 
 // Sugar is sold only at the counter.
-claim never uses sugar.Sugar.sell except [town.Town.serve]
-claim never uses town.Town.serve except [town.Town.tick]
+claim never uses Sugar.sell except [Town.serve]
+claim never uses Town.serve except [Town.tick]
+
+// Every fright comes by way of a function that has a claim on its cause, apart from the tellings
+// before the week begins.
+claim never uses Rumor.frighten except [Town.maybe_frighten, Town.frighten, Town.new]
+claim never uses Town.frighten except [Game.ask, Game.show_ledger]
+
+// The retraction is passed on only in a chat.
+claim never uses Rumor.pass_retraction except [Town.maybe_chat]
 
 // Trace a rumor of a sugar shortage before it makes itself true.
 data Options {

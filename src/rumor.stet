@@ -12,6 +12,14 @@ pub table Belief | label: Str  | is_afraid: Bool {
   set_right      | "set right" | false  // by the retraction, for good
 }
 
+pub spec fn Belief.fear(self) -> Int {
+  match self {
+    :unaware | :reassured | :set_right => 0
+    :worried => 1
+    :frantic => 2
+  }
+}
+
 // What can frighten someone without another townsperson's help.
 pub type Sign = thin_shelves | short_ledger | your_question
 
@@ -77,6 +85,10 @@ pub type Rumor {
   }
   // Each time that somebody comes to believe it is recorded, and no record is changed or lost.
   claim every method { @follows(old self) }
+  // Nobody's fear grows without a source, even from worried to frantic.
+  claim every method except [frighten] {
+    every person: Person { @belief(person).fear() <= (old self).belief(person).fear() }
+  }
 
 pub spec fn Rumor.follows(self, earlier: Rumor) -> Bool {
   earlier.hearings.is_prefix_of(@hearings) and every person: Person {
@@ -97,7 +109,11 @@ pub fn Rumor.new(take friendships: Friendships, original_teller: Person) -> Rumo
 
 pub fn Rumor.belief(self, person: Person) -> Belief { @beliefs[Int(person)] }
 
-pub fn Rumor.believes(self, person: Person) -> Bool { @belief(person).is_afraid }
+pub fn Rumor.believes(self, person: Person) -> Bool {
+  claim result == (@belief(person).fear() > 0)
+
+  @belief(person).is_afraid
+}
 
 pub fn Rumor.believer_count(self) -> Int {
   claim (result == 0) == every person: Person { not @believes(person) }
@@ -144,6 +160,7 @@ pub fn Rumor.can_reach(self, who: Person, source: Source) -> Bool {
 pub fn Rumor.frighten(edit self, who: Person, source: Source, now: Time) {
   claim every other: Person { other == who or @belief(other) == (old self).belief(other) }
   claim if (old self).can_reach(who, source) { @believes(who) } else { self == old self }
+  claim @belief(who).fear() <= (old self).belief(who).fear() + 1
 
   // Nobody catches it by word of mouth from someone who doesn't believe it.
   claim if source is :told_by(teller) and not (old self).believes(teller) { self == old self }

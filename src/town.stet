@@ -24,9 +24,14 @@ pub type Town {
   glances: Set<(Person, Person)> = Set(),  // who has looked into whose basket today
   rng: Rng,
 }
+  // Whatever can be seen in a basket was really bought.
+  claim every person: Person { @baskets[Int(person)] <= @sugar.pantry(person) }
   // A pantry grows only at its owner's turn at the counter, which is their one turn of the day.
   claim every method except [serve] { @sold_only_at_turns(old self) }
   claim every method { @rumor.follows(old @rumor) }
+  claim every method except [tick, pass_night] {
+    every person: Person { @position(person) == (old self).position(person) }
+  }
   // Only hoarding changes what there is to spare, and nothing adds to it.
   claim every method except [serve, pass_night] { @keeps_spare_bags(old self) }
   claim every method except [serve, pass_night] {
@@ -124,7 +129,13 @@ pub fn Town.needs_sack_back(self) -> Bool {
 // Keeps someone standing still for the next few ticks.
 pub fn Town.hold(edit self, person: Person, ticks: Int) { @errands.hold(person, @now + 1 + ticks) }
 
-pub fn Town.frighten(edit self, who: Person, sign: Sign) { @rumor.frighten(who, :sign(sign), @now) }
+pub fn Town.frighten(edit self, who: Person, sign: Sign) {
+  claim before Rumor.frighten(_, frightened, source, at) {
+    frightened == who and source == :sign(sign) and at == old @now
+  }
+
+  @rumor.frighten(who, :sign(sign), @now)
+}
 
 pub fn Town.calm(edit self, who: Person) { @rumor.calm(who) }
 
@@ -153,9 +164,10 @@ pub fn Town.tick(edit self) {
     }
   }
 
-  // Whoever is served has just come to the counter.
-  claim before Town.serve(_, shopper) {
-    last Errands.advance(_, person) returned some(:at_counter) and person == shopper
+  // Whoever is served, or sees the shelves, has just come to the counter.
+  claim before Town.serve(_, shopper) { has_come_to_counter(shopper) }
+  claim before Town.maybe_frighten(_, who, source) {
+    source != :sign(:thin_shelves) or has_come_to_counter(who)
   }
 
   if @ending() is not none { return }
@@ -183,6 +195,10 @@ pub fn Town.tick(edit self) {
   }
 
   @gossip()
+}
+
+spec fn has_come_to_counter(shopper: Person) -> Bool {
+  last Errands.advance(_, person) returned some(:at_counter) and person == shopper
 }
 
 fn Town.pass_night(edit self) {
