@@ -54,6 +54,8 @@ test "the rules hold however she plays" (number: Int, moves: List<Move>) {
         + Person.all.sum(person => town.sugar.pantry(person))
         + town.sugar.used
       == 76
+    expect town.sugar.used == 16 * calendar.day(town.now)
+    expect town.bags_to_spare() <= before.town.bags_to_spare()
 
     teller = town.rumor.original_teller
     expect town.rumor.believes(teller) != town.rumor.is_retracted()

@@ -1,3 +1,4 @@
+import random
 import ./players
 
 // Puts her beside someone at once, wherever they are.
@@ -207,6 +208,32 @@ test "the sack goes back overnight, and can't be used to hide the last bags" {
   }
 
   expect game.town.ending() == :sold_out and game.town.sugar.for_sale() == 0
+}
+
+test "her question or her ledger is blamed only for the one that she was talking to" {
+  var questions = 0, ledgers = 0
+  for number in 1..=30 {
+    var game = Game.new(number), rng = random.new(number)
+    while not game.is_over() {
+      before = copy game
+      players.take_careless_turn(edit game, edit rng)
+      news = game.journal[before.journal.size..]
+      for hearing in game.town.rumor.hearings[before.town.rumor.hearings.size..] {
+        if hearing.source is not :sign(:your_question | :short_ledger) { continue }
+        expect hearing.at == before.town.now
+        expect before.town.position(hearing.who).distance(before.at) <= 2
+        if hearing.source == :sign(:your_question) {
+          expect news.has(:question_frightened(hearing.who))
+          questions += 1
+        } else {
+          expect news.has(:showed_ledger(hearing.who, :worried, :frightened))
+          ledgers += 1
+        }
+      }
+    }
+  }
+
+  expect questions > 0 and ledgers > 0
 }
 
 test "she overhears the rumor being told close by, once for each chat" {

@@ -1,9 +1,9 @@
 // Simple players, which go only by what the screen shows. They check that the game can be won, and
 // that winning takes some work.
-import random
+import random { Rng }
 import ./game { Game }
 import ./people { Person }
-import ./streets { Cell }
+import ./streets { Cell, Direction }
 
 pub type Strategy =
   | idle
@@ -38,6 +38,17 @@ pub fn take_turn(edit game: Game, strategy: Strategy) {
     soothe(edit game)
   } else {
     game.wait(1)
+  }
+}
+
+// Plays in earnest half of the time, and otherwise tries anything on whoever is near.
+pub fn take_careless_turn(edit game: Game, edit rng: Rng) {
+  if rng.chance(0.5) { return take_turn(edit game, :trace_and_soothe) }
+  person = rng.choice(game.nearby()) else return game.walk(Direction.all[rng.below(4)])
+  match rng.below(3) {
+    0 => game.ask(person)
+    1 => game.show_ledger(person)
+    else => game.shift_sack()
   }
 }
 

@@ -100,26 +100,119 @@ test "the last customer gets only what's left" {
   expect town.sugar.pantry(:bert) == 1 and town.ending() == :sold_out
 }
 
-test "everyone who comes to believe was within reach of a real source" (seed: Int) {
-  var town = Town.new(seed)
-  while town.ending() is none {
+// Does one of the things that the player can do to a town, to anybody at all.
+fn Town.meddle(edit self, edit rng: Rng) {
+  person = Person.all[rng.below(population)]
+  match rng.below(12) {
+    0..=3 => @calm(person)
+    4 | 5 => @hold(person, rng.below(calendar.ticks_per_day))
+    6 => @frighten(person, if rng.chance(0.5) { :your_question } else { :short_ledger })
+    7 | 8 => _ = @take_sack()
+    9 => @return_sack()
+    else => if rng.chance(0.05) { @retract() }
+  }
+}
+
+table fear_of(belief: Belief) -> Int {
+  :frantic => 2
+  :worried => 1
+  else     => 0
+}
+
+fn Town.was_served(self, person: Person, before: Town) -> Bool {
+  before.errands.walker(person).errand == :shop and @errands.walker(person).errand != :shop
+}
+
+// Works out from the town before and after a tick all that could have frightened someone in it.
+fn Town.possible_sources(self, who: Person, before: Town) -> List<Source> {
+  var sources = List<Source>()
+  for other in Person.all {
+    if other == who or @position(other).distance(@position(who)) > 2 { continue }
+    has_spoken = @chats.has(Chat { speaker: other, listener: who, topic: :rumor, began: @now })
+    if has_spoken and @rumor.believes(other) { sources.push(:told_by(other)) }
+    is_first_look = not before.glances.has((who, other))
+    if is_first_look and @basket(other) > 1 { sources.push(:basket_of(other)) }
+  }
+
+  if @was_served(who, before) and @left_for(who, before) < [32, 24, 16, 8][calendar.day(@now)] {
+    sources.push(:sign(:thin_shelves))
+  }
+
+  sources
+}
+
+// What was for sale at this person's turn in the tick, after those who were ahead of them.
+fn Town.left_for(self, shopper: Person, before: Town) -> Int {
+  ahead = Person.all[..Int(shopper)]
+  before.sugar.for_sale() - ahead.sum(other => @sugar.pantry(other) - before.sugar.pantry(other))
+}
+
+fn Town.check_frights(self, before: Town) {
+  for hearing in @rumor.hearings[before.rumor.hearings.size..] {
+    expect hearing.at == @now and @possible_sources(hearing.who, before).has(hearing.source)
+  }
+
+  for person in Person.all {
+    steps = fear_of(@rumor.belief(person)) - fear_of(before.rumor.belief(person))
+    expect steps <= 0 or steps <= @possible_sources(person, before).size
+  }
+}
+
+fn Town.check_sale(self, shopper: Person, before: Town) {
+  expect streets.Place.shop.spots().has(@position(shopper))
+  had = before.sugar.pantry(shopper)
+  wanted = [if had == 0 { 1 } else { 0 }, 2, 4].map(bags => min(bags, @left_for(shopper, before)))
+  fear = fear_of(before.rumor.belief(shopper))
+
+  // The shelves themselves may have frightened them one step further.
+  saw_thin_shelves = @possible_sources(shopper, before).has(:sign(:thin_shelves))
+  bought = @sugar.pantry(shopper) - had
+  expect bought == wanted[fear] or (saw_thin_shelves and bought == wanted[min(fear + 1, 2)])
+}
+
+test "whatever she does, each fright has a source in reach, and each household shops once a day" (
+  seed: Int,
+) {
+  set_time_limit(120s)
+  var town = Town.new(seed), rng = random.new(seed), shoppers = Set<Person>()
+  meddling = each(0.0, 0.5)
+  loop {
+    if rng.chance(meddling) { town.meddle(edit rng) }
     before = copy town
     town.tick()
-    for hearing in town.rumor.hearings[before.rumor.hearings.size..] {
-      at = town.position(hearing.who)
-      expect hearing.at == town.now
-      match hearing.source {
-        :told_by(teller) => expect town.position(teller).distance(at) <= 2
-        :basket_of(owner) =>
-          expect town.position(owner).distance(at) <= 2 and town.basket(owner) > 1
-        :sign(:thin_shelves) => {
-          expect streets.Place.shop.spots().has(at)
-          expect town.sugar.shelves < [32, 24, 16, 8][calendar.day(town.now)]
+    town.check_frights(before)
+    if calendar.day(town.now) > calendar.day(before.now) {
+      expect shoppers.size == 16 and town.sugar.used == 16 * calendar.day(town.now)
+      shoppers.clear()
+    } else {
+      for person in Person.all {
+        if town.was_served(person, before) {
+          expect not shoppers.has(person)
+          shoppers.add(person)
+          town.check_sale(person, before)
+        } else {
+          expect town.sugar.pantry(person) == before.sugar.pantry(person)
         }
-        else => panic("{hearing.source} can't happen unless the player takes a hand")
       }
     }
+
+    if town.ending() is not none { break }
   }
+}
+
+test "the shelves last if nobody believes the rumor, even with the sack out and people held up" (
+  seed: Int,
+) {
+  set_time_limit(120s)
+  var town = Town.new(seed), rng = random.new(seed)
+  town.set_everyone_right()
+  while town.ending() is none {
+    town.meddle(edit rng)
+    town.tick()
+    expect town.bags_to_spare() == 12
+  }
+
+  expect town.ending() == :delivered and town.sugar.shelves == 12
 }
 
 test "left alone, the rumor spreads by word and by basket, and makes itself true" {
