@@ -74,10 +74,16 @@ pub fn Game.note(self, person: Person) -> Note { @notes[Int(person)] }
 
 pub fn Game.has_sack(self) -> Bool { @town.sugar.is_sack_out }
 
-// Whether this person has asked to be shown something, and hasn't been yet.
-pub fn Note.is_waiting_for_proof(self) -> Bool {
-  (@answer == :wants_ledger and not @has_seen_ledger)
-    or (@answer == :wants_sack and not @has_seen_sack)
+// Whether this person has asked to be shown something, and is still holding out for it.
+pub fn Game.is_waiting_for_proof(self, person: Person) -> Bool {
+  note = @note(person)
+  (note.answer == :wants_ledger and not note.has_seen_ledger)
+    or (note.answer == :wants_sack and @could_show_sack(person))
+}
+
+// Nobody holds out for a sack that she can't fill, or the trail would end with them.
+fn Game.could_show_sack(self, person: Person) -> Bool {
+  not @note(person).has_seen_sack and @town.sugar.can_fill_sack()
 }
 
 // The people that she can talk to, nearest first.
@@ -303,7 +309,10 @@ fn Game.answer_from(self, person: Person) -> Answer {
 
   // Nobody can stall her for good.
   claim if result is :wants_ledger { not @note(person).has_seen_ledger }
-  claim if result is :wants_sack { not @note(person).has_seen_sack }
+  claim if result is :wants_sack {
+    not @note(person).has_seen_sack and @town.sugar.can_fill_sack()
+  }
+
   claim if result is :evades {
     person == @town.rumor.original_teller and @named_by(person) is none
   }
@@ -314,6 +323,6 @@ fn Game.answer_from(self, person: Person) -> Answer {
 
   hearing = @town.rumor.first_hearing(person) else return :knows_nothing
   if person.nature == :discreet and not @note(person).has_seen_ledger { return :wants_ledger }
-  if person.nature == :stubborn and not @note(person).has_seen_sack { return :wants_sack }
+  if person.nature == :stubborn and @could_show_sack(person) { return :wants_sack }
   :names(hearing.source)
 }

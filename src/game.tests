@@ -8,7 +8,7 @@ fn Game.meet(edit self, person: Person) { @at = @town.position(person) }
 fn Game.answer_of(edit self, person: Person) -> Answer? {
   @meet(person)
   @ask(person)
-  if @note(person).is_waiting_for_proof() {
+  if @is_waiting_for_proof(person) {
     if @note(person).answer == :wants_sack { @show_sack(person) } else { @show_ledger(person) }
     @meet(person)
     @ask(person)
@@ -156,6 +156,21 @@ test "someone stubborn names nobody until they've seen the sack" {
   game.show_sack(:gus)
   expect game.journal.count(event => event == :will_talk(:gus)) == 1
   expect game.answer_of(:gus) is some(:names(_))
+}
+
+test "someone stubborn talks without the sack once there's too little sugar to fill it" {
+  var game = Game.new(1)
+  game.town.frighten(:gus, :your_question)
+  while game.town.sugar.shelves > 6 {
+    game.meet(:gus)
+    game.ask(:gus)
+    expect game.note(:gus).answer == :wants_sack
+  }
+
+  expect not game.is_waiting_for_proof(:gus) and game.leads() == [:gus]
+  game.meet(:gus)
+  game.ask(:gus)
+  expect game.note(:gus).answer == :names(:sign(:your_question))
 }
 
 test "neither the ledger nor the sack calms the original teller before they own up" {

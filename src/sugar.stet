@@ -39,9 +39,14 @@ pub fn Sugar.for_sale(self) -> Bags {
   if @is_sack_out { @shelves - sack_size } else { @shelves }
 }
 
-// Returns false if filling the sack would leave nothing to sell.
+// Filling the sack has to leave something to sell.
+pub fn Sugar.can_fill_sack(self) -> Bool { @shelves > sack_size }
+
 pub fn Sugar.take_sack(edit self) -> Bool {
-  if @shelves <= sack_size { return false }
+  claim result == (old self).can_fill_sack()
+  claim if result { @is_sack_out and @for_sale() > 0 } else { self == old self }
+
+  if not @can_fill_sack() { return false }
   @is_sack_out = true
   true
 }
