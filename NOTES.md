@@ -23,6 +23,7 @@
 - "To spare" is what would be left on Friday if everyone were calm from now on. Once there's none, the ledger frightens people, and the original teller won't retract.
 - The week starts with six believers in one chain of friends, the last of whom is at the counter.
 - A friend's word, a basket of two or more bags, or shelves with under eight bags for each day left may each make a calm person worried, or a worried one frantic. The nervous frighten most easily, and the chatty chat most.
+- Someone who was told the rumor and shrugged it off still counts as unaware. They name no source, and aren't in the family tree.
 - Asking a nervous person who hasn't heard the rumor gives it to them, and the family tree says so.
 - The ledger and the sack each take one step of fear away, once per person. The ledger doesn't calm the stubborn, and neither calms the original teller. Someone who was calmed can be frightened again.
 - Once there's too little sugar to fill the sack, the stubborn name names without seeing it.

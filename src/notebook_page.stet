@@ -41,7 +41,7 @@ fn entry(game: Game, person: Person) {
 
 fn summary(answer: Answer) -> Text {
   match answer {
-    :knows_nothing => "hadn't heard"
+    :knows_nothing => "didn't believe"
     :names(:told_by(teller)) => teller.title
     :names(:basket_of(owner)) => "{owner.title}'s basket"
     :names(:sign(:thin_shelves)) => "the shelves"
@@ -50,4 +50,14 @@ fn summary(answer: Answer) -> Text {
     :wants_ledger | :wants_sack | :evades => "wouldn't say"
     :names(:misreading) | :confesses => "began it!"
   }
+}
+
+test summary {
+  :knows_nothing                => "didn't believe"
+  :names(:told_by(:ada))        => "Ada"
+  :names(:basket_of(:gus))      => "Gus's basket"
+  :names(:sign(:thin_shelves))  => "the shelves"
+  :names(:sign(:short_ledger))  => "the ledger"
+  :names(:sign(:your_question)) => "you!"
+  :confesses                    => "began it!"
 }

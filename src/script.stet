@@ -59,8 +59,8 @@ fn reply(game: Game, person: Person, belief: Belief, answer: Answer) -> Text {
   story = stories.of_town(game.number)
   match answer {
     :knows_nothing if belief == :set_right =>
-      "I only heard that it was all a mistake. " + small_talk(person)
-    :knows_nothing => "Sugar? Nobody's said a word to me. {small_talk(person)}"
+      "I never thought so, and I hear it was all a mistake. " + small_talk(person)
+    :knows_nothing => "Short of sugar? I never thought so. {small_talk(person)}"
     :names(source) if belief.is_afraid =>
       "{fear(person)} They say {version(game, person)}. " + attribution(source)
     :names(source) => "I did think that {version(game, person)}. {attribution(source)}"
