@@ -12,6 +12,8 @@ pub data Friendships { pairs: List<(Person, Person)> }
 pub fn Friendships.around(circle: [Person], edit rng: Rng) -> Friendships {
   require circle.size == population
 
+  claim every at in 0..population { result.joins(circle[at], circle[(at + 1) % population]) }
+
   var friendships = Friendships { pairs: [] }
   for at, person in circle {
     friendships.pairs.push((person, circle[(at + 1) % population]))

@@ -55,6 +55,14 @@ pub type Game {
   notes: [Note; population] = [Note {}; population],
 }
   claim @town.is_on_schedule()
+  // What her notebook says is true, and stays true.
+  claim every person: Person {
+    match @notes[Int(person)].answer {
+      some(:names(source)) => @town.rumor.first_hearing(person)?.source == source
+      some(:evades | :confesses) => person == @town.rumor.original_teller
+      some(:knows_nothing | :wants_ledger | :wants_sack) | none => true
+    }
+  }
   // Whatever she does, the figure that she's shown falls only while somebody believes the rumor.
   claim every method {
     @town.rumor.follows(old @town.rumor) and @town.keeps_spare_bags(old @town)
@@ -93,6 +101,11 @@ pub fn Game.nearby(self) -> List<Person> {
 
 // Someone who has given this person as their source.
 pub fn Game.named_by(self, person: Person) -> Person? {
+  claim (result is none) == every witness: Person {
+    @note(witness).answer != :names(:told_by(person))
+      and @note(witness).answer != :names(:basket_of(person))
+  }
+
   Person.all.first_where(witness => {
     @note(witness).answer is some(:names(source)) and source.person() == person
   })
@@ -119,8 +132,21 @@ pub fn Game.walk(edit self, direction: Direction) {
 
 // A sack at the grocer's own door is no news, and nobody is impressed by it twice.
 fn Game.parade_sack(edit self) {
+  claim every person: Person {
+    @note(person).has_seen_sack
+      == ((old self).note(person).has_seen_sack
+        or (not (old self).is_at_shop() and streets.are_within(3, @at, @town.position(person))))
+  }
+
   if @is_at_shop() { return }
-  for person in @town.people_near(@at, sack_sight) {
+  onlookers = @town.people_near(@at, sack_sight)
+  for done, person in onlookers {
+    invariant every other: Person { @town.position(other) == (old @town).position(other) }
+    invariant every other: Person {
+      @note(other).has_seen_sack
+        == ((old self).note(other).has_seen_sack or onlookers[..done].has(other))
+    }
+
     if @note(person).answer == :wants_sack and not @note(person).has_seen_sack {
       @journal.push(:will_talk(person))
       @town.hold(person, sack_sight * sack_step_ticks)
@@ -213,6 +239,9 @@ pub fn Game.ask(edit self, person: Person) {
 
   claim if puts_idea_in_head { @has_recorded(old self, person, :your_question) }
 
+  // Anyone within reach answers, and she writes down what they said.
+  claim if (old self).is_with(person) { @note(person).answer == (old self).answer_from(person) }
+
   if not @can_talk_to(person) { return }
 
   answer = @answer_from(person)
@@ -238,6 +267,13 @@ pub fn Game.show_ledger(edit self, person: Person) {
   claim if is_shown and is_short and (old @town).rumor.belief(person) is :unaware | :reassured {
     @has_recorded(old self, person, :short_ledger)
   }
+
+  claim if is_shown { @note(person).has_seen_ledger }
+
+  // Only the original teller retracts, once they've owned up and seen that there's enough.
+  spec is_convinced = is_shown and not is_short and (old self).note(person).answer == :confesses
+  claim before Town.retract(_) { is_convinced and person == old @town.rumor.original_teller }
+  claim if is_convinced { @town.rumor.is_retracted() }
 
   if not @can_talk_to(person) { return }
   if @has_sack() { return @journal.push(:refused(:hands_full)) }
@@ -307,11 +343,18 @@ fn Game.answer_from(self, person: Person) -> Answer {
   claim if result is :confesses { person == @town.rumor.original_teller }
   claim if result is :knows_nothing { @town.rumor.first_hearing(person) is none }
 
-  // Nobody can stall her for good.
-  claim if result is :wants_ledger { not @note(person).has_seen_ledger }
-  claim if result is :wants_sack {
-    not @note(person).has_seen_sack and @town.sugar.can_fill_sack()
-  }
+  // Nobody can stall her for good. The discreet and the stubborn do until they're shown proof.
+  spec has_source =
+    person != @town.rumor.original_teller and @town.rumor.first_hearing(person) is not none
+  claim (result == :wants_ledger)
+    == (has_source and person.nature == :discreet and not @note(person).has_seen_ledger)
+  claim (result == :wants_sack)
+    == (has_source
+      and person.nature == :stubborn
+      and not @note(person).has_seen_sack
+      and @town.sugar.can_fill_sack())
+  claim if person == @town.rumor.original_teller { result is :evades | :confesses }
+  claim if result is :confesses { @named_by(person) is not none }
 
   claim if result is :evades {
     person == @town.rumor.original_teller and @named_by(person) is none

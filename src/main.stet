@@ -20,7 +20,8 @@ claim never uses Town.serve except [Town.tick]
 claim never uses Rumor.frighten except [Town.maybe_frighten, Town.frighten, Town.new]
 claim never uses Town.frighten except [Game.ask, Game.show_ledger]
 
-// The retraction is passed on only in a chat.
+// The retraction starts only over the ledger, and is passed on only in a chat.
+claim never uses Rumor.retract except [Game.show_ledger]
 claim never uses Rumor.pass_retraction except [Town.maybe_chat]
 
 // Trace a rumor of a sugar shortage before it makes itself true.

@@ -62,7 +62,8 @@ pub type Rumor {
       any j in 0..i { @hearings[j].who == giver }
     }
   }
-  // Only the original teller thought of it alone.
+  // It began with the original teller, and only they thought of it alone.
+  claim @hearings.first() == Hearing { who: @original_teller, source: :misreading, at: 0 }
   claim every hearing in @hearings {
     hearing.source != :misreading or hearing.who == @original_teller
   }
@@ -91,15 +92,20 @@ pub type Rumor {
   }
 
 pub spec fn Rumor.follows(self, earlier: Rumor) -> Bool {
-  earlier.hearings.is_prefix_of(@hearings) and every person: Person {
-    if @believes(person) and not earlier.believes(person) {
-      any i in earlier.hearings.size..@hearings.size { @hearings[i].who == person }
+  @original_teller == earlier.original_teller
+    and earlier.hearings.is_prefix_of(@hearings)
+    and earlier.retractions.is_prefix_of(@retractions)
+    and every person: Person {
+      if @believes(person) and not earlier.believes(person) {
+        any i in earlier.hearings.size..@hearings.size { @hearings[i].who == person }
+      }
     }
-  }
 }
 
 pub fn Rumor.new(take friendships: Friendships, original_teller: Person) -> Rumor {
   claim every person: Person { result.believes(person) == (person == original_teller) }
+  claim result.hearings.size == 1 and result.retractions.is_empty()
+  claim result.friendships == old friendships and result.original_teller == original_teller
 
   var beliefs = [Belief.unaware; population]
   beliefs[Int(original_teller)] = :worried
@@ -130,8 +136,43 @@ pub spec fn Rumor.is_calm_since(self, earlier: Rumor) -> Bool {
 pub fn Rumor.first_hearing(self, person: Person) -> Hearing? {
   claim (result is none) == every hearing in @hearings { hearing.who != person }
   claim if result is some(first) { first.who == person and @hearings.has(first) }
+  claim if result is some(first) { first == @hearings[@rank(person)] }
 
   @hearings.first_where(hearing => hearing.who == person)
+}
+
+// How many hearings came before this person's first.
+spec fn Rumor.rank(self, person: Person) -> Int {
+  claim 0 <= result <= @hearings.size
+  claim every i in 0..result { @hearings[i].who != person }
+  claim result == @hearings.size or @hearings[result].who == person
+
+  @hearings.find_where(hearing => hearing.who == person) else @hearings.size
+}
+
+// Where she ends up if she asks this person, and then whoever they name, and so on.
+spec fn Rumor.end_of_trail(self, person: Person) -> Person {
+  decreases @rank(person)
+
+  first = @first_hearing(person) else return person
+  giver = first.source.person() else return person
+  @end_of_trail(giver)
+}
+
+// From anyone who has ever believed it, the trail leads to the original teller, unless it begins
+// with a fright that the shop itself gave.
+pub proof fn trail_has_an_end(rumor: Rumor, person: Person) {
+  require rumor.first_hearing(person) is not none
+
+  spec last_asked = rumor.end_of_trail(person)
+  claim last_asked == rumor.original_teller
+    or rumor.first_hearing(last_asked)?.source is some(:sign(_))
+
+  decreases rumor.rank(person)
+
+  if rumor.first_hearing(person) is some(first) and first.source.person() is some(giver) {
+    trail_has_an_end(rumor, giver)
+  }
 }
 
 // How many people it passed through before it first reached this person.

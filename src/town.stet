@@ -6,7 +6,7 @@ import ./calendar { Time }
 import ./errands { Errands }
 import ./friendships { Friendships }
 import ./people { Nature, Person, population }
-import ./rumor { Belief, Rumor, Sign, Source }
+import ./rumor { Belief, Hearing, Rumor, Sign, Source }
 import ./streets { Cell }
 import ./sugar { Bags, Sugar }
 
@@ -24,6 +24,10 @@ pub type Town {
   glances: Set<(Person, Person)> = Set(),  // who has looked into whose basket today
   rng: Rng,
 }
+  // There's always somebody who would name the original teller.
+  claim @rumor.hearings.get(1) is some(second)
+    and second.who != @rumor.original_teller
+    and second.source == :told_by(@rumor.original_teller)
   // Whatever can be seen in a basket was really bought.
   claim every person: Person { @baskets[Int(person)] <= @sugar.pantry(person) }
   // A pantry grows only at its owner's turn at the counter, which is their one turn of the day.
@@ -78,7 +82,21 @@ pub fn Town.new(seed: Int) -> Town {
   rng.shuffle(edit circle)
 
   var rumor = Rumor.new(Friendships.around(circle, edit rng), circle[0])
-  for i in 0..early_tellings { rumor.frighten(circle[i + 1], :told_by(circle[i]), 0) }
+  prove circle.count_of(circle[0]) == 1
+  prove circle[1] != circle[0]
+  prove rumor.friendships.joins(circle[0], circle[1])
+  prove rumor.can_reach(circle[1], :told_by(circle[0]))
+  spec untold = rumor
+  for i in 0..early_tellings {
+    invariant rumor.original_teller == circle[0]
+    invariant if i == 0 {
+      rumor == untold
+    } else {
+      rumor.hearings.get(1) == Hearing { who: circle[1], source: :told_by(circle[0]), at: 0 }
+    }
+
+    rumor.frighten(circle[i + 1], :told_by(circle[i]), 0)
+  }
 
   var errands = Errands.new(edit rng)
   errands.start_at_shop(circle[early_tellings])
@@ -90,6 +108,10 @@ pub fn Town.position(self, person: Person) -> Cell { @errands.walker(person).at 
 spec fn Town.has_shopped(self, person: Person) -> Bool { @errands.walker(person).has_shopped() }
 
 pub fn Town.people_near(self, cell: Cell, distance: Int) -> List<Person> {
+  claim every person: Person {
+    result.has(person) == streets.are_within(distance, cell, @position(person))
+  }
+
   Person.all.filter(person => @position(person).distance(cell) <= distance)
 }
 
