@@ -3,6 +3,7 @@
 ## Open questions
 - SPEC.md gives a bag three places to be, but also has baskets and a sack. Here a bag that's being carried counts where it's going: a basket is part of its owner's pantry, and the sack is part of the shelves, though nobody can buy from it.
 - SPEC.md doesn't say whether bare shelves lose the game while the sack is full. Here they do, so with six bags or fewer to spare, she can lose a calm town by keeping the sack. She's warned first.
+- Rule 6 says that the trail can always be followed to the original teller. A branch that began with the thin shelves, the short ledger or her own question ends there, truthfully. Every other trail reaches the original teller.
 - SPEC.md doesn't say why the original teller believes. Here they saw something and misread it, so they too have a source.
 
 ## Rules that must always hold

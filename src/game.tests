@@ -9,6 +9,7 @@ fn Game.answer_of(edit self, person: Person) -> Answer? {
   @meet(person)
   @ask(person)
   if @is_waiting_for_proof(person) {
+    @meet(person)  // Night may have fallen, and parted them.
     if @note(person).answer == :wants_sack { @show_sack(person) } else { @show_ledger(person) }
     @meet(person)
     @ask(person)
@@ -51,6 +52,48 @@ test "the trail leads from the first customer to the original teller, who retrac
   expect game.leads() == [witness] and not game.town.rumor.is_retracted()
   expect game.reaction_of(witness) == :retracts
   expect game.leads().is_empty() and game.town.rumor.is_retracted()
+}
+
+// Goes from this person to whoever they name, and so on, and returns the last answer. Each answer
+// is checked against the record. It's none if the game ends on the way.
+fn Game.follow_trail(edit self, start: Person) -> Answer? {
+  var witness = start
+  for _ in 0..population {
+    answer = @answer_of(witness)
+    if @is_over() { return none }
+
+    first = @town.rumor.hearings.first_where(hearing => hearing.who == witness)
+      else panic("{witness} never believed it")
+    if first.source == :misreading { return answer }
+    expect answer == :names(first.source)
+    witness = first.source.person() else return answer
+  }
+
+  panic("the trail from {start} goes round in a circle")
+}
+
+test "at any time, the trail from anyone leads to the original teller, or to the shop" {
+  set_time_limit(120s)
+  var confessions = 0, signs = 0
+  for number in 1..=8 {
+    var game = Game.new(number), rng = random.new(number)
+    while not game.is_over() {
+      for start in Person.all {
+        rumor = game.town.rumor
+        if start == rumor.original_teller or rumor.first_hearing(start) is none { continue }
+
+        var tried = copy game
+        tried.town.return_sack()
+        answer = tried.follow_trail(start) else continue
+        expect answer is :confesses | :names(:sign(_))
+        if answer == :confesses { confessions += 1 } else { signs += 1 }
+      }
+
+      for _ in 0..40 { players.take_careless_turn(edit game, edit rng) }
+    }
+  }
+
+  expect confessions > 100 and signs > 10
 }
 
 test "the original teller doesn't own up until somebody names them" {
@@ -139,11 +182,13 @@ fn Game.parade_past(edit self, person: Person) {
 
 // Fetches the sack, parades it past this person and puts it back.
 fn Game.show_sack(edit self, person: Person) {
+  while not @note(person).has_seen_sack and not @is_over() and @town.sugar.can_fill_sack() {
+    @at = streets.shop_door
+    if @has_sack() { @parade_past(person) } else { @shift_sack() }
+  }
+
   @at = streets.shop_door
-  @shift_sack()
-  while not @note(person).has_seen_sack and not @is_over() { @parade_past(person) }
-  @at = streets.shop_door
-  @shift_sack()
+  if @has_sack() { @shift_sack() }
 }
 
 test "someone stubborn names nobody until they've seen the sack" {

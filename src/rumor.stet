@@ -177,8 +177,12 @@ pub proof fn trail_has_an_end(rumor: Rumor, person: Person) {
 
 // How many people it passed through before it first reached this person.
 pub fn Rumor.retellings(self, person: Person) -> Size {
+  claim terminates
+
   var count: Size = 0, latest = person
   while @first_hearing(latest)?.source is some(source) and source.person() is some(giver) {
+    decreases @rank(latest)
+
     (count, latest) = (count + 1, giver)
   }
 
