@@ -1,29 +1,47 @@
 // The closing family trees, which show where everyone got the rumor and its retraction.
+part proofs/family_tree
+
 import ./calendar { Time }
 import ./people { Person }
-import ./rumor { Retraction, Rumor, Source }
+import ./rumor { Hearing, Retraction, Rumor, Source }
 import ./stories { Story }
 
-pub data Row { branches: Text, who: Person, source: Text }
+// `entry` is the position of the hearing or the retraction that the row shows.
+pub data Row { entry: Int, branches: Text, who: Person, source: Text }
 
 // Has a row for each time that somebody came to believe the rumor.
 pub fn of_rumor(rumor: Rumor, story: Story) -> List<Row> {
+  claim every i in 0..rumor.hearings.size { result.count(row => row.entry == i) == 1 }
+  claim every row in result {
+    0 <= row.entry < rumor.hearings.size
+      and row.who == rumor.hearings[row.entry].who
+      and row.source == caption(rumor.hearings, row.entry, story)
+  }
+
   hearings = rumor.hearings
-  lay_out(List.filled_by(hearings.size, i => parent_hearing(rumor, i))).map(((i, branches)) => {
-    hearing = hearings[i]
-    again = if hearings[..i].any(earlier => earlier.who == hearing.who) { "again: " } else { "" }
-    source = "{again}{describe(hearing.source, story)}, {when(hearing.at)}"
-    Row { branches, who: hearing.who, source }
+  lay_out(List.filled_by(hearings.size, i => parent_hearing(rumor, i))).map(((entry, branches)) => {
+    Row { entry, branches, who: hearings[entry].who, source: caption(hearings, entry, story) }
   })
 }
 
+fn caption(hearings: [Hearing], entry: Int, story: Story) -> Text {
+  hearing = hearings[entry]
+  again = if hearings[..entry].any(earlier => earlier.who == hearing.who) { "again: " } else { "" }
+  "{again}{describe(hearing.source, story)}, {when(hearing.at)}"
+}
+
 pub fn of_retraction(rumor: Rumor) -> List<Row> {
+  claim every i in 0..rumor.retractions.size { result.count(row => row.entry == i) == 1 }
+  claim every row in result {
+    0 <= row.entry < rumor.retractions.size and row.who == rumor.retractions[row.entry].who
+  }
+
   retractions = rumor.retractions
   parents = retractions.map(child => retractions.find_where(parent => child.from == parent.who))
-  lay_out(parents).map(((i, branches)) => {
-    Retraction { who, from, at } = retractions[i]
+  lay_out(parents).map(((entry, branches)) => {
+    Retraction { who, from, at } = retractions[entry]
     source = if from is some(friend) { "told by {friend.title}" } else { "took it back" }
-    Row { branches, who, source: "{source}, {when(at)}" }
+    Row { entry, branches, who, source: "{source}, {when(at)}" }
   })
 }
 
@@ -60,19 +78,55 @@ fn when(time: Time) -> Text {
 // Takes each item's parent, and returns the items in the order of a tree, with the lines to draw
 // before each.
 fn lay_out(parents: [Int?]) -> List<(Int, Text)> {
+  proved require parents_come_first(parents)
+
+  claim every item in 0..parents.size { times_listed(result, item) == 1 }
+  claim every row in result { 0 <= row.0 < parents.size }
+
   var rows = List<(Int, Text)>()
   for item, parent in parents {
+    invariant every row in rows { 0 <= row.0 < parents.size }
+    invariant every other in 0..parents.size {
+      times_listed(rows, other) == times_below(parents, none, item, other)
+    }
+
+    prove every other in 0..parents.size { splits_at(parents, none, item, other) } by {
+      one_more_branch(parents, none, item, other)
+    }
+
     if parent is not none { continue }
     rows.push((item, ""))
     add_children(edit rows, parents, item, "")
+  }
+
+  prove every item in 0..parents.size { times_below(parents, none, parents.size, item) == 1 } by {
+    has_a_root(parents, item)
   }
 
   rows
 }
 
 fn add_children(edit rows: List<(Int, Text)>, parents: [Int?], parent: Int, indent: Str) {
+  proved require parents_come_first(parents)
+  proved require every row in rows { 0 <= row.0 < parents.size }
+
+  claim every row in rows { 0 <= row.0 < parents.size }
+  claim every item in 0..parents.size {
+    times_listed(rows, item)
+      == times_listed(old rows, item) + times_below(parents, parent, parents.size, item)
+  }
+
   last = parents.find_last_where(other => other == parent)
   for item, other in parents {
+    invariant every row in rows { 0 <= row.0 < parents.size }
+    invariant every i in 0..parents.size {
+      times_listed(rows, i) == times_listed(old rows, i) + times_below(parents, parent, item, i)
+    }
+
+    prove every i in 0..parents.size { splits_at(parents, parent, item, i) } by {
+      one_more_branch(parents, parent, item, i)
+    }
+
     if other != parent { continue }
     (branch, below) = if last == item { ("└─", "  ") } else { ("├─", "│ ") }
     rows.push((item, indent + branch))
