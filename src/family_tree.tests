@@ -1,5 +1,7 @@
 import ./friendships { Friendships }
+import ./game { Game }
 import ./players { Strategy }
+import ./rumor { Sign }
 
 fn lines(rows: [Row]) -> List<Text> {
   rows.map(row => "{row.branches}{row.who.title} {row.source}")
@@ -14,6 +16,9 @@ test "the tree shows each source, and a relapse has a row of its own" {
   rumor.calm(:bert)
   rumor.frighten(:bert, :told_by(:cora), 130)
   rumor.frighten(:flo, :basket_of(:bert), 131)
+  rumor.frighten(:kit, :sign(:thin_shelves), 359)
+  rumor.frighten(:lil, :sign(:short_ledger), 360)
+  rumor.frighten(:dot, :basket_of(:kit), 479)
   expect lines(of_rumor(rumor, stories.of_town(1))) == [
     "Ada saw the carter mending a wheel, last week",
     "├─Bert told by Ada, last week",
@@ -22,6 +27,9 @@ test "the tree shows each source, and a relapse has a row of its own" {
     "  └─Bert again: told by Cora, Tue 8:50",
     "    └─Flo saw Bert's basket, Tue 8:55",
     "Ned heard it from you, when you asked, Mon 8:15",
+    "Kit saw the thin shelves, Wed 17:55",
+    "└─Dot saw Kit's basket, Thu 17:55",
+    "Lil saw the ledger fall short, Thu 8:00",
   ]
 
   expect of_retraction(rumor).is_empty()
@@ -35,31 +43,87 @@ test "the tree shows each source, and a relapse has a row of its own" {
   ]
 }
 
-// Reads a tree as a player would, and returns each row's person and the one that it hangs under.
-fn links(rows: [Row]) -> List<(Person, Person?)> {
+// What a row says, and what the row that it hangs under says.
+type Link = (Text, Text?)
+
+// Reads a tree as a player would.
+fn links(rows: [Row]) -> List<Link> {
   List.filled_by(rows.size, i => {
     depth = rows[i].branches.char_count()
-    (rows[i].who, rows[..i].last_where(above => above.branches.char_count() < depth)?.who)
+    parent = rows[..i].last_where(above => above.branches.char_count() < depth)
+    (words(rows[i]), parent.map(row => words(row)))
   })
 }
 
-fn have_same_items(a: [(Person, Person?)], b: [(Person, Person?)]) -> Bool {
+fn words(row: Row) -> Text { "{row.who.title} {row.source}" }
+
+// These are plain models of the trees, which share no code with them.
+fn plain_time(tick: Int) -> Text {
+  if tick == 0 { return "last week" }
+  minutes = 8 * 60 + tick % 120 * 5
+  "{["Mon", "Tue", "Wed", "Thu"][tick / 120]} {minutes / 60}:{(minutes % 60).zero_pad(2)}"
+}
+
+fn plain_rumor_links(hearings: [Hearing], story: Story) -> List<Link> {
+  var links = List<Link>(), latest = Map<Person, Text>()
+  for hearing in hearings {
+    (how, giver): (Text, Person?) = match hearing.source {
+      :misreading => ("saw {story.sight}", none)
+      :told_by(teller) => ("told by {teller.title}", teller)
+      :basket_of(owner) => ("saw {owner.title}'s basket", owner)
+      :sign(:thin_shelves) => ("saw the thin shelves", none)
+      :sign(:short_ledger) => ("saw the ledger fall short", none)
+      :sign(:your_question) => ("heard it from you, when you asked", none)
+    }
+
+    again = if latest.has(hearing.who) { "again: " } else { "" }
+    line = "{hearing.who.title} {again}{how}, {plain_time(hearing.at)}"
+    links.push((line, giver.map(person => latest.get(person) else panic("{person} never had it"))))
+    latest[hearing.who] = line
+  }
+
+  links
+}
+
+fn plain_retraction_links(retractions: [Retraction]) -> List<Link> {
+  var links = List<Link>(), told = Map<Person, Text>()
+  for retraction in retractions {
+    Retraction { who, from, at } = retraction
+    how = if from is some(friend) { "told by {friend.title}" } else { "took it back" }
+    line = "{who.title} {how}, {plain_time(at)}"
+    links.push((line, from.map(friend => told.get(friend) else panic("{friend} never heard"))))
+    told[who] = line
+  }
+
+  links
+}
+
+fn have_same_items(a: [Link], b: [Link]) -> Bool {
   a.size == b.size
     and a.all(link => a.count(other => other == link) == b.count(other => other == link))
 }
 
-test "after a whole game, the trees hang everyone under their source" (
+fn check_trees(game: Game) {
+  (rumor, story) = (game.town.rumor, stories.of_town(game.number))
+  expect have_same_items(links(of_rumor(rumor, story)), plain_rumor_links(rumor.hearings, story))
+  expect have_same_items(links(of_retraction(rumor)), plain_retraction_links(rumor.retractions))
+}
+
+test "after a whole game, the trees hang everyone under their source, with its words and time" (
   number: Int,
   strategy: Strategy,
 ) {
   set_time_limit(120s)
-  rumor = players.play(number, strategy).town.rumor
-  expect have_same_items(
-    links(of_rumor(rumor, stories.of_town(number))),
-    rumor.hearings.map(hearing => (hearing.who, hearing.source.person())),
-  )
-  expect have_same_items(
-    links(of_retraction(rumor)),
-    rumor.retractions.map(retraction => (retraction.who, retraction.from)),
-  )
+  check_trees(players.play(number, strategy))
+}
+
+test "so they do after careless games, which have every kind of source" {
+  var sources = List<Source>()
+  for number in 1..=30 {
+    game = players.play_carelessly(number)
+    check_trees(game)
+    sources.append(game.town.rumor.hearings.map(hearing => hearing.source))
+  }
+
+  expect Sign.all.all(sign => sources.has(:sign(sign)))
 }

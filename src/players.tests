@@ -41,6 +41,12 @@ pub fn take_turn(edit game: Game, strategy: Strategy) {
   }
 }
 
+pub fn play_carelessly(number: Int) -> Game {
+  var game = Game.new(number), rng = random.new(number)
+  while not game.is_over() { take_careless_turn(edit game, edit rng) }
+  game
+}
+
 // Plays in earnest half of the time, and otherwise tries anything on whoever is near.
 pub fn take_careless_turn(edit game: Game, edit rng: Rng) {
   if rng.chance(0.5) { return take_turn(edit game, :trace_and_soothe) }

@@ -1,8 +1,10 @@
 // A Session runs the view with no terminal.
 import ./app { Page }
+import ./family_tree
 import ./game { Game }
 import ./people { Person }
 import ./players { Strategy }
+import ./stories
 
 const up = "\x1b[A"
 const down = "\x1b[B"
@@ -47,6 +49,23 @@ test "the closing page has the accounts and the family tree, which scrolls" {
   expect screen.contains("Ada saw an ant on the shop's step") and screen.contains("Ivy told by Ada")
   both = screen + screen_after(idle_week + "\r" + down.repeat(20))
   for person in Person.all { expect both.contains(person.title) }
+}
+
+test "scrolling through the closing page shows every row of both trees, in order" {
+  game = players.play_carelessly(each(1..=6))
+  rumor = game.town.rumor
+  rows =
+    family_tree.of_rumor(rumor, stories.of_town(game.number)) + family_tree.of_retraction(rumor)
+  var app = App.showing(game), seen = 0
+  app.page = :closing
+  for scrolled in 0..=rows.size {
+    for line in press(edit app, down.repeat(scrolled)).lines() {
+      row = rows.get(seen) else break
+      if line.starts_with("{row.branches}{row.who.title} {row.source}") { seen += 1 }
+    }
+  }
+
+  expect seen == rows.size
 }
 
 test "a finished game can be replayed, or followed by another" {
