@@ -63,6 +63,10 @@ pub type Game {
       some(:knows_nothing | :wants_ledger | :wants_sack) | none => true
     }
   }
+  // A game that's won or lost stays so.
+  claim every method except [parade_sack, overhear, talk_with] {
+    if (old self).is_over() { identical(self, old self) }
+  }
   // Whatever she does, the figure that she's shown falls only while somebody believes the rumor.
   claim every method {
     @town.rumor.follows(old @town.rumor) and @town.keeps_spare_bags(old @town)

@@ -208,6 +208,7 @@ test "she isn't offered Friday while she has the sack, and is warned that the sh
   back = press(edit app, "s")
   expect back.contains("All is calm. Press z") and not back.contains("Take the sack back, or")
   expect press(edit app, "z").contains("Friday 8:00") and app.game.town.ending() == :delivered
+  expect press(edit app, "\r").starts_with("Town 25: plenty of sugar!")
 }
 
 test "if she keeps the sack anyway, the shelves run bare" {
