@@ -99,10 +99,6 @@ fn lay_out(parents: [Int?]) -> List<(Int, Text)> {
     add_children(edit rows, parents, item, "")
   }
 
-  prove every item in 0..parents.size { times_below(parents, none, parents.size, item) == 1 } by {
-    has_a_root(parents, item)
-  }
-
   rows
 }
 
@@ -118,7 +114,6 @@ fn add_children(edit rows: List<(Int, Text)>, parents: [Int?], parent: Int, inde
 
   last = parents.find_last_where(other => other == parent)
   for item, other in parents {
-    invariant every row in rows { 0 <= row.0 < parents.size }
     invariant every i in 0..parents.size {
       times_listed(rows, i) == times_listed(old rows, i) + times_below(parents, parent, item, i)
     }

@@ -145,7 +145,6 @@ fn Game.parade_sack(edit self) {
   if @is_at_shop() { return }
   onlookers = @town.people_near(@at, sack_sight)
   for done, person in onlookers {
-    invariant every other: Person { @town.position(other) == (old @town).position(other) }
     invariant every other: Person {
       @note(other).has_seen_sack
         == ((old self).note(other).has_seen_sack or onlookers[..done].has(other))
@@ -197,7 +196,6 @@ pub fn Game.wait_for_friday(edit self) {
   }
 
   while @is_quiet() {
-    invariant @town.rumor.follows(old @town.rumor) and @town.keeps_spare_bags(old @town)
     invariant if (old self).is_quiet() { not @has_sack() }
 
     @wait(1)

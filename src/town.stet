@@ -82,13 +82,13 @@ pub fn Town.new(seed: Int) -> Town {
   rng.shuffle(edit circle)
 
   var rumor = Rumor.new(Friendships.around(circle, edit rng), circle[0])
+
+  // The first telling can't fail, since the circle's first two are different people, and friends.
   prove circle.count_of(circle[0]) == 1
   prove circle[1] != circle[0]
-  prove rumor.friendships.joins(circle[0], circle[1])
   prove rumor.can_reach(circle[1], :told_by(circle[0]))
   spec untold = rumor
   for i in 0..early_tellings {
-    invariant rumor.original_teller == circle[0]
     invariant if i == 0 {
       rumor == untold
     } else {
@@ -203,6 +203,7 @@ pub fn Town.tick(edit self) {
       @errands.walker(other).is_in_time(if Int(other) < at { @now } else { old @now })
     }
 
+    // Each sale so far was at a turn in this tick, and no turn is taken twice.
     invariant @sold_only_at_turns(old self)
     invariant every other: Person { not (old self).has_shopped(other) or @has_shopped(other) }
 

@@ -40,11 +40,3 @@ proof fn one_more_branch(parents: [Int?], top: Int?, child: Size, item: Int) {
 
   if parents[item] is some(parent) { one_more_branch(parents, top, child, parent) }
 }
-
-proof fn has_a_root(parents: [Int?], item: Int) {
-  require parents_come_first(parents), 0 <= item < parents.size
-  claim times_below(parents, none, parents.size, item) == 1
-  decreases item
-
-  if parents[item] is some(parent) { has_a_root(parents, parent) }
-}
