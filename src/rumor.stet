@@ -76,6 +76,7 @@ pub type Rumor {
     (@beliefs[Int(person)] == :set_right)
       == any retraction in @retractions { retraction.who == person }
   }
+  claim @retractions.all_distinct(retraction => retraction.who)
   // The retraction starts with the original teller, and passes from friend to friend.
   claim every i in 0..@retractions.size {
     match @retractions[i].from {
@@ -86,6 +87,8 @@ pub type Rumor {
   }
   // Each time that somebody comes to believe it is recorded, and no record is changed or lost.
   claim every method { @follows(old self) }
+  // Only a fright is recorded.
+  claim every method except [frighten] { @hearings == old @hearings }
   // Nobody's fear grows without a source, even from worried to frantic.
   claim every method except [frighten] {
     every person: Person { @belief(person).fear() <= (old self).belief(person).fear() }
@@ -233,7 +236,6 @@ pub fn Rumor.frighten(edit self, who: Person, source: Source, now: Time) {
 pub fn Rumor.calm(edit self, who: Person) {
   claim every other: Person { other == who or @belief(other) == (old self).belief(other) }
   claim @believes(who) == ((old self).belief(who) == :frantic)
-  claim @hearings == old @hearings
 
   match @belief(who) {
     :frantic => @beliefs[Int(who)] = :worried

@@ -32,12 +32,15 @@ pub type Town {
   claim every person: Person { @baskets[Int(person)] <= @sugar.pantry(person) }
   // A pantry grows only at its owner's turn at the counter, which is their one turn of the day.
   claim every method except [serve] { @sold_only_at_turns(old self) }
+  // The rumor's history is only added to.
   claim every method { @rumor.follows(old @rumor) }
+  // Gossip moves nobody, so those who were found to be together still are.
   claim every method except [tick, pass_night] {
     every person: Person { @position(person) == (old self).position(person) }
   }
   // Only hoarding changes what there is to spare, and nothing adds to it.
   claim every method except [serve, pass_night] { @keeps_spare_bags(old self) }
+  // Nothing keeps anyone from the shop.
   claim every method except [serve, pass_night] {
     if (old self).is_on_schedule() { @is_on_schedule() }
   }
@@ -191,6 +194,13 @@ pub fn Town.tick(edit self) {
   claim before Town.maybe_frighten(_, who, source) {
     source != :sign(:thin_shelves) or has_come_to_counter(who)
   }
+
+  // And whoever comes to the counter is served once.
+  claim after Errands.advance(_, person) returned some(:at_counter) {
+    Town.serve(shopper: person) called
+  }
+
+  claim before Town.serve(_, served) { Town.serve(shopper: served) never called }
 
   if @ending() is not none { return }
 
