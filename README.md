@@ -20,15 +20,29 @@ It needs a UTF-8 terminal of at least 80 by 24. The town moves only when you do.
 Believers are drawn in capitals. The original teller owns up once somebody has named them, and retracts when you then show the ledger. Win or lose, the game closes with the rumor's family tree.
 
 ## What's proved
+These hold in every town, however she plays. The proofs are about the game's state. What the screen makes of it is only tested.
+
+**The sugar**
 - Every bag is on a shelf, in a pantry or used.
-- Every believer has a recorded source. If that's a townsperson, they had the rumor earlier, and if they told it, the two are friends. That they really met, or that the evidence was really in sight, is only tested.
-- The retraction starts with the original teller and passes only between friends, and whoever has heard it never believes the rumor again.
-- What a shopper is sold at the counter depends only on their own belief, their own pantry and what's left to sell. Only believers take more than one bag.
-- A source that someone names is one that was recorded for them, and only the original teller confesses. That it's their first source, and that the trail leads to the original teller, is only tested.
-- A game counts as won exactly when it's Friday and there's still sugar for sale.
+- Each household shops exactly once a day and uses one bag a night, however long it's kept talking. This rests on no walk being over 35 steps, which is checked at run time, and tested for every pair of cells.
+- A pantry grows only at its owner's turn at the counter. A frantic shopper buys four, a worried one two, and a calm one buys one if their pantry is empty, or else what's left if that's less. That they're really standing at the shop for their turn is only tested.
+- "To spare" never rises, stays the same while nobody believes the rumor, and on Friday is what's on the shelves. The week starts with more to spare than the sack holds.
+- A game counts as won exactly when it's Friday and there's still sugar for sale, and a finished game stays as it ended.
+- The wait for Friday ends in a win, unless somebody takes fright on the way. When it's offered, and when she's warned to take the sack back, are only tested.
+
+**The rumor**
+- Each time that somebody comes to believe it is recorded with its source, and no record is changed or lost. If the source is a townsperson, they had the rumor earlier, and if they told it, the two are friends.
+- Once the week has begun, nobody grows more afraid, even from worried to frantic, without a cause: a chat with a believer within two steps, a basket of two or more bags within two steps, thin shelves at their turn at the counter, or her own question or ledger. The six believers that the week starts with are set up by the program. That chats and glances ever happen is only tested.
+- Her question frightens only the person that she asks, if they're nervous and unaware. The ledger frightens only the person that she shows it to, if there's none to spare. If that makes a new believer, the record names them and the cause.
+- The retraction starts only when the original teller has owned up and sees a ledger with sugar to spare, and then it always does. It passes only between friends within two steps, and whoever has heard it never believes the rumor again.
+
+**The trail and the trees**
+- Anyone who has believed the rumor names their first source, and the sources in her notebook stay true. Only the discreet hold out for the ledger, and only the stubborn for the sack, until they've seen it or it can't be filled. The original teller names nobody, and owns up exactly when they've been named.
+- Following first sources always ends at the original teller, or at someone who was frightened by the shelves, the ledger or her question. There's always somebody whose first source is the original teller. That she can catch them all in time is only tested.
+- The rumor's family tree has exactly one row for each time that somebody came to believe it, with that person and the caption made from that record. The retraction's has one for each person who heard it. A caption's words and time, the row that it hangs under, and that the closing page shows every row, are only tested.
 
 ## What's only tested
-Errands, chats and glances, the effects of the ledger and the sack, the family trees as they're drawn, the screens and the keys. So is the balance: a calm town never runs out, and simple players show that doing nothing loses, and that at a person's pace it usually takes both the retraction and some soothing to win. Indexes and ranges that aren't proved are checked at run time.
+Besides what's named above: where errands lead, whom the ledger and the sack calm, the words, the screens and the keys. So is the balance: simple players show that doing nothing loses, and that at a person's pace it usually takes both the retraction and some soothing to win. Indexes and ranges that aren't proved are checked at run time, so there's no proof that the program never panics.
 
 ## The code
 | In src/ | What it has |
@@ -38,4 +52,5 @@ Errands, chats and glances, the effects of the ledger and the sack, the family t
 | town, gossip | One tick of the town: shopping, chats and glances |
 | game | What the assistant can do |
 | script, stories, family_tree | The words |
+| proofs/ | Why a family tree lists each row once |
 | app, view, map_view, sidebar, the pages, main | The screen and the keys |
