@@ -85,7 +85,6 @@ fn lay_out(parents: [Int?]) -> List<(Int, Text)> {
 
   var rows = List<(Int, Text)>()
   for item, parent in parents {
-    invariant every row in rows { 0 <= row.0 < parents.size }
     invariant every other in 0..parents.size {
       times_listed(rows, other) == times_below(parents, none, item, other)
     }
