@@ -217,6 +217,33 @@ test "if she keeps the sack anyway, the shelves run bare" {
   expect press(edit app, "\r").contains("6 on the shelves (you had them in the sack)")
 }
 
+// The town was calmed in time, and she has been waiting at the shop since Thursday began.
+fn calm_thursday(number: Int, clock: Str) -> App {
+  var game = players.play_until_calm(number)
+  while calendar.day_name(game.town.now) != "Thursday" or calendar.clock(game.town.now) != clock {
+    game.wait(1)
+  }
+
+  App.showing(game)
+}
+
+test "picking up the sack doesn't lose a calm town" {
+  var app = calm_thursday(8, "12:20")
+  screen = press(edit app, "")
+  expect screen.contains("Shelves 8 (5 to spare)") and screen.contains("All is calm. Press z")
+  _ = press(edit app, "s")
+  expect app.game.town.ending() is none
+  expect press(edit app, "z").contains("Friday 8:00") and app.game.town.ending() == :delivered
+}
+
+test "nor does holding it, when a shopper takes fright and wants more than is on the shelves" {
+  var app = calm_thursday(826, "13:30")
+  screen = press(edit app, "s")
+  expect screen.contains("2+6 in sack (8 to spare)") and screen.contains("0 of 16 believe it")
+  expect press(edit app, " ").contains("1 of 16 believe it")
+  expect app.game.town.ending() is none
+}
+
 test "she isn't offered Friday in a town that was calmed too late" {
   var app = App.showing(players.play_until_calm(32, dithering: 0.4))
   if app.game.has_sack() { _ = press(edit app, "s") }
