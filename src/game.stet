@@ -63,6 +63,8 @@ pub type Game {
       some(:knows_nothing | :wants_ledger | :wants_sack) | none => true
     }
   }
+  // She never loses while the shop has a bag left, wherever it is, or while there's any to spare.
+  claim if @town.ending() == :sold_out { @town.sugar.shelves == 0 and @town.bags_to_spare() <= 0 }
   // A game that's won or lost stays so.
   claim every method except [parade_sack, overhear, talk_with] {
     if (old self).is_over() { identical(self, old self) }
