@@ -1,8 +1,8 @@
 # Notes
 
 ## Open questions
-- SPEC.md gives a bag three places to be, but also has baskets and a sack. Here a bag that's being carried counts where it's going: a basket is part of its owner's pantry, and the sack is part of the shelves, though nobody can buy from it.
-- SPEC.md doesn't say whether bare shelves lose the game while the sack is full. Here they do, so with six bags or fewer to spare, she can lose a calm town by keeping the sack. She's warned first.
+- SPEC.md gives a bag three places to be, but also has baskets and a sack. Here a bag that's being carried counts where it's going: a basket is part of its owner's pantry, and the sack is part of the shelves.
+- SPEC.md doesn't say what happens if the shelves run bare while the sack is full. Here the grocer sends for the sack just in time, since rule 7 says that a calm town lasts. The other way is to lose the game then, which makes the sack a gamble. No warning could make that fair, since a shopper can take fright at the counter.
 - Rule 6 says that the trail can always be followed to the original teller. A branch that began with the thin shelves, the short ledger or her own question ends there, truthfully. Every other trail reaches the original teller.
 - SPEC.md doesn't say why the original teller believes. Here they saw something and misread it, so they too have a source.
 
@@ -19,7 +19,7 @@
 - Days run from 8:00 to 18:00, Monday to Thursday. A step or a question takes 5 minutes, a step with the sack 10, and the ledger 15. She starts each day at the shop, with the sack put back.
 - The shop starts with 76 bags. Each of the 16 households shops once a day and uses one bag a night. Someone who would otherwise miss closing time walks on to the shop, even in the middle of a conversation.
 - A calm shopper buys one bag if their pantry is empty, a worried one always buys two, and a frantic one four.
-- The game is lost the moment that nothing is for sale, even if the sack's six bags are still on her shoulder. She can't fill the sack if that would take the last bags. The sidebar warns her while the day's calm shoppers would empty the shelves without it.
+- The game is lost the moment that the shop's last bag is sold. She can't fill the sack if that would take the last bags, and the grocer sends for it, wherever she is, when a sale would leave the shelves bare. While it's out, the shelves look six bags thinner.
 - The wait for Friday stops as soon as somebody takes fright, which thin shelves can still cause.
 - "To spare" is what would be left on Friday if everyone were calm from now on. Once there's none, the ledger frightens people, and the original teller won't retract.
 - The week starts with six believers in one chain of friends, the last of whom is at the counter.

@@ -45,8 +45,7 @@ fn headline(game: Game) -> Text {
 
 fn accounts(game: Game) -> Text {
   bags = game.town.sugar
-  sack = if game.has_sack() { " (you had them in the sack)" } else { "" }
-  "Of {sugar.opening_stock} bags: {bags.shelves} on the shelves{sack}, {bags.in_pantries()} in pantries "
+  "Of {sugar.opening_stock} bags: {bags.shelves} on the shelves, {bags.in_pantries()} in pantries "
     + "and {bags.used} used."
 }
 

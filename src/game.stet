@@ -33,6 +33,7 @@ pub type Event =
   | overheard(Chat)
   | took_sack
   | returned_sack
+  | sack_sent_for
   | saw_sack(Person, Belief)  // with what they believe afterward
   | refused(Refusal)
 
@@ -211,9 +212,12 @@ fn Game.pass_time(edit self, ticks: Int, is_listening: Bool) {
 
   today = calendar.day(@town.now)
   for _ in 0..ticks {
+    had_sack = @has_sack()
     @town.tick()
+    is_same_day = calendar.day(@town.now) == today
+    if had_sack and not @has_sack() and is_same_day { @journal.push(:sack_sent_for) }
     if @town.ending() is some(ending) { return @journal.push(:week_ended(ending)) }
-    if calendar.day(@town.now) != today {
+    if not is_same_day {
       @at = streets.shop_door
       return @journal.push(:day_began(today + 1))
     }

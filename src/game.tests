@@ -267,7 +267,7 @@ test "the sack goes back overnight, and can't be used to hide the last bags" {
     game.wait(1)
   }
 
-  expect game.town.ending() == :sold_out and game.town.sugar.for_sale() == 0
+  expect game.town.ending() == :sold_out and game.town.sugar.shelves == 0
 }
 
 test "her question or her ledger is blamed only for the one that she was talking to" {
@@ -313,20 +313,23 @@ test "she overhears the rumor being told close by, once for each chat" {
   expect count > 0
 }
 
-test "in a calm town, keeping the sack all day loses exactly when she was warned" {
-  var warned = 0, unwarned = 0
+test "a calm town lasts until Friday however long she keeps the sack, and she's told if it goes" {
+  var sent_for = 0, kept = 0
   for number in 1..=30 {
     var game = players.play_until_calm(number)
-    heard = game.town.rumor.hearings.size
-    while game.is_quiet() or (game.has_sack() and not game.is_over()) {
+    (heard, spare) = (game.town.rumor.hearings.size, game.town.bags_to_spare())
+    if spare <= 0 { continue }
+    while not game.is_over() {
       if not game.has_sack() { game.shift_sack() }
-      is_warned = game.town.needs_sack_back()
-      game.wait(calendar.ticks_per_day)
-      if game.town.rumor.hearings.size > heard { break }
-      expect (game.town.ending() == :sold_out) == is_warned
-      if is_warned { warned += 1 } else { unwarned += 1 }
+      game.wait(1)
     }
+
+    if game.town.rumor.hearings.size > heard { continue }
+    expect game.town.ending() == :delivered and game.town.sugar.shelves == spare
+    times = game.journal.count(event => event == :sack_sent_for)
+    expect times == if spare <= 6 { 1 } else { 0 }
+    if times > 0 { sent_for += 1 } else { kept += 1 }
   }
 
-  expect warned > 0 and unwarned > 0
+  expect sent_for > 0 and kept > 0
 }

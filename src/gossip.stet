@@ -101,7 +101,7 @@ fn Town.maybe_glance(edit self, onlooker: Person, owner: Person) {
 // Shelves look thin if they have under half a bag a household for each day that's left.
 fn Town.eye_shelves(edit self, shopper: Person) {
   days_left = calendar.shopping_days - calendar.day(@now)
-  if @sugar.for_sale() < days_left * population / 2 {
+  if @sugar.on_show() < days_left * population / 2 {
     @maybe_frighten(shopper, :sign(:thin_shelves))
   }
 }
@@ -117,7 +117,7 @@ spec fn Town.is_exposed(self, who: Person, source: Source) -> Bool {
       and @rumor.believes(teller)
       and @chats.has(Chat { speaker: teller, listener: who, topic: :rumor, began: @now })
     :basket_of(owner) => @are_together(who, owner) and @basket(owner) >= 2
-    :sign(:thin_shelves) => @sugar.for_sale() < 8 * (4 - calendar.day(@now))
+    :sign(:thin_shelves) => @sugar.on_show() < 8 * (4 - calendar.day(@now))
     :sign(:short_ledger | :your_question) | :misreading => false
   }
 }

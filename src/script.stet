@@ -15,8 +15,6 @@ pub fn words(game: Game, event: Event) -> Text {
     :day_began(day) => mornings[day - 1]
     :week_ended(:delivered) =>
       "Friday. Hooves on the cobbles! The delivery has come, and the " + "shelves have lasted."
-    :week_ended(:sold_out) if game.has_sack() => "The shelves are bare, and the last of the sugar "
-      + "is on your shoulder. By the time you're back, the whole town knows."
     :week_ended(:sold_out) =>
       "The last bag goes over the counter. The shelves are bare, and the " + "rumor is true."
     :asked(person, belief, answer) => says(person, reply(game, person, belief, answer))
@@ -27,6 +25,8 @@ pub fn words(game: Game, event: Event) -> Text {
     :took_sack => "You heave {sugar.sack_size} bags off the shelves and onto your shoulder, in a "
       + "sack marked SUGAR. Now to be seen with it, away from the shop."
     :returned_sack => "You put the sack's sugar back on the shelves."
+    :sack_sent_for => "The grocer has reached the back of the shelf, and sends a boy running for "
+      + "your sack. Its sugar is for sale again."
     :saw_sack(person, belief) => "{person.title} stares at the sack"
       + if belief.is_afraid {
         ", and looks a little less wild."

@@ -43,7 +43,6 @@ fn leads(game: Game) {
     return ui.text("There's no longer enough to go around. The rumor is coming true.")
   }
 
-  if game.town.needs_sack_back() { ui.text("Take the sack back, or the shelves will run bare.") }
   if game.leads().is_empty() { return ui.text(advice(game)) }
   for person in game.leads().first_items(listed) {
     ui.label("? {person.title}{reason(game, person)}")
@@ -53,7 +52,7 @@ fn leads(game: Game) {
 fn advice(game: Game) -> Text {
   rumor = game.town.rumor
   if game.is_quiet() { return "All is calm. Press z to wait for Friday." }
-  if rumor.believer_count() == 0 { return "All is calm, but the sack's sugar isn't for sale." }
+  if rumor.believer_count() == 0 { return "All is calm. Take the sack back to the shop." }
   if not rumor.is_retracted() { return "Ask someone in CAPITALS who told them." }
   "{rumor.original_teller.title} has taken it back, but word travels slowly. Calm the rest before "
     + "they shop."

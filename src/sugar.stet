@@ -12,13 +12,13 @@ pub type Sugar {
   pub readonly shelves: Bags,
   pantries: [Bags; population],
   pub readonly used: Bags,
-  // The sack's bags still count as the shelves', but nobody can buy them.
+  // The sack's bags still count as the shelves', though shoppers don't see them there.
   pub readonly is_sack_out: Bool = false,
 }
   // Every bag is on a shelf, in a pantry or used.
   claim @shelves + @pantries.sum() + @used == opening_stock
-  // The sack really is full.
-  claim if @is_sack_out { @shelves >= sack_size }
+  // The sack really is full, and never has the shop's last bags.
+  claim if @is_sack_out { @shelves > sack_size }
   // Only a sale takes a bag off the shelves, or adds one to a pantry.
   claim every method except [sell] {
     @shelves == old @shelves
@@ -33,7 +33,7 @@ pub fn Sugar.pantry(self, person: Person) -> Bags { @pantries[Int(person)] }
 
 pub fn Sugar.in_pantries(self) -> Int { @pantries.sum() }
 
-pub fn Sugar.for_sale(self) -> Bags {
+pub fn Sugar.on_show(self) -> Bags {
   claim result + (if @is_sack_out { 6 } else { 0 }) == @shelves
 
   if @is_sack_out { @shelves - sack_size } else { @shelves }
@@ -44,7 +44,7 @@ pub fn Sugar.can_fill_sack(self) -> Bool { @shelves > sack_size }
 
 pub fn Sugar.take_sack(edit self) -> Bool {
   claim result == (old self).can_fill_sack()
-  claim if result { @is_sack_out and @for_sale() > 0 } else { self == old self }
+  claim if result { @is_sack_out and @on_show() > 0 } else { self == old self }
 
   if not @can_fill_sack() { return false }
   @is_sack_out = true
@@ -53,13 +53,16 @@ pub fn Sugar.take_sack(edit self) -> Bool {
 
 pub fn Sugar.return_sack(edit self) { @is_sack_out = false }
 
+// The grocer sends for the sack if the sale would leave the shelves bare without it.
 pub fn Sugar.sell(edit self, buyer: Person, bags: Bags) {
-  require bags <= @for_sale()
+  require bags <= @shelves
 
   claim @shelves == old @shelves - bags and @used == old @used
   claim @pantry(buyer) == (old self).pantry(buyer) + bags
   claim every other: Person { other == buyer or @pantry(other) == (old self).pantry(other) }
+  claim @is_sack_out == (old @is_sack_out and bags < (old self).on_show())
 
+  if bags >= @on_show() { @return_sack() }
   @shelves -= bags
   @pantries[Int(buyer)] += bags
 }

@@ -15,11 +15,21 @@ test "one household's hoard doesn't feed another" {
   expect sugar.needed_for(2) == 30
 }
 
-test "the sack's bags aren't for sale, and it never takes the last of them" {
+test "the sack's bags aren't on show, and it never takes the last of them" {
   var sugar = Sugar.new()
   sugar.sell(:cora, opening_stock - 7)
-  expect sugar.take_sack() and sugar.for_sale() == 1 and sugar.shelves == 7
+  expect sugar.take_sack() and sugar.on_show() == 1 and sugar.shelves == 7
   sugar.return_sack()
   sugar.sell(:cora, 1)
-  expect not sugar.take_sack() and sugar.for_sale() == 6
+  expect not sugar.take_sack() and sugar.on_show() == 6
+}
+
+test "the sack goes back for a sale that would leave the shelves bare, and for no other" {
+  bags = each(0..=4)
+  var sugar = Sugar.new()
+  sugar.sell(:cora, opening_stock - 9)
+  expect sugar.take_sack() and sugar.on_show() == 3
+  sugar.sell(:gus, bags)
+  expect sugar.pantry(:gus) == bags and sugar.is_sack_out == (bags < 3)
+  expect sugar.on_show() == [3, 2, 1, 6, 5][bags]
 }

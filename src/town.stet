@@ -52,7 +52,7 @@ pub spec fn Town.is_on_schedule(self) -> Bool {
 }
 
 spec fn Town.shoppers_have_sugar(self) -> Bool {
-  @sugar.for_sale() == 0
+  @sugar.shelves == 0
     or every person: Person { not @has_shopped(person) or @sugar.pantry(person) > 0 }
 }
 
@@ -121,10 +121,10 @@ pub fn Town.people_near(self, cell: Cell, distance: Int) -> List<Person> {
 pub fn Town.basket(self, person: Person) -> Bags { @baskets[Int(person)] }
 
 pub fn Town.ending(self) -> Ending? {
-  claim (result == :delivered) == (@now == calendar.delivery and @sugar.for_sale() > 0)
-  claim (result == :sold_out) == (@sugar.for_sale() == 0)
+  claim (result == :delivered) == (@now == calendar.delivery and @sugar.shelves > 0)
+  claim (result == :sold_out) == (@sugar.shelves == 0)
 
-  if @sugar.for_sale() == 0 {
+  if @sugar.shelves == 0 {
     :sold_out
   } else if @now == calendar.delivery {
     :delivered
@@ -146,11 +146,6 @@ pub fn Town.bags_to_spare(self) -> Int {
   @sugar.shelves - @calm_demand()
 }
 
-// Whether even calm shoppers would empty the shelves today, unless the sack is brought back.
-pub fn Town.needs_sack_back(self) -> Bool {
-  @sugar.is_sack_out and @sugar.for_sale() <= @sugar.needed_for(1)
-}
-
 // Keeps someone standing still for the next few ticks.
 pub fn Town.hold(edit self, person: Person, ticks: Int) { @errands.hold(person, @now + 1 + ticks) }
 
@@ -168,12 +163,7 @@ pub fn Town.retract(edit self) { @rumor.retract(@now) }
 
 pub fn Town.take_sack(edit self) -> Bool { @sugar.take_sack() }
 
-pub fn Town.return_sack(edit self) {
-  // Bare shelves end the game for good.
-  proved require @ending() is none
-
-  @sugar.return_sack()
-}
+pub fn Town.return_sack(edit self) { @sugar.return_sack() }
 
 // Lets five minutes pass, unless the week has ended.
 pub fn Town.tick(edit self) {
@@ -208,6 +198,7 @@ pub fn Town.tick(edit self) {
   if calendar.time_of_day(@now) == 0 { return @pass_night() }
   for at, person in Person.all {
     invariant @shoppers_have_sugar()
+    invariant if @sugar.is_sack_out { old @sugar.is_sack_out }
     invariant @rumor.follows(old @rumor) and @keeps_spare_bags(old self)
     invariant every other: Person {
       @errands.walker(other).is_in_time(if Int(other) < at { @now } else { old @now })
@@ -260,7 +251,7 @@ fn bags_wanted(belief: Belief, pantry: Bags) -> Bags {
 fn Town.serve(edit self, shopper: Person) {
   // The sale depends on the shopper's own belief and pantry, and on what there is to sell.
   spec had = (old @sugar).pantry(shopper)
-  claim @sugar.pantry(shopper) - had == min((old @sugar).for_sale(), match @rumor.belief(shopper) {
+  claim @sugar.pantry(shopper) - had == min(old @sugar.shelves, match @rumor.belief(shopper) {
     :frantic => 4
     :worried => 2
     :unaware | :reassured | :set_right => if had == 0 { 1 } else { 0 }
@@ -271,6 +262,7 @@ fn Town.serve(edit self, shopper: Person) {
   }
 
   claim @rumor == old @rumor
+  claim if @sugar.is_sack_out { old @sugar.is_sack_out }
   claim if @now < calendar.delivery {
     spec lost = (old self).bags_to_spare() - @bags_to_spare()
     lost == 0 or (lost > 0 and @rumor.believes(shopper))
@@ -278,7 +270,7 @@ fn Town.serve(edit self, shopper: Person) {
 
   claim @basket(shopper) == old @sugar.shelves - @sugar.shelves
 
-  bags = min(bags_wanted(@rumor.belief(shopper), @sugar.pantry(shopper)), @sugar.for_sale())
+  bags = min(bags_wanted(@rumor.belief(shopper), @sugar.pantry(shopper)), @sugar.shelves)
   @sugar.sell(shopper, bags)
   @baskets[Int(shopper)] = bags
 }

@@ -134,17 +134,19 @@ fn Town.possible_sources(self, who: Person, before: Town) -> List<Source> {
     if is_first_look and @basket(other) > 1 { sources.push(:basket_of(other)) }
   }
 
-  if @was_served(who, before) and @left_for(who, before) < [32, 24, 16, 8][calendar.day(@now)] {
+  left = @left_for(who, before)
+  on_show = if before.sugar.is_sack_out and left > 6 { left - 6 } else { left }
+  if @was_served(who, before) and on_show < [32, 24, 16, 8][calendar.day(@now)] {
     sources.push(:sign(:thin_shelves))
   }
 
   sources
 }
 
-// What was for sale at this person's turn in the tick, after those who were ahead of them.
+// What the shop had at this person's turn in the tick, after those who were ahead of them.
 fn Town.left_for(self, shopper: Person, before: Town) -> Int {
   ahead = Person.all[..Int(shopper)]
-  before.sugar.for_sale() - ahead.sum(other => @sugar.pantry(other) - before.sugar.pantry(other))
+  before.sugar.shelves - ahead.sum(other => @sugar.pantry(other) - before.sugar.pantry(other))
 }
 
 fn Town.check_frights(self, before: Town) {

@@ -121,11 +121,11 @@ fn draw_journal(edit frame: Frame, app: App) {
 fn status_bar(town: Town) {
   when = "{calendar.day_name(town.now)} {calendar.clock(town.now)}"
   sugar = town.sugar
-  sack = if sugar.is_sack_out { "+{sugar.shelves - sugar.for_sale()} in sack" } else { "" }
+  sack = if sugar.is_sack_out { "+{sugar.shelves - sugar.on_show()} in sack" } else { "" }
   ui.styled_text(
     runs: [
       Run { text: when.pad_end(17), style: bold },
-      Run { text: "Shelves {sugar.for_sale()}{sack} ", style: bold },
+      Run { text: "Shelves {sugar.on_show()}{sack} ", style: bold },
       margin(town.bags_to_spare()),
       Run { text: "   Pantries {sugar.in_pantries()}   Used {sugar.used}" },
     ],

@@ -190,33 +190,6 @@ test "a customer who is kept talking all day still shops before closing time" {
   expect not screen.contains("13 to spare")
 }
 
-// The town was calmed in time, but its last six bags to spare are on her shoulder.
-fn calm_thursday_with_sack() -> App {
-  var game = players.play_until_calm(25)
-  while calendar.day_name(game.town.now) != "Thursday" { game.wait(1) }
-  game.shift_sack()
-  App.showing(game)
-}
-
-test "she isn't offered Friday while she has the sack, and is warned that the shelves need it" {
-  var app = calm_thursday_with_sack()
-  screen = press(edit app, "")
-  expect screen.contains("12+6 in sack (6 to spare)") and screen.contains("0 of 16 believe it")
-  expect screen.contains("Take the sack back, or") and not screen.contains("Friday")
-  expect press(edit app, "z").contains("Thursday 9:05")
-
-  back = press(edit app, "s")
-  expect back.contains("All is calm. Press z") and not back.contains("Take the sack back, or")
-  expect press(edit app, "z").contains("Friday 8:00") and app.game.town.ending() == :delivered
-  expect press(edit app, "\r").starts_with("Town 25: plenty of sugar!")
-}
-
-test "if she keeps the sack anyway, the shelves run bare" {
-  var app = calm_thursday_with_sack()
-  expect press(edit app, "z".repeat(9)).contains("The shelves are bare, and the last of the sugar")
-  expect press(edit app, "\r").contains("6 on the shelves (you had them in the sack)")
-}
-
 // The town was calmed in time, and she has been waiting at the shop since Thursday began.
 fn calm_thursday(number: Int, clock: Str) -> App {
   var game = players.play_until_calm(number)
@@ -225,6 +198,27 @@ fn calm_thursday(number: Int, clock: Str) -> App {
   }
 
   App.showing(game)
+}
+
+test "she isn't offered Friday until the sack is back" {
+  var app = calm_thursday(25, "8:00")
+  screen = press(edit app, "s")
+  expect screen.contains("12+6 in sack (6 to spare)") and screen.contains("0 of 16 believe it")
+  expect screen.contains("All is calm. Take the sack") and not screen.contains("Friday")
+  expect press(edit app, "z").contains("Thursday 9:05")
+
+  back = press(edit app, "s")
+  expect back.contains("All is calm. Press z") and not back.contains("Take the sack")
+  expect press(edit app, "z").contains("Friday 8:00") and app.game.town.ending() == :delivered
+  expect press(edit app, "\r").starts_with("Town 25: plenty of sugar!")
+}
+
+test "if she keeps the sack anyway, the grocer sends for it, and the shelves last" {
+  var app = calm_thursday(25, "8:00")
+  screen = press(edit app, "s" + "z".repeat(7))
+  expect screen.contains("sends a boy running") and not screen.contains("@S")
+  expect press(edit app, "z").contains("Friday 8:00")
+  expect press(edit app, "\r").contains("6 on the shelves,")
 }
 
 test "picking up the sack doesn't lose a calm town" {
