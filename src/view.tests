@@ -96,7 +96,12 @@ test "the help and the notebook fit the screen, and reading them takes no time" 
 }
 
 fn has_quit_after(keys: Str) -> Bool {
-  var app = App.new(3), session = ui.Session.new((80, 24))
+  var app = App.new(3)
+  quits(edit app, keys, (80, 24))
+}
+
+fn quits(edit app: App, keys: Str, size: (Int, Int)) -> Bool {
+  var session = ui.Session.new(size)
   session.send_keys(keys)
   _ = session.render((edit provider) => with ui.View = edit provider { show(edit app) })
   session.has_quit()
@@ -105,6 +110,14 @@ fn has_quit_after(keys: Str) -> Bool {
 test "quitting asks first, but only if a game is under way" {
   expect has_quit_after("q") and has_quit_after(idle_week + "q") and has_quit_after(" qy")
   expect not has_quit_after(" qq") and screen_after(" qn") == screen_after(" ")
+}
+
+test "quitting asks first in a window that has been made too small" {
+  var app = App.new(3)
+  app.perform(:wait)
+  expect not quits(edit app, "q", (70, 20))
+  expect not quits(edit app, "n", (70, 20)) and press(edit app, "") == screen_after(" ")
+  expect quits(edit app, "qy", (70, 20))
 }
 
 test "a window of any size is drawn, and a small one pauses the game" (
