@@ -120,6 +120,22 @@ test "quitting asks first in a window that has been made too small" {
   expect quits(edit app, "qy", (70, 20))
 }
 
+test "on any page and at any size, no one key ends a game that's under way, and q then y does" {
+  size = each((80, 24), (79, 24), (80, 23), (20, 3), (200, 60))
+  var app = App.new(3), session = ui.Session.new(size)
+  app.perform(:wait)
+  app.page = each(Page.help, :street, :notebook)
+  _ = session.render((edit provider) => with ui.View = edit provider { show(edit app) })
+  for event in session.active_events() {
+    var tried = copy app, fresh = ui.Session.new(size)
+    fresh.send_event(event)
+    _ = fresh.render((edit provider) => with ui.View = edit provider { show(edit tried) })
+    expect not fresh.has_quit() and tried.game.number == 3 and tried.game.town.now >= 1
+  }
+
+  expect quits(edit app, "qy", size)
+}
+
 test "a window of any size is drawn, and a small one pauses the game" (
   columns: u8,
   rows: u8,
