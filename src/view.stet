@@ -21,6 +21,7 @@ const min_rows = 24
 pub fn show(edit app: App) {
   ui.with_size((columns, rows) => {
     if columns < min_columns or rows < min_rows { too_small() } else { page(edit app) }
+    quit_keys(edit app)
     ui.key_help()
   })
 }
@@ -28,7 +29,6 @@ pub fn show(edit app: App) {
 // The game is paused, so that no turn is played blind.
 fn too_small() {
   ui.text("Please enlarge the window to {min_columns} by {min_rows}.")
-  if ui.is_pressed(:char('q'), help: "quit") { ui.quit() }
 }
 
 fn page(edit app: App) {
@@ -41,15 +41,7 @@ fn page(edit app: App) {
       notebook_page.show(app.game)
       if ui.is_pressed(:enter, help: "back") or is_leaving(:char('n')) { app.page = :street }
     }
-    :giving_up => {
-      street(app)
-      if ui.is_pressed(:char('y'), help: "yes, give up this game") { ui.quit() }
-      if ui.is_pressed(:char('n'), help: "no, play on") or ui.is_pressed(:escape) {
-        app.page = :street
-      }
-
-      return
-    }
+    :giving_up => street(app)
     :street => {
       street(app)
       if not app.game.is_over() {
@@ -60,9 +52,16 @@ fn page(edit app: App) {
     }
     :closing => closing(edit app)
   }
+}
 
-  // Q is next to A, so a slip of the finger mustn't end a game that's under way.
-  if ui.is_pressed(:char('q'), help: "quit") {
+// Q is next to A, so a slip of the finger mustn't end a game that's under way.
+fn quit_keys(edit app: App) {
+  if app.page == :giving_up {
+    if ui.is_pressed(:char('y'), help: "yes, give up this game") { ui.quit() }
+    if ui.is_pressed(:char('n'), help: "no, play on") or ui.is_pressed(:escape) {
+      app.page = :street
+    }
+  } else if ui.is_pressed(:char('q'), help: "quit") {
     if app.game.town.now == 0 or app.game.is_over() { ui.quit() } else { app.page = :giving_up }
   }
 }
