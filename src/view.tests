@@ -80,6 +80,11 @@ test "the first customer gives a lead, once he has seen the ledger" {
   expect screen_after("ala").contains("? Ned, says Percy")
 }
 
+test "a stubborn first customer who asks for a full sack talks when she comes back with one" {
+  expect screen_after("a", town_number: 1).contains("Mabel: \"Come back with a full sack,")
+  expect screen_after("asa", town_number: 1).contains("? Edgar, says Mabel")
+}
+
 test "there's nobody to ask in an empty street" {
   screen = screen_after(down.repeat(3) + "a", town_number: 1)
   expect screen.contains("Nobody within reach") and screen.contains("Monday 8:15")
