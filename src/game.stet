@@ -351,6 +351,9 @@ fn Game.answer_from(self, person: Person) -> Answer {
   claim if result is :confesses { person == @town.rumor.original_teller }
   claim if result is :knows_nothing { @town.rumor.first_hearing(person) is none }
 
+  // Nobody sends her to fetch what she's carrying.
+  claim if @has_sack() { result != :wants_sack }
+
   // Nobody can stall her for good. The discreet and the stubborn do until they're shown proof.
   spec has_source =
     person != @town.rumor.original_teller and @town.rumor.first_hearing(person) is not none
