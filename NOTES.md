@@ -27,8 +27,8 @@
 - Someone who was told the rumor and shrugged it off still counts as unaware. They name no source, and aren't in the family tree.
 - Asking a nervous person who hasn't heard the rumor gives it to them, and the family tree says so.
 - The ledger and the sack each take one step of fear away, once per person. The ledger doesn't calm the stubborn, and neither calms the original teller. Someone who was calmed can be frightened again.
-- Once there's too little sugar to fill the sack, the stubborn name names without seeing it.
-- The sack is seen within three steps, but only while she walks, and not on the paving outside the shop. She can't show the ledger while she carries it.
+- The stubborn name names once they've seen the sack go by, or are asked while she carries it, or there's too little sugar to fill it.
+- The sack calms people within three steps, but only while she walks, and not on the paving outside the shop. She can't show the ledger while she carries it.
 - She can talk within two steps and overhear within three. Everyone's mood shows on the map, but their sources don't.
 - The original teller and the chatty seek out friends to pass the retraction on. Others mention it when they meet one.
 - Quitting a game that's under way asks first. Games aren't saved.

@@ -93,12 +93,12 @@ pub fn Game.has_sack(self) -> Bool { @town.sugar.is_sack_out }
 pub fn Game.is_waiting_for_proof(self, person: Person) -> Bool {
   note = @note(person)
   (note.answer == :wants_ledger and not note.has_seen_ledger)
-    or (note.answer == :wants_sack and @could_show_sack(person))
+    or (note.answer == :wants_sack and @could_fetch_sack_for(person))
 }
 
 // Nobody holds out for a sack that she can't fill, or the trail would end with them.
-fn Game.could_show_sack(self, person: Person) -> Bool {
-  not @note(person).has_seen_sack and @town.sugar.can_fill_sack()
+fn Game.could_fetch_sack_for(self, person: Person) -> Bool {
+  not @note(person).has_seen_sack and not @has_sack() and @town.sugar.can_fill_sack()
 }
 
 // The people that she can talk to, nearest first.
@@ -254,6 +254,7 @@ pub fn Game.ask(edit self, person: Person) {
 
   answer = @answer_from(person)
   @notes[Int(person)].answer = answer
+  if @has_sack() { @notes[Int(person)].has_seen_sack = true }
   belief = @town.rumor.belief(person)
   @journal.push(:asked(person, belief, answer))
   if belief == :unaware and person.nature == :nervous {
@@ -362,7 +363,7 @@ fn Game.answer_from(self, person: Person) -> Answer {
   claim (result == :wants_sack)
     == (has_source
       and person.nature == :stubborn
-      and not @note(person).has_seen_sack
+      and not (@note(person).has_seen_sack or @has_sack())
       and @town.sugar.can_fill_sack())
   claim if person == @town.rumor.original_teller { result is :evades | :confesses }
   claim if result is :confesses { @named_by(person) is not none }
@@ -377,6 +378,6 @@ fn Game.answer_from(self, person: Person) -> Answer {
 
   hearing = @town.rumor.first_hearing(person) else return :knows_nothing
   if person.nature == :discreet and not @note(person).has_seen_ledger { return :wants_ledger }
-  if person.nature == :stubborn and @could_show_sack(person) { return :wants_sack }
+  if person.nature == :stubborn and @could_fetch_sack_for(person) { return :wants_sack }
   :names(hearing.source)
 }

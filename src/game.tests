@@ -203,6 +203,18 @@ test "someone stubborn names nobody until they've seen the sack" {
   expect game.answer_of(:gus) is some(:names(_))
 }
 
+test "someone stubborn who is asked over the sack talks from then on, but isn't calmed by it" {
+  var game = Game.new(1)
+  game.ask(:mabel)
+  game.shift_sack()
+  expect not game.is_waiting_for_proof(:mabel)
+  game.ask(:mabel)
+  game.shift_sack()
+  game.ask(:mabel)
+  expect not game.has_sack()
+    and game.journal.last() == :asked(:mabel, :worried, :names(:told_by(:edgar)))
+}
+
 test "someone stubborn talks without the sack once there's too little sugar to fill it" {
   var game = Game.new(1)
   game.town.frighten(:gus, :your_question)

@@ -226,7 +226,7 @@ test "a customer who is kept talking all day still shops before closing time" {
 
 // The town was calmed in time, and she has been waiting at the shop since Thursday began.
 fn calm_thursday(number: Int, clock: Str) -> App {
-  var game = players.play_until_calm(number)
+  var game = players.play_until_calm(number, dithering: 0.4)
   while calendar.day_name(game.town.now) != "Thursday" or calendar.clock(game.town.now) != clock {
     game.wait(1)
   }
@@ -235,7 +235,7 @@ fn calm_thursday(number: Int, clock: Str) -> App {
 }
 
 test "she isn't offered Friday until the sack is back" {
-  var app = calm_thursday(25, "8:00")
+  var app = calm_thursday(205, "8:00")
   screen = press(edit app, "s")
   expect screen.contains("12+6 in sack (6 to spare)") and screen.contains("0 of 16 believe it")
   expect screen.contains("All is calm. Take the sack") and not screen.contains("Friday")
@@ -244,11 +244,11 @@ test "she isn't offered Friday until the sack is back" {
   back = press(edit app, "s")
   expect back.contains("All is calm. Press z") and not back.contains("Take the sack")
   expect press(edit app, "z").contains("Friday 8:00") and app.game.town.ending() == :delivered
-  expect press(edit app, "\r").starts_with("Town 25: plenty of sugar!")
+  expect press(edit app, "\r").starts_with("Town 205: plenty of sugar!")
 }
 
 test "if she keeps the sack anyway, the grocer sends for it, and the shelves last" {
-  var app = calm_thursday(25, "8:00")
+  var app = calm_thursday(205, "8:00")
   screen = press(edit app, "s" + "z".repeat(7))
   expect screen.contains("sends a boy running") and not screen.contains("@S")
   expect press(edit app, "z").contains("Friday 8:00")
@@ -256,24 +256,24 @@ test "if she keeps the sack anyway, the grocer sends for it, and the shelves las
 }
 
 test "picking up the sack doesn't lose a calm town" {
-  var app = calm_thursday(8, "12:20")
+  var app = calm_thursday(588, "14:20")
   screen = press(edit app, "")
   expect screen.contains("Shelves 8 (5 to spare)") and screen.contains("All is calm. Press z")
-  _ = press(edit app, "s")
-  expect app.game.town.ending() is none
+  expect press(edit app, "s").contains("sends a boy running") and app.game.town.ending() is none
   expect press(edit app, "z").contains("Friday 8:00") and app.game.town.ending() == :delivered
 }
 
 test "nor does holding it, when a shopper takes fright and wants more than is on the shelves" {
-  var app = calm_thursday(826, "13:30")
+  var app = calm_thursday(381, "14:05")
   screen = press(edit app, "s")
-  expect screen.contains("2+6 in sack (8 to spare)") and screen.contains("0 of 16 believe it")
-  expect press(edit app, " ").contains("1 of 16 believe it")
+  expect screen.contains("2+6 in sack (7 to spare)") and screen.contains("0 of 16 believe it")
+  later = press(edit app, " ")
+  expect later.contains("1 of 16 believe it") and later.contains("sends a boy running")
   expect app.game.town.ending() is none
 }
 
 test "she isn't offered Friday in a town that was calmed too late" {
-  var app = App.showing(players.play_until_calm(32, dithering: 0.4))
+  var app = App.showing(players.play_until_calm(174, dithering: 0.4))
   if app.game.has_sack() { _ = press(edit app, "s") }
   screen = press(edit app, "")
   expect screen.contains("(1 short)") and screen.contains("0 of 16 believe it")
