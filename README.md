@@ -37,7 +37,7 @@ These hold in every town, however she plays. The proofs are about the game's sta
 - The retraction starts only when the original teller has owned up and sees a ledger with sugar to spare, and then it always does. It passes only between friends within two steps, and whoever has heard it never believes the rumor again.
 
 **The trail and the trees**
-- Anyone who has believed the rumor names their first source, and the sources in her notebook stay true. Only the discreet hold out for the ledger, and only the stubborn for the sack, until they've seen it or it can't be filled, and never while she's carrying it. The original teller names nobody, and owns up exactly when they've been named.
+- Anyone who has believed the rumor names their first source, and the sources in her notebook stay true. An answer stays there until she asks that person again. Only the discreet hold out for the ledger, and only the stubborn for the sack, until they've seen it or it can't be filled, and never while she's carrying it. Nobody forgets what they've been shown. The original teller names nobody, and owns up exactly when they've been named.
 - Following first sources always ends at the original teller, or at someone who was frightened by the shelves, the ledger or her question. There's always somebody whose first source is the original teller. That she can catch them all in time is only tested.
 - The rumor's family tree has exactly one row for each time that somebody came to believe it, with that person and the caption made from that record. The retraction's has one for each person who heard it. A caption's words and time, the row that it hangs under, and that the closing page shows every row, are only tested.
 

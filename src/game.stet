@@ -64,6 +64,21 @@ pub type Game {
       some(:knows_nothing | :wants_ledger | :wants_sack) | none => true
     }
   }
+  // An answer stays in her notebook until she asks again.
+  claim every method except [ask] {
+    every person: Person { @note(person).answer == (old self).note(person).answer }
+  }
+  // People have seen the ledger only if she has shown it, and nobody forgets the sack.
+  claim every method except [show_ledger] {
+    every person: Person {
+      @note(person).has_seen_ledger == (old self).note(person).has_seen_ledger
+    }
+  }
+  claim every method {
+    every person: Person {
+      if (old self).note(person).has_seen_sack { @note(person).has_seen_sack }
+    }
+  }
   // She never loses while the shop has a bag left, wherever it is, or while there's any to spare.
   claim if @town.ending() == :sold_out { @town.sugar.shelves == 0 and @town.bags_to_spare() <= 0 }
   // A game that's won or lost stays so.
@@ -249,6 +264,7 @@ pub fn Game.ask(edit self, person: Person) {
 
   // Anyone within reach answers, and she writes down what they said.
   claim if (old self).is_with(person) { @note(person).answer == (old self).answer_from(person) }
+  claim every other: Person { other == person or @note(other) == (old self).note(other) }
 
   if not @can_talk_to(person) { return }
 
@@ -277,7 +293,10 @@ pub fn Game.show_ledger(edit self, person: Person) {
     @has_recorded(old self, person, :short_ledger)
   }
 
-  claim if is_shown { @note(person).has_seen_ledger }
+  claim every other: Person {
+    @note(other).has_seen_ledger
+      == ((old self).note(other).has_seen_ledger or (is_shown and other == person))
+  }
 
   // Only the original teller retracts, once they've owned up and seen that there's enough.
   spec is_convinced = is_shown and not is_short and (old self).note(person).answer == :confesses

@@ -308,6 +308,26 @@ test "her question or her ledger is blamed only for the one that she was talking
   expect questions > 0 and ledgers > 0
 }
 
+test "what people say is what goes in her notebook, and a name once given is never withheld" {
+  var sources = List<Source>()
+  for number in 1..=30 {
+    var game = Game.new(number), rng = random.new(number)
+    while not game.is_over() {
+      before = copy game
+      players.take_careless_turn(edit game, edit rng)
+      for event in game.journal[before.journal.size..] {
+        :asked(person, _, answer) = event else continue
+        expect game.note(person).answer == answer
+        if before.note(person).answer is some(:names(source)) { expect answer == :names(source) }
+        if answer is :names(source) { sources.push(source) }
+      }
+    }
+  }
+
+  expect sources.any(source => source is :basket_of(_))
+    and sources.any(source => source is :sign(_))
+}
+
 test "she overhears the rumor being told close by, once for each chat" {
   var game = Game.new(1), count = 0
   while not game.is_over() {
