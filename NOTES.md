@@ -3,7 +3,9 @@
 ## Open questions
 - SPEC.md gives a bag three places to be, but also has baskets and a sack. Here a bag that's being carried counts where it's going: a basket is part of its owner's pantry, and the sack is part of the shelves.
 - SPEC.md doesn't say what happens if the shelves run bare while the sack is full. Here the grocer sends for the sack just in time, since rule 7 says that a calm town lasts. The other way is to lose the game then, which makes the sack a gamble. No warning could make that fair, since a shopper can take fright at the counter.
+- SPEC.md doesn't say whether a town that has been calmed is safe. Here it isn't quite: thin shelves can frighten anyone who hasn't heard the retraction, and with one or two bags to spare that can lose the game after "All is calm". The other way is for the shelves to frighten nobody while there's sugar to spare.
 - Rule 6 says that the trail can always be followed to the original teller. A branch that began with the thin shelves, the short ledger or her own question ends there, truthfully. Every other trail reaches the original teller.
+- SPEC.md doesn't say what somebody knows if they only saw evidence. Here they still quote the story, as in "They say the refinery is out on strike. Nobody had to tell me." The other way is to give them words of their own.
 - SPEC.md doesn't say why the original teller believes. Here they saw something and misread it, so they too have a source.
 
 ## Rules that must always hold
@@ -31,4 +33,4 @@
 - The sack calms people within three steps, but only while she walks, and not on the paving outside the shop. She can't show the ledger while she carries it.
 - She can talk within two steps and overhear within three. Everyone's mood shows on the map, but their sources don't.
 - The original teller and the chatty seek out friends to pass the retraction on. Others mention it when they meet one.
-- Quitting a game that's under way asks first. Games aren't saved.
+- Quitting a game that's under way with q asks first. Games aren't saved.
