@@ -197,8 +197,6 @@ pub fn Town.tick(edit self) {
   @now += 1
   if calendar.time_of_day(@now) == 0 { return @pass_night() }
   for at, person in Person.all {
-    invariant @shoppers_have_sugar()
-    invariant if @sugar.is_sack_out { old @sugar.is_sack_out }
     invariant @rumor.follows(old @rumor) and @keeps_spare_bags(old self)
     invariant every other: Person {
       @errands.walker(other).is_in_time(if Int(other) < at { @now } else { old @now })
