@@ -1,21 +1,17 @@
 # Notes
 
 ## Open questions
-- SPEC.md gives a bag three places to be, but also has baskets and a sack. Here a bag that's being carried counts where it's going: a basket is part of its owner's pantry, and the sack is part of the shelves.
-- SPEC.md doesn't say what happens if the shelves run bare while the sack is full. Here the grocer sends for the sack just in time, since rule 7 says that a calm town lasts. The other way is to lose the game then, which makes the sack a gamble. No warning could make that fair, since a shopper can take fright at the counter.
 - SPEC.md doesn't say whether a town that has been calmed is safe. Here it isn't quite: thin shelves can frighten anyone who hasn't heard the retraction, and with one or two bags to spare that can lose the game after "All is calm". The other way is for the shelves to frighten nobody while there's sugar to spare.
-- Rule 6 says that the trail can always be followed to the original teller. A branch that began with the thin shelves, the short ledger or her own question ends there, truthfully. Every other trail reaches the original teller.
 - SPEC.md doesn't say what somebody knows if they only saw evidence. Here they still quote the story, as in "They say the refinery is out on strike. Nobody had to tell me." The other way is to give them words of their own.
-- SPEC.md doesn't say why the original teller believes. Here they saw something and misread it, so they too have a source.
 
 ## Rules that must always hold
-1. Nobody believes the rumor without having heard it or seen evidence.
+1. Nobody believes the rumor without having heard it or seen evidence. The original teller's evidence is what they misread.
 2. The closing family tree shows every time that somebody came to believe it, under its true source.
 3. Shoppers decide how much to buy from their own beliefs and their own pantries, and from nobody else's.
-4. Every bag of sugar is on a shelf, in a pantry or used.
+4. Every bag of sugar is on a shelf, in a pantry or used. A carried bag counts where it's going: a basket is part of its owner's pantry, and the sack is part of the shelves.
 5. A retraction starts only with the original teller, and passes only from friend to friend, as the rumor does.
-6. Nobody lies to me about who told them, so the trail can always be followed to the original teller.
-7. I win exactly when the shelves last until Friday, and they would if nobody believed the rumor.
+6. Nobody lies to me about who told them. A trail that began with the shelves, the ledger or my question ends there. Every other trail reaches the original teller, and there's always one that does.
+7. I win exactly when the shelves last until Friday, and they would if nobody believed the rumor. The grocer sends for the sack in time, so it never loses me the game.
 
 ## Other rules that a player would notice
 - Days run from 8:00 to 18:00, Monday to Thursday. A step or a question takes 5 minutes, a step with the sack 10, and the ledger 15. She starts each day at the shop, with the sack put back.
