@@ -22,6 +22,17 @@ fn press(edit app: App, keys: Str) -> Text {
   frame.text()
 }
 
+// Spells out a game's keys, with ^ v < > for the arrows, a dot for Space and t for Tab.
+fn keys_of(moves: Str) -> Text {
+  moves
+    .replace("^", up)
+    .replace("v", down)
+    .replace("<", "\x1b[D")
+    .replace(">", "\x1b[C")
+    .replace(".", " ")
+    .replace("t", "\t")
+}
+
 test "the week begins at the grocer's" {
   expect screen_after("").contains("Monday 8:00")
   expect screen_after("").contains("GROCER'S")
@@ -278,4 +289,33 @@ test "she isn't offered Friday in a town that was calmed too late" {
   screen = press(edit app, "")
   expect screen.contains("(1 short)") and screen.contains("0 of 16 believe it")
   expect not app.game.has_sack() and screen.contains("z an hour")
+}
+
+test "thin shelves don't spoil the wait for Friday" {
+  moves = "a>>..>>.>..^^av.v.<..<.sattas.l.a.....vvv....vv.<<....^^^^^...v.vvvvva^^.^^..^svv...v.vv"
+    + "a.^...<...<^^^^^...v.v..v<..vvva^^^..^^^>>.vv.v>.alttl.v.tl.^<..lv.tl^.^.v.ltltl^.^..s^.<<<.<"
+    + ".vvv^^.>.....>.<.<^<s.>>.>>..v.^.v<.<<.^<<<<.>>>..>>>>.......v^.>.^..v<<.svvv.v..."
+  var app = App.new(61)
+  screen = press(edit app, keys_of(moves))
+  expect screen.contains("Wednesday 15:35") and screen.contains("All is calm. Press z")
+  expect press(edit app, "z").contains("Friday 8:00") and app.game.town.ending() == :delivered
+  expect press(edit app, "\r").contains("bags: 2 on the shelves,")
+}
+
+// The town has just been calmed, and Ned is still carrying two bags home.
+fn calm_monday() -> App {
+  var app = App.new(20)
+  moves = "asavvv^^^a<<<a>svvvvvv<<<<la>^^^>>>vvv>>>>>>>ala^^^^^<vv<<<<<a^^>al"
+  screen = press(edit app, keys_of(moves))
+  expect screen.contains("Monday 14:55") and screen.contains("All is calm. Press z")
+  expect app.game.town.basket(:ned) == 2
+  app
+}
+
+test "nor does a basket that's still on its way home" {
+  var app = calm_monday()
+  expect press(edit app, "z").contains("Friday 8:00") and app.game.town.ending() == :delivered
+  screen = press(edit app, "\r" + down.repeat(30))
+  expect screen.lines().any(line => line.starts_with("Never believed it:") and line.contains("Kit"))
+  expect press(edit app, "").contains("bags: 12 on the shelves,")
 }
