@@ -89,6 +89,8 @@ pub type Game {
   claim every method {
     @town.rumor.follows(old @town.rumor) and @town.keeps_spare_bags(old @town)
   }
+  // Only her own question can start the rumor again in a calm town with sugar to spare.
+  claim every method except [ask] { @town.stays_calm(old @town) }
 
 pub fn Game.new(number: Int) -> Game { Game { number, town: Town.new(number) } }
 
@@ -208,8 +210,8 @@ pub fn Game.wait(edit self, ticks: Int) { @pass_time(ticks, is_listening: true) 
 
 // Stops early if there's something for her to do again.
 pub fn Game.wait_for_friday(edit self) {
-  // If she's told that she can wait, she wins, unless somebody takes fright again.
-  claim if (old self).is_quiet() and @town.rumor.hearings.size == old @town.rumor.hearings.size {
+  // If she's told that she can wait, she wins, with exactly the bags that she had to spare.
+  claim if (old self).is_quiet() {
     @town.ending() == :delivered and @town.sugar.shelves == (old @town).bags_to_spare()
   }
 
@@ -261,6 +263,7 @@ pub fn Game.ask(edit self, person: Person) {
   }
 
   claim if puts_idea_in_head { @has_recorded(old self, person, :your_question) }
+  claim puts_idea_in_head or @town.stays_calm(old @town)
 
   // Anyone within reach answers, and she writes down what they said.
   claim if (old self).is_with(person) { @note(person).answer == (old self).answer_from(person) }

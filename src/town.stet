@@ -40,6 +40,8 @@ pub type Town {
   }
   // Only hoarding changes what there is to spare, and nothing adds to it.
   claim every method except [serve, pass_night] { @keeps_spare_bags(old self) }
+  // Left to itself, a calm town stays calm.
+  claim every method except [frighten, serve, pass_night] { @stays_calm(old self) }
   // Nothing keeps anyone from the shop.
   claim every method except [serve, pass_night] {
     if (old self).is_on_schedule() { @is_on_schedule() }
@@ -61,6 +63,13 @@ pub spec fn Town.keeps_spare_bags(self, earlier: Town) -> Bool {
     @bags_to_spare() == earlier.bags_to_spare()
   } else {
     @bags_to_spare() <= earlier.bags_to_spare()
+  }
+}
+
+// If nobody believed the rumor then and there was sugar to spare, nobody has come to since.
+pub spec fn Town.stays_calm(self, earlier: Town) -> Bool {
+  if earlier.rumor.believer_count() == 0 and earlier.bags_to_spare() > 0 {
+    @rumor.is_calm_since(earlier.rumor)
   }
 }
 
