@@ -1,7 +1,6 @@
 # Notes
 
 ## Open questions
-- SPEC.md doesn't say whether a town that has been calmed is safe. Here it isn't quite: thin shelves can frighten anyone who hasn't heard the retraction, and with one or two bags to spare that can lose the game after "All is calm". The other way is for the shelves to frighten nobody while there's sugar to spare.
 - SPEC.md doesn't say what somebody knows if they only saw evidence. Here they still quote the story, as in "They say the refinery is out on strike. Nobody had to tell me." The other way is to give them words of their own.
 
 ## Rules that must always hold
@@ -12,13 +11,14 @@
 5. A retraction starts only with the original teller, and passes only from friend to friend, as the rumor does.
 6. Nobody lies to me about who told them. A trail that began with the shelves, the ledger or my question ends there. Every other trail reaches the original teller, and there's always one that does.
 7. I win exactly when the shelves last until Friday, and they would if nobody believed the rumor. The grocer sends for the sack in time, so it never loses me the game.
+8. Once I'm told that all is calm, waiting for Friday always wins, with exactly the bags that I had to spare.
 
 ## Other rules that a player would notice
 - Days run from 8:00 to 18:00, Monday to Thursday. A step or a question takes 5 minutes, a step with the sack 10, and the ledger 15. She starts each day at the shop, with the sack put back.
 - The shop starts with 76 bags. Each of the 16 households shops once a day and uses one bag a night. Someone who would otherwise miss closing time walks on to the shop, even in the middle of a conversation.
 - A calm shopper buys one bag if their pantry is empty, a worried one always buys two, and a frantic one four.
 - The game is lost the moment that the shop's last bag is sold. She can't fill the sack if that would take the last bags, and the grocer sends for it, wherever she is, when a sale would leave the shelves bare. While it's out, the shelves look six bags thinner.
-- The wait for Friday stops as soon as somebody takes fright, which thin shelves can still cause.
+- While nobody believes the rumor and there's sugar to spare, neither a basket nor thin shelves frighten anybody, whether the sack is out or not. Only her own question can start the rumor again. A basket that somebody has already looked into doesn't frighten them later that day.
 - "To spare" is what would be left on Friday if everyone were calm from now on. Once there's none, the ledger frightens people, and the original teller won't retract.
 - The week starts with six believers in one chain of friends, the last of whom is at the counter.
 - A friend's word, a basket of two or more bags, or shelves with under eight bags for each day left may each make a calm person worried, or a worried one frantic. The nervous frighten most easily, and the chatty chat most.

@@ -28,7 +28,7 @@ These hold in every town, however she plays. The proofs are about the game's sta
 - A pantry grows only at its owner's turn at the counter. A frantic shopper buys four, a worried one two, and a calm one buys one if their pantry is empty, or else what's left if that's less. That they're really standing at the shop for their turn is only tested.
 - "To spare" never rises, stays the same while nobody believes the rumor, and on Friday is what's on the shelves. The week starts with more to spare than the sack holds.
 - A game counts as won exactly when it's Friday and the shop still has sugar, and a finished game stays as it ended. She never loses while the shop has a bag left, even in the sack, or while there's any to spare.
-- The wait for Friday ends in a win, unless somebody takes fright on the way. When it's offered is only tested.
+- While nobody believes the rumor and there's sugar to spare, nobody comes to believe it, unless she asks a nervous person who is unaware. The wait for Friday ends in a win, with exactly the bags that she had to spare. When it's offered, and that baskets and shelves do frighten people at other times, are only tested.
 
 **The rumor**
 - Each time that somebody comes to believe it is recorded with its source, and no record is changed or lost. If the source is a townsperson, they had the rumor earlier, and if they told it, the two are friends.

@@ -96,11 +96,8 @@ pub fn Game.new(number: Int) -> Game { Game { number, town: Town.new(number) } }
 
 pub fn Game.is_over(self) -> Bool { @town.ending() is not none }
 
-// Whether there's nothing left for her to do, unless somebody takes fright again.
-pub fn Game.is_quiet(self) -> Bool {
-  is_calm = @town.rumor.believer_count() == 0
-  is_calm and not @is_over() and not @has_sack() and @town.bags_to_spare() > 0
-}
+// Whether there's nothing left for her to do but wait.
+pub fn Game.is_quiet(self) -> Bool { @town.is_calm() and not @is_over() and not @has_sack() }
 
 pub fn Game.note(self, person: Person) -> Note { @notes[Int(person)] }
 
@@ -208,7 +205,6 @@ pub fn Game.shift_sack(edit self) {
 // Stops early if the day or the game ends.
 pub fn Game.wait(edit self, ticks: Int) { @pass_time(ticks, is_listening: true) }
 
-// Stops early if there's something for her to do again.
 pub fn Game.wait_for_friday(edit self) {
   // If she's told that she can wait, she wins, with exactly the bags that she had to spare.
   claim if (old self).is_quiet() {

@@ -356,7 +356,7 @@ test "a calm town lasts until Friday however long she keeps the sack, and she's 
       game.wait(1)
     }
 
-    if game.town.rumor.hearings.size > heard { continue }
+    expect game.town.rumor.hearings.size == heard
     expect game.town.ending() == :delivered and game.town.sugar.shelves == spare
     times = game.journal.count(event => event == :sack_sent_for)
     expect times == if spare <= 6 { 1 } else { 0 }
@@ -364,4 +364,31 @@ test "a calm town lasts until Friday however long she keeps the sack, and she's 
   }
 
   expect sent_for > 0 and kept > 0
+}
+
+test "the sack is sent for in time, even for a shopper who takes fright at the counter" {
+  var rescues = 0
+  for number in 1..=60 {
+    // Without the retraction, those that she has soothed can take fright again.
+    var game = Game.new(number)
+    while not game.is_over() and game.town.sugar.shelves > 16 {
+      players.take_turn(edit game, :soothe)
+    }
+
+    game.at = streets.shop_door
+    while not game.is_over() {
+      if not game.has_sack() { game.shift_sack() }
+      before = copy game
+      game.wait(1)
+      expect (game.town.ending() == :sold_out) == (game.town.sugar.shelves == 0)
+      for hearing in game.town.rumor.hearings[before.town.rumor.hearings.size..] {
+        if hearing.source != :sign(:thin_shelves) or not before.has_sack() { continue }
+        if before.town.sugar.on_show() > 2 { continue }
+        expect game.journal[before.journal.size..].has(:sack_sent_for) and not game.is_over()
+        rescues += 1
+      }
+    }
+  }
+
+  expect rescues > 0
 }

@@ -44,8 +44,12 @@ fn Town.gossip(edit self) {
   now = @now
   @chats.retain(chat => now < chat.began + ticks_between_chats)
   for person in Person.all {
+    invariant @stays_calm(old self) and @keeps_spare_bags(old self) and @rumor.follows(old @rumor)
+
     @carry_retraction(person)
     for other in @people_near(@position(person), streets.talking_distance) {
+      invariant @stays_calm(old self) and @keeps_spare_bags(old self) and @rumor.follows(old @rumor)
+
       if other == person { continue }
       @maybe_chat(person, other)
       @maybe_glance(person, other)
@@ -122,6 +126,7 @@ spec fn Town.is_exposed(self, who: Person, source: Source) -> Bool {
   }
 }
 
+// In a calm town, people think nothing of a basket or the shelves.
 fn Town.maybe_frighten(edit self, who: Person, source: Source) {
   proved require @is_exposed(who, source)
 
@@ -129,7 +134,8 @@ fn Town.maybe_frighten(edit self, who: Person, source: Source) {
     frightened == who and recorded == source and at == old @now
   }
 
-  if @rng.chance(fright_chance(@rumor.belief(who), who.nature)) {
+  // The chance is drawn even then, so that being calm doesn't change anyone's errands.
+  if @rng.chance(fright_chance(@rumor.belief(who), who.nature)) and not @is_calm() {
     @rumor.frighten(who, source, @now)
   }
 }

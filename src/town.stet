@@ -68,7 +68,7 @@ pub spec fn Town.keeps_spare_bags(self, earlier: Town) -> Bool {
 
 // If nobody believed the rumor then and there was sugar to spare, nobody has come to since.
 pub spec fn Town.stays_calm(self, earlier: Town) -> Bool {
-  if earlier.rumor.believer_count() == 0 and earlier.bags_to_spare() > 0 {
+  if earlier.bags_to_spare() > 0 and every person: Person { not earlier.rumor.believes(person) } {
     @rumor.is_calm_since(earlier.rumor)
   }
 }
@@ -154,6 +154,9 @@ pub fn Town.bags_to_spare(self) -> Int {
 
   @sugar.shelves - @calm_demand()
 }
+
+// Whether nobody believes the rumor, and it isn't true.
+pub fn Town.is_calm(self) -> Bool { @rumor.believer_count() == 0 and @bags_to_spare() > 0 }
 
 // Keeps someone standing still for the next few ticks.
 pub fn Town.hold(edit self, person: Person, ticks: Int) { @errands.hold(person, @now + 1 + ticks) }

@@ -125,6 +125,7 @@ fn Town.was_served(self, person: Person, before: Town) -> Bool {
 
 // Works out from the town before and after a tick all that could have frightened someone in it.
 fn Town.possible_sources(self, who: Person, before: Town) -> List<Source> {
+  if before.rumor.believer_count() == 0 and before.bags_to_spare() > 0 { return [] }
   var sources = List<Source>()
   for other in Person.all {
     if other == who or @position(other).distance(@position(who)) > 2 { continue }
@@ -215,6 +216,32 @@ test "the shelves last if nobody believes the rumor, even with the sack out and 
   }
 
   expect town.ending() == :delivered and town.sugar.shelves == 12
+}
+
+test "baskets and shelves frighten people unless nobody believes it and there's sugar to spare" {
+  set_time_limit(120s)
+  var by_basket = Set<(Int, Int)>(), by_shelves = Set<(Int, Int)>()
+  for seed in 1..=40 {
+    var town = Town.new(seed), rng = random.new(seed)
+    while town.ending() is none {
+      // What would happen next if everyone calmed down now, or everyone but Ada?
+      var tried = copy town
+      for person in Person.all[..] + Person.all { tried.calm(person) }
+      if rng.chance(0.5) { tried.frighten(:ada, :your_question) }
+      if rng.chance(0.5) { _ = tried.take_sack() }
+      situation = (tried.rumor.believer_count(), tried.bags_to_spare().clamp(-1, 2))
+      tried.tick()
+      for hearing in tried.rumor.hearings[town.rumor.hearings.size..] {
+        if hearing.source is :basket_of(_) { by_basket.add(situation) }
+        if hearing.source == :sign(:thin_shelves) { by_shelves.add(situation) }
+      }
+
+      town.tick()
+    }
+  }
+
+  expected = Set.of([(0, -1), (0, 0), (1, -1), (1, 0), (1, 1), (1, 2)])
+  expect by_basket == expected and by_shelves == expected
 }
 
 test "left alone, the rumor spreads by word and by basket, and makes itself true" {

@@ -274,13 +274,13 @@ test "picking up the sack doesn't lose a calm town" {
   expect press(edit app, "z").contains("Friday 8:00") and app.game.town.ending() == :delivered
 }
 
-test "nor does holding it, when a shopper takes fright and wants more than is on the shelves" {
+test "nor does holding it, though it leaves the shelves looking nearly bare" {
   var app = calm_thursday(381, "14:05")
   screen = press(edit app, "s")
   expect screen.contains("2+6 in sack (7 to spare)") and screen.contains("0 of 16 believe it")
   later = press(edit app, " ")
-  expect later.contains("1 of 16 believe it") and later.contains("sends a boy running")
-  expect app.game.town.ending() is none
+  expect later.contains("1+6 in sack (7 to spare)") and later.contains("0 of 16 believe it")
+  expect press(edit app, "zzzz").contains("Friday 8:00") and app.game.town.sugar.shelves == 7
 }
 
 test "she isn't offered Friday in a town that was calmed too late" {
@@ -318,4 +318,24 @@ test "nor does a basket that's still on its way home" {
   screen = press(edit app, "\r" + down.repeat(30))
   expect screen.lines().any(line => line.starts_with("Never believed it:") and line.contains("Kit"))
   expect press(edit app, "").contains("bags: 12 on the shelves,")
+}
+
+// Walks until this person is within reach, and turns to them.
+fn walk_to(edit app: App, person: Person) {
+  while not app.game.nearby().has(person) {
+    route = streets.route(app.game.at, app.game.town.position(person))
+    app.perform(:walk(route[0]))
+  }
+
+  while app.partner() != person { app.choose_next_partner() }
+}
+
+test "her own question can still start the rumor again" {
+  var app = calm_monday()
+  walk_to(edit app, :cora)
+  screen = press(edit app, "")
+  expect screen.contains("▸ Cora   unaware") and screen.contains("All is calm")
+  after = press(edit app, "a")
+  expect after.contains("Cora turns pale.") and after.contains("▸ Cora   worried")
+  expect not after.contains("All is calm")
 }
