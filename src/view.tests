@@ -339,3 +339,40 @@ test "her own question can still start the rumor again" {
   expect after.contains("Cora turns pale.") and after.contains("▸ Cora   worried")
   expect not after.contains("All is calm")
 }
+
+// The words of the latest answer that this person gave.
+fn last_answer(app: App, person: Person) -> Text {
+  event = app.game.journal.last_where(event => event is :asked(who, _, _) and who == person)
+  script.words(app.game, event else panic("she hasn't asked {person}"))
+}
+
+fn quotes_story(words: Str, town_number: Int) -> Bool {
+  stories.of_town(town_number).versions.any(version => words.contains(version))
+}
+
+test "a witness speaks of the basket, and someone who was told the story quotes it" {
+  var app = App.new(94)
+  screen = press(edit app, keys_of("a<<<<avavvv>a")).replace("\n", " ")
+  (lil, flo) = (last_answer(app, :lil), last_answer(app, :flo))
+  expect screen.contains(lil) and screen.contains(flo)
+  expect flo.contains("They say the wholesaler has stopped the sugar. I had it from Edgar.")
+  expect lil.contains("Hetty's basket") and not quotes_story(lil, 94)
+}
+
+test "someone who had it from a witness tells a taller tale of the same basket" {
+  var app = App.new(151)
+  screen = press(edit app, keys_of("a<<<<^a^^^tavvvva>>>>tata")).replace("\n", " ")
+  (dot, kit) = (last_answer(app, :dot), last_answer(app, :kit))
+  expect screen.contains(dot) and screen.contains(kit)
+  expect kit.contains("Edgar") and kit.contains("I had it from Dot.") and not kit.contains("ants")
+  expect dot.contains("Edgar's basket") and not dot.contains("ants")
+}
+
+test "someone whom her question frightened blames that, and quotes no story" {
+  var app = calm_monday()
+  walk_to(edit app, :cora)
+  screen = press(edit app, "aa").replace("\n", " ")
+  cora = last_answer(app, :cora)
+  expect screen.contains(cora) and cora.contains("it was you who put it in my head!")
+  expect not quotes_story(cora, 20)
+}
