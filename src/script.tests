@@ -1,3 +1,5 @@
+import ./players
+
 fn answer_in_words(belief: Belief, answer: Answer) -> Text {
   words(Game.new(1), :asked(:flo, belief, answer))
 }
@@ -24,4 +26,80 @@ test "someone who never believed it doesn't claim that nobody told them" {
   expect answer_in_words(:unaware, :knows_nothing)
     == `Flo: "Short of sugar? I never thought so. Good drying weather, isn't it?"`
   expect answer_in_words(:set_right, :knows_nothing).starts_with(`Flo: "I never thought so,`)
+}
+
+// What began the talk that first reached each person, and how many tellings it took to get there.
+// This works forward through the history, as the talk itself did.
+fn what_reached(game: Game) -> Map<Person, (Source, Size)> {
+  var reached = Map<Person, (Source, Size)>()
+  for hearing in game.town.rumor.hearings {
+    if reached.has(hearing.who) { continue }
+    reached[hearing.who] = match hearing.source {
+      :told_by(teller) => {
+        (beginning, tellings) = reached.get(teller) else panic("{teller} had nothing to tell")
+        (beginning, tellings + 1)
+      }
+      else => (hearing.source, 0)
+    }
+  }
+
+  reached
+}
+
+// What this person is overheard to say of the sugar, without the words that lead up to it.
+fn told_in_chat(game: Game, speaker: Person) -> Text {
+  said = words(game, :overheard(Chat { speaker, listener: :ada, topic: :rumor, began: 0 }))
+  said.cut_text("Don't spread it about, but ").1?.strip_suffix(".\"") else panic("not gossip")
+}
+
+table clue_to(beginning: Source) -> Str {
+  :basket_of(_)         => "basket"
+  :sign(:thin_shelves)  => "shelves"
+  :sign(:short_ledger)  => "ledger"
+  :sign(:your_question) => "question"
+  else                  => "story"
+}
+
+test "in answers and in chats, everyone speaks of what reached them, and of nothing else" {
+  set_time_limit(120s)
+  var seen = Set<(Text, Size)>()
+  for number in 1..=120 {
+    (game, story) = (players.play_carelessly(number), stories.of_town(number))
+    for person, (beginning, tellings) in what_reached(game) {
+      source = game.town.rumor.first_hearing(person)?.source else panic("it reached them")
+      told = told_in_chat(game, person)
+      if beginning == :misreading {
+        expect told == story.versions[min(tellings, 5)]
+      } else {
+        for clue in ["basket", "shelves", "ledger", "question"] {
+          expect told.contains(clue) == (clue == clue_to(beginning))
+        }
+
+        for other in Person.all {
+          expect told.contains(other.title) == (beginning == :basket_of(other))
+        }
+
+        // Only the witness speaks in the first person.
+        expect told.words().any(word => word == "I" or word == "me") == (tellings == 0)
+        if source is :told_by(teller) and tellings <= 3 {
+          expect told != told_in_chat(game, teller)
+        }
+      }
+
+      if source == :misreading { continue }
+      seen.add((clue_to(beginning), tellings))
+      for belief in [Belief.worried, :frantic, :reassured, :set_right] {
+        answer = words(game, :asked(person, belief, :names(source)))
+        expect answer.contains(told) == (tellings > 0)
+        expect answer.contains("They say") == (tellings > 0 and belief.is_afraid)
+        for version in story.versions {
+          expect answer.contains(version) == (beginning == :misreading and version == told)
+        }
+      }
+    }
+  }
+
+  for clue in ["basket", "shelves", "ledger", "question"] {
+    expect seen.has((clue, 0)) and seen.has((clue, 1))
+  }
 }
