@@ -1,7 +1,7 @@
 # Notes
 
 ## Open questions
-- SPEC.md doesn't say what somebody knows if they only saw evidence. Here they still quote the story, as in "They say the refinery is out on strike. Nobody had to tell me." The other way is to give them words of their own.
+None.
 
 ## Rules that must always hold
 1. Nobody believes the rumor without having heard it or seen evidence. The original teller's evidence is what they misread.
@@ -12,6 +12,7 @@
 6. Nobody lies to me about who told them. A trail that began with the shelves, the ledger or my question ends there. Every other trail reaches the original teller, and there's always one that does.
 7. I win exactly when the shelves last until Friday, and they would if nobody believed the rumor. The grocer sends for the sack in time, so it never loses me the game.
 8. Once I'm told that all is calm, waiting for Friday always wins, with exactly the bags that I had to spare.
+9. Nobody quotes a story or a tale that didn't reach them.
 
 ## Other rules that a player would notice
 - Days run from 8:00 to 18:00, Monday to Thursday. A step or a question takes 5 minutes, a step with the sack 10, and the ledger 15. She starts each day at the shop, with the sack put back.
@@ -23,6 +24,8 @@
 - The week starts with six believers in one chain of friends, the last of whom is at the counter.
 - A friend's word, a basket of two or more bags, or shelves with under eight bags for each day left may each make a calm person worried, or a worried one frantic. The nervous frighten most easily, and the chatty chat most.
 - Someone who was told the rumor and shrugged it off still counts as unaware. They name no source, and aren't in the family tree.
+- Someone whose first source is a basket, the shelves, the ledger or her question speaks of that in their own words, and never quotes the town's story. Whoever had it from them by telling, at any remove, repeats a tale with that same beginning, and a tale about a basket names its owner. It grows taller with each of three tellings, and then repeats. This goes for answers and overheard chats alike.
+- People keep to the story or tale that first convinced them, whatever they hear later.
 - Asking a nervous person who hasn't heard the rumor gives it to them, and the family tree says so.
 - The ledger and the sack each take one step of fear away, once per person. The ledger doesn't calm the stubborn, and neither calms the original teller. Someone who was calmed can be frightened again.
 - The stubborn name names once they've seen the sack go by, or are asked while she carries it, or there's too little sugar to fill it.

@@ -17,7 +17,7 @@ It needs a UTF-8 terminal of at least 80 by 24. The town moves only when you do.
 | Space, z | Wait five minutes, or an hour. If nobody believes the rumor, the sack is back and there's sugar to spare, z waits for Friday |
 | n, ?, q | Notebook, help, quit |
 
-Believers are drawn in capitals. The original teller owns up once somebody has named them, and retracts when you then show the ledger. Win or lose, the game closes with the rumor's family tree.
+Believers are drawn in capitals. Those who quote the town's story are on a trail of tellings to the original teller, and a tale of a basket, the shelves, the ledger or your questions leads back to a witness. The original teller owns up once somebody has named them, and retracts when you then show the ledger. Win or lose, the game closes with the rumor's family tree.
 
 ## What's proved
 These hold in every town, however she plays. The proofs are about the game's state. What the screen makes of it is only tested.
@@ -39,6 +39,7 @@ These hold in every town, however she plays. The proofs are about the game's sta
 **The trail and the trees**
 - Anyone who has believed the rumor names their first source, and the sources in her notebook stay true. An answer stays there until she asks that person again. Only the discreet hold out for the ledger, and only the stubborn for the sack, until they've seen it or it can't be filled, and never while she's carrying it. Nobody forgets what they've been shown. The original teller names nobody, and owns up exactly when they've been named.
 - Following first sources always ends at the original teller, or at someone who was frightened by the shelves, the ledger or her question. There's always somebody whose first source is the original teller. That she can catch them all in time is only tested.
+- The story or tale that somebody has to tell really reached them: the records have a chain of just that many tellings from its beginning to them. That it's the first one to reach them, and the words that it's put in, are only tested.
 - The rumor's family tree has exactly one row for each time that somebody came to believe it, with that person and the caption made from that record. The retraction's has one for each person who heard it. A caption's words and time, the row that it hangs under, and that the closing page shows every row, are only tested.
 
 ## What's only tested

@@ -6,7 +6,8 @@ import ./family_tree { Row }
 import ./game { Game }
 import ./map_view
 import ./people { Person }
-import ./stories
+import ./rumor { Rumor }
+import ./stories { Story }
 import ./sugar
 
 const bold = Style { bold: true }
@@ -14,12 +15,11 @@ const bold = Style { bold: true }
 pub fn show(game: Game) {
   rumor = game.town.rumor
   story = stories.of_town(game.number)
-  retellings = Person.all.map(person => rumor.retellings(person)).max() else panic("no people")
   ui.label("Town {game.number}: {headline(game)}", style: bold)
   ui.separator()
   ui.scroll("closing", () => {
     ui.text(accounts(game))
-    ui.text("It began as \"{story.version(0)}\", and grew to \"{story.version(retellings)}\".")
+    ui.text(growth(rumor, story))
     tree(game, "The rumor's family tree", family_tree.of_rumor(rumor, story))
     if rumor.is_retracted() {
       tree(game, "The retraction's family tree", family_tree.of_retraction(rumor))
@@ -47,6 +47,14 @@ fn accounts(game: Game) -> Text {
   bags = game.town.sugar
   "Of {sugar.opening_stock} bags: {bags.shelves} on the shelves, {bags.in_pantries()} in pantries "
     + "and {bags.used} used."
+}
+
+// How the town's story grew. The witnesses' tales are no part of it.
+fn growth(rumor: Rumor, story: Story) -> Text {
+  tales = Person.all.filter_map(person => rumor.tale_of(person))
+  tallest = tales.filter(tale => tale.beginning == :misreading).max_by(tale => tale.retellings)
+    else panic("the original teller has the story")
+  "It began as \"{story.versions[0]}\", and grew to \"{story.tell(tallest)}\"."
 }
 
 // Each name has the color of what that person believed at the end.

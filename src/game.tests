@@ -4,6 +4,17 @@ import ./players
 // Puts her beside someone at once, wherever they are.
 fn Game.meet(edit self, person: Person) { @at = @town.position(person) }
 
+// In play these signs mostly come too late to be retold. Here one frightens somebody on Monday
+// morning, everyone else who can be is calmed, and the town is left to itself.
+pub fn week_after_fright(number: Int, sign: Sign) -> Game {
+  var game = Game.new(number)
+  for person in Person.all.filter(person => game.can_be_calmed(person)) { game.town.calm(person) }
+  witness = Person.all.first_where(person => game.town.rumor.belief(person) == :unaware)
+  game.town.frighten(witness else panic("only six have heard it"), sign)
+  while not game.is_over() { game.wait(1) }
+  game
+}
+
 // Asks, and shows the ledger or the sack if that's what it takes.
 fn Game.answer_of(edit self, person: Person) -> Answer? {
   @meet(person)

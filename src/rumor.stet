@@ -40,6 +40,12 @@ pub fn Source.person(self) -> Person? {
 // One occasion on which somebody came to believe the rumor.
 pub data Hearing { who: Person, source: Source, at: Time }
 
+// What somebody saw or was asked, which set them talking. The misreading began the town's story.
+pub type Beginning = misreading | basket_of(Person) | sign(Sign)
+
+// What somebody has to tell. Whoever was there at its beginning has it with no retellings.
+pub data Tale { beginning: Beginning, retellings: Size = 0 }
+
 // Somebody's learning that the rumor was taken back. Only the original teller has no `from`.
 pub data Retraction { who: Person, from: Person?, at: Time }
 
@@ -178,18 +184,39 @@ pub proof fn trail_has_an_end(rumor: Rumor, person: Person) {
   }
 }
 
-// How many people it passed through before it first reached this person.
-pub fn Rumor.retellings(self, person: Person) -> Size {
+// The tale that first reached this person, which is the one that they pass on. A basket carries no
+// words, so whoever sees one begins a new tale.
+pub fn Rumor.tale_of(self, person: Person) -> Tale? {
   claim terminates
+  claim (result is none) == (@first_hearing(person) is none)
+  claim if result is some(tale) { @has_reached(person, tale.beginning, tale.retellings) }
 
-  var count: Size = 0, latest = person
-  while @first_hearing(latest)?.source is some(source) and source.person() is some(giver) {
-    decreases @rank(latest)
+  decreases @rank(person)
 
-    (count, latest) = (count + 1, giver)
+  first = try @first_hearing(person)
+  match first.source {
+    :misreading => Tale { beginning: :misreading }
+    :basket_of(owner) => Tale { beginning: :basket_of(owner) }
+    :sign(sign) => Tale { beginning: :sign(sign) }
+    :told_by(teller) => {
+      heard = try @tale_of(teller)
+      Tale { ..heard, retellings: heard.retellings + 1 }
+    }
   }
+}
 
-  count
+// Whether the records have a chain of this many tellings, from that beginning to this person.
+spec fn Rumor.has_reached(self, person: Person, beginning: Beginning, tellings: Int) -> Bool {
+  decreases tellings
+
+  any hearing in @hearings {
+    hearing.who == person and match hearing.source {
+      :told_by(teller) => tellings > 0 and @has_reached(teller, beginning, tellings - 1)
+      :misreading => tellings == 0 and beginning == :misreading
+      :basket_of(owner) => tellings == 0 and beginning == :basket_of(owner)
+      :sign(sign) => tellings == 0 and beginning == :sign(sign)
+    }
+  }
 }
 
 // Whether the rumor could reach `who` from this source.

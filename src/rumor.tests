@@ -9,8 +9,19 @@ test "the rumor passes from friend to friend, and each remembers who told them" 
   rumor.frighten(:cora, :told_by(:bert), 9)
   expect rumor.belief(:cora) == :worried
   expect rumor.first_hearing(:cora) == Hearing { who: :cora, source: :told_by(:bert), at: 9 }
-  expect rumor.retellings(:ada) == 0 and rumor.retellings(:cora) == 2
-  expect rumor.first_hearing(:dot) is none
+  expect rumor.tale_of(:ada) == Tale { beginning: :misreading, retellings: 0 }
+  expect rumor.tale_of(:cora) == Tale { beginning: :misreading, retellings: 2 }
+  expect rumor.first_hearing(:dot) is none and rumor.tale_of(:dot) is none
+}
+
+test "a witness begins a new tale, and keeps to it even if they're told the story later" {
+  var rumor = rumor_from_ada()
+  rumor.frighten(:bert, :basket_of(:ada), 1)
+  rumor.calm(:bert)
+  rumor.frighten(:bert, :told_by(:ada), 2)
+  rumor.frighten(:cora, :told_by(:bert), 3)
+  expect rumor.tale_of(:bert) == Tale { beginning: :basket_of(:ada), retellings: 0 }
+  expect rumor.tale_of(:cora) == Tale { beginning: :basket_of(:ada), retellings: 1 }
 }
 
 test "it isn't told to a stranger, or by someone who doesn't believe it" {

@@ -61,9 +61,7 @@ fn reply(game: Game, person: Person, belief: Belief, answer: Answer) -> Text {
     :knows_nothing if belief == :set_right =>
       "I never thought so, and I hear it was all a mistake. " + small_talk(person)
     :knows_nothing => "Short of sugar? I never thought so. {small_talk(person)}"
-    :names(source) if belief.is_afraid =>
-      "{fear(person)} They say {version(game, person)}. " + attribution(source)
-    :names(source) => "I did think that {version(game, person)}. {attribution(source)}"
+    :names(source) => "{account(game, person, belief, source)} {attribution(source)}"
     :wants_sack => "Come back with a full sack, and I'll tell you who said there wasn't one."
     :wants_ledger => "I don't name names on your say-so. Let me see your ledger first."
     :evades => "Who told me? Oh, one hears things. Why, has somebody given you my name?"
@@ -71,6 +69,16 @@ fn reply(game: Game, person: Person, belief: Belief, answer: Answer) -> Text {
       "Don't rub it in. I'm telling my friends as fast as I can."
     :confesses => "Oh dear. Nobody told me. {story.excuse} Show me the ledger, and if I'm wrong "
       + "I'll say so."
+  }
+}
+
+// Someone who was told repeats what they heard. A witness has nothing to quote.
+fn account(game: Game, person: Person, belief: Belief, source: Source) -> Text {
+  match (source, belief.is_afraid) {
+    (:told_by(_), true) => "{fear(person)} They say {version(game, person)}."
+    (:told_by(_), false) => "I did think that {version(game, person)}."
+    (_, true) => "{witness_fear(person)} I'm sure that the sugar is running out."
+    (_, false) => "I did think that the sugar was running out."
   }
 }
 
@@ -94,7 +102,8 @@ fn gossip(game: Game, chat: Chat) -> Text {
 }
 
 fn version(game: Game, person: Person) -> Text {
-  stories.of_town(game.number).version(game.town.rumor.retellings(person))
+  tale = game.town.rumor.tale_of(person) else panic("only those who have believed it tell it")
+  stories.of_town(game.number).tell(tale)
 }
 
 fn attribution(source: Source) -> Text {
@@ -144,4 +153,12 @@ table fear(person: Person) -> Str {
   :ned   => "I couldn't get through the hymn for worry."
   :olive => "I have it on good authority."
   :percy => "One thinks of Joseph and the lean years."
+}
+
+// These three would otherwise sound as if somebody had told them.
+table witness_fear(person: Person) -> Str {
+  :bert  => "Not much gets past a postman!"
+  :dot   => "Wait till I tell the tea room!"
+  :olive => "I prefer a primary source."
+  else   => fear(person)
 }

@@ -1,4 +1,6 @@
+import ./game { week_after_fright }
 import ./players
+import ./rumor { Sign }
 
 fn answer_in_words(belief: Belief, answer: Answer) -> Text {
   words(Game.new(1), :asked(:flo, belief, answer))
@@ -14,10 +16,11 @@ test "an answer names its source, and nobody else" {
     (:sign(:your_question), "it was you who put it in my head!"),
   )
 
-  said = answer_in_words(each(Belief.all), :names(source))
-  expect said.starts_with("Flo: ") and said.ends_with("{ending}\"")
+  // Mabel has had the story since before the week began, so she has something to tell.
+  said = words(Game.new(1), :asked(:mabel, each(Belief.all), :names(source)))
+  expect said.starts_with("Mabel: ") and said.ends_with("{ending}\"")
   for other in Person.all {
-    expect said.contains(other.title) == (other == :flo or source.person() == other)
+    expect said.contains(other.title) == (other == :mabel or source.person() == other)
   }
 }
 
@@ -63,8 +66,10 @@ table clue_to(beginning: Source) -> Str {
 test "in answers and in chats, everyone speaks of what reached them, and of nothing else" {
   set_time_limit(120s)
   var seen = Set<(Text, Size)>()
-  for number in 1..=120 {
-    (game, story) = (players.play_carelessly(number), stories.of_town(number))
+  games = List.filled_by(120, i => players.play_carelessly(i + 1))
+    + Sign.all.flat_map(sign => List.filled_by(10, i => week_after_fright(i + 1, sign)))
+  for game in games {
+    story = stories.of_town(game.number)
     for person, (beginning, tellings) in what_reached(game) {
       source = game.town.rumor.first_hearing(person)?.source else panic("it reached them")
       told = told_in_chat(game, person)
@@ -100,6 +105,6 @@ test "in answers and in chats, everyone speaks of what reached them, and of noth
   }
 
   for clue in ["basket", "shelves", "ledger", "question"] {
-    expect seen.has((clue, 0)) and seen.has((clue, 1))
+    for tellings in 0..=2 { expect seen.has((clue, tellings)) }
   }
 }

@@ -1,4 +1,5 @@
-// How each town's rumor began, and how it grows in the telling.
+// How each town's rumor began, and how it and the witnesses' tales grow in the telling.
+import ./rumor { Beginning, Tale }
 
 pub data Story {
   sight: Text,  // what the original teller saw
@@ -60,9 +61,55 @@ const stories: List<Story> = [
 pub fn of_town(number: Int) -> Story { stories[number.floor_mod(stories.size)] }
 
 // The last version can't be topped, so later retellings repeat it.
-pub fn Story.version(self, retellings: Size) -> Text {
-  @versions[min(retellings, @versions.size - 1)]
+pub fn Story.tell(self, tale: Tale) -> Text {
+  versions = @versions_from(tale.beginning)
+  versions[min(tale.retellings, versions.size - 1)]
 }
 
-expect of_town(-1).version(0) == "there are ants at the grocer's"
-expect of_town(0).version(99) == "the King himself is taking his tea plain"
+// A witness's tale starts in their own words, and every version of it shows what began it.
+fn Story.versions_from(self, beginning: Beginning) -> List<Text> {
+  match beginning {
+    :misreading => @versions
+    :basket_of(owner) => [
+      "I saw {owner.title}'s basket, and it was heavy with sugar",
+      "{owner.title} can hardly lift that basket for sugar",
+      "{owner.title}'s basket broke under the weight of the sugar",
+      "it took two men and a pony to get {owner.title}'s basket home",
+    ]
+    :sign(:thin_shelves) => [
+      "I saw the grocer's shelves, and the sugar is getting low",
+      "there are gaps all along the grocer's shelves",
+      "there's nothing on the grocer's shelves but cobwebs",
+      "the grocer has chopped up his shelves for firewood",
+    ]
+    :sign(:short_ledger) => [
+      "I saw the grocer's ledger, and the sugar won't last",
+      "the grocer's own ledger doesn't add up",
+      "the grocer's ledger is red ink from cover to cover",
+      "the bank manager read the grocer's ledger and fainted",
+    ]
+    :sign(:your_question) => [
+      "the grocer's assistant asked me a very odd question about sugar",
+      "the grocer's assistant is asking everyone questions about sugar",
+      "the constable is asking questions about the missing sugar",
+      "Scotland Yard is asking questions about a sugar robbery",
+    ]
+  }
+}
+
+expect of_town(-1).tell(Tale { beginning: :misreading }) == "there are ants at the grocer's"
+
+expect of_town(0).tell(Tale { beginning: :misreading, retellings: 99 })
+  == "the King himself is taking his tea plain"
+
+test "a witness's tale grows with each of three tellings, and then it repeats" (
+  number: Int,
+  beginning: Beginning,
+) {
+  if beginning == :misreading { return }
+  told = List.filled_by(16, retellings => of_town(number).tell(Tale { beginning, retellings }))
+  expect Set.of(told[..4]).size == 4 and told[4..].all(version => version == told[3])
+  for story in stories {
+    expect not told.any(version => story.versions.any(other => version.contains(other)))
+  }
+}

@@ -58,6 +58,7 @@ test "the closing page has the accounts and the family tree, which scrolls" {
   screen = screen_after(idle_week + "\r")
   expect screen.contains("Town 3: it made itself true on") and screen.contains("0 on the shelves")
   expect screen.contains("Ada saw an ant on the shop's step") and screen.contains("Ivy told by Ada")
+  expect screen.contains(`"there are ants at the grocer's", and grew to "the army has been`)
   both = screen + screen_after(idle_week + "\r" + down.repeat(20))
   for person in Person.all { expect both.contains(person.title) }
 }
