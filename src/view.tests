@@ -377,3 +377,32 @@ test "someone whom her question frightened blames that, and quotes no story" {
   expect screen.contains(cora) and cora.contains("it was you who put it in my head!")
   expect not quotes_story(cora, 20)
 }
+
+// The sidebar's rows below the count of believers, without the empty ones.
+fn lead_rows(screen: Str) -> List<Text> {
+  var rows = List<Text>()
+  for line in screen.lines()[9..=15] {
+    var row = ""
+    for column, char in line.char_list() {
+      if column > 2 * streets.width { row.push_char(char) }
+    }
+
+    if not row.is_blank() { rows.push(row) }
+  }
+
+  rows
+}
+
+test "a fifth lead is listed" {
+  rows = lead_rows(screen_after(keys_of("avvv<vav>>ta^^^^>>ta^ta"), town_number: 78))
+  expect rows.size == 5 and rows[4] == "? Percy wants the ledger"
+  for at, name in ["Ada", "Cora", "Jonah", "Olive"] { expect rows[at].starts_with("? {name}") }
+}
+
+test "whoever has owned up is listed first" {
+  moves = "a<<<<^^a^tavvvvva>>^^>>>vtta>>a^>>^^^^>>tta<vvvvvvvv>vva..^^^^^^<^^^^<<<<<<<<<<<tta"
+    + ".......vvvvvvvv>tavtav>>>>>a"
+  rows = lead_rows(screen_after(keys_of(moves), town_number: 33))
+  expect rows.first() == "? Olive began it: ledger!" and rows.size == 5
+  for at, name in ["Edgar", "Gus", "Jonah", "Mabel"] { expect rows[at + 1].starts_with("? {name}") }
+}
