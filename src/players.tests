@@ -58,6 +58,18 @@ pub fn take_careless_turn(edit game: Game, edit rng: Rng) {
   }
 }
 
+// Asks every believer once, and the original teller again once they're named, so leads pile up.
+pub fn take_inquisitive_turn(edit game: Game) {
+  unasked = believers(game).filter(person => {
+    answer = game.note(person).answer
+    answer is none or (answer == :evades and game.named_by(person) is not none)
+  })
+
+  person = nearest(game, unasked) else return game.wait(1)
+  if game.nearby().has(person) { return game.ask(person) }
+  head_for(edit game, game.town.position(person))
+}
+
 fn follow_trail(edit game: Game) {
   unasked = believers(game).filter(person => game.note(person).answer is none)
   person = nearest(game, game.leads()) else nearest(game, unasked) else return game.wait(1)

@@ -406,3 +406,33 @@ test "whoever has owned up is listed first" {
   expect rows.first() == "? Olive began it: ledger!" and rows.size == 5
   for at, name in ["Edgar", "Gus", "Jonah", "Mabel"] { expect rows[at + 1].starts_with("? {name}") }
 }
+
+test "at any size, each lead is listed or counted, and whoever has owned up comes first" {
+  set_time_limit(120s)
+  size = each((80, 24), (200, 60))
+  var seen = Set<(Int, Bool)>()
+  for number in 1..=20 {
+    var game = Game.new(number)
+    while game.town.bags_to_spare() > 0 and not game.is_over() {
+      known = game.journal.size
+      leads = game.leads()
+      if not leads.is_empty() {
+        owned_up = leads.filter(person => game.note(person).answer == :confesses)
+        expected =
+          owned_up + Person.all.filter(person => leads.has(person) and not owned_up.has(person))
+        var app = App.showing(game), session = ui.Session.new(size)
+        frame = session.render((edit provider) => with ui.View = edit provider { show(edit app) })
+        rows = lead_rows(frame.text())
+        listed = if leads.size <= 7 { leads.size } else { 6 }
+        expect rows.size == min(leads.size, 7)
+        for at in 0..listed { expect rows[at].starts_with("? {expected[at].title}") }
+        if leads.size > 7 { expect rows[6] == "and {leads.size - 6} more" }
+        seen.add((leads.size, not owned_up.is_empty()))
+      }
+
+      while game.journal.size == known { players.take_inquisitive_turn(edit game) }
+    }
+  }
+
+  for count in 4..=9 { expect seen.has((count, true)) and seen.has((count, false)) }
+}
