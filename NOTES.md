@@ -13,6 +13,7 @@ None.
 7. I win exactly when the shelves last until Friday, and they would if nobody believed the rumor. The grocer sends for the sack in time, so it never loses me the game.
 8. Once I'm told that all is calm, waiting for Friday always wins, with exactly the bags that I had to spare.
 9. Nobody quotes a story or a tale that didn't reach them.
+10. Whenever the sidebar shows leads, each one is listed or counted, and whoever has owned up is listed.
 
 ## Other rules that a player would notice
 - Days run from 8:00 to 18:00, Monday to Thursday. A step or a question takes 5 minutes, a step with the sack 10, and the ledger 15. She starts each day at the shop, with the sack put back.
@@ -31,5 +32,6 @@ None.
 - The stubborn name names once they've seen the sack go by, or are asked while she carries it, or there's too little sugar to fill it.
 - The sack calms people within three steps, but only while she walks, and not on the paving outside the shop. She can't show the ledger while she carries it.
 - She can talk within two steps and overhear within three. Everyone's mood shows on the map, but their sources don't.
+- The sidebar has seven rows for leads. Whoever has owned up comes first, and the rest are in order of name. If there are more than seven, six are listed and the last row says how many more there are.
 - The original teller and the chatty seek out friends to pass the retraction on. Others mention it when they meet one.
 - Quitting a game that's under way with q asks first. Games aren't saved.

@@ -39,6 +39,7 @@ These hold in every town, however she plays. The proofs are about the game's sta
 **The trail and the trees**
 - Anyone who has believed the rumor names their first source, and the sources in her notebook stay true. An answer stays there until she asks that person again. Only the discreet hold out for the ledger, and only the stubborn for the sack, until they've seen it or it can't be filled, and never while she's carrying it. Nobody forgets what they've been shown. The original teller names nobody, and owns up exactly when they've been named.
 - Following first sources always ends at the original teller, or at someone who was frightened by the shelves, the ledger or her question. There's always somebody whose first source is the original teller. That she can catch them all in time is only tested.
+- The leads that the sidebar lists and the number more that it gives add up to all of her leads, and one who has owned up comes first. Who counts as a lead, the order of the rest, and that the rows reach the screen, are only tested.
 - The story or tale that somebody has to tell really reached them: the records have a chain of just that many tellings from its beginning to them. That it's the first one to reach them, and the words that it's put in, are only tested.
 - The rumor's family tree has exactly one row for each time that somebody came to believe it, with that person and the caption made from that record. The retraction's has one for each person who heard it. A caption's words and time, the row that it hangs under, and that the closing page shows every row, are only tested.
 

@@ -5,14 +5,19 @@ import ./app { App }
 import ./game { Game }
 import ./map_view
 import ./people { Person }
+import ./streets
 
 const heading = Style { dim: true }
 
-// The most people that each list has room for.
+// The most people within reach that there's room for.
 const listed = 4
+const company_rows = listed + 3
+
+// The sidebar is as tall as the map, and one row has the count of believers.
+const lead_rows = streets.height - company_rows - 1
 
 pub fn show(app: App) {
-  ui.column(height: :fixed(listed + 3), () => company(app))
+  ui.column(height: :fixed(company_rows), () => company(app))
   leads(app.game)
 }
 
@@ -44,9 +49,25 @@ fn leads(game: Game) {
   }
 
   if game.leads().is_empty() { return ui.text(advice(game)) }
-  for person in game.leads().first_items(listed) {
-    ui.label("? {person.title}{reason(game, person)}")
+  (shown, more) = fit_leads(game, game.leads())
+  for person in shown { ui.label("? {person.title}{reason(game, person)}") }
+  if more > 0 { ui.label("and {more} more") }
+}
+
+// Returns the leads to list, with whoever has owned up first, and how many more there are.
+fn fit_leads(game: Game, all: [Person]) -> (List<Person>, Int) {
+  // Each lead is listed or counted, and they're counted only if the rows are full.
+  claim result.0.size + result.1 == all.size
+  claim every person: Person { result.0.count_of(person) <= all.count_of(person) }
+  claim if all.size <= lead_rows { result.1 == 0 } else { result.0.size + 1 == lead_rows }
+  claim every person in all {
+    if game.note(person).answer == :confesses { result.0.first() == person }
   }
+
+  var shown = all.sorted_by(person => game.note(person).answer != :confesses)
+  if all.size > lead_rows { shown.truncate(lead_rows - 1) }
+  more = all.size - shown.size
+  (shown, more)
 }
 
 fn advice(game: Game) -> Text {
