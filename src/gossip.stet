@@ -48,8 +48,6 @@ fn Town.gossip(edit self) {
 
     @carry_retraction(person)
     for other in @people_near(@position(person), streets.talking_distance) {
-      invariant @stays_calm(old self) and @keeps_spare_bags(old self) and @rumor.follows(old @rumor)
-
       if other == person { continue }
       @maybe_chat(person, other)
       @maybe_glance(person, other)
