@@ -214,6 +214,10 @@ pub fn Game.wait_for_friday(edit self) {
   while @is_quiet() {
     invariant if (old self).is_quiet() { not @has_sack() }
 
+    // The town stays as calm as it was, so only Friday can end the wait.
+    invariant @town.rumor.follows(old @town.rumor) and @town.stays_calm(old @town)
+    invariant @town.keeps_spare_bags(old @town)
+
     @wait(1)
   }
 }
