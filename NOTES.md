@@ -5,24 +5,32 @@ None.
 
 ## Rules that must always hold
 1. Nobody believes the rumor without having heard it or seen evidence. The original teller's evidence is what they misread.
-2. The closing family tree shows every time that somebody came to believe it, under its true source.
+2. The closing family tree shows every time that somebody came to believe it that week, under its true source.
 3. Shoppers decide how much to buy from their own beliefs and their own pantries, and from nobody else's.
-4. Every bag of sugar is on a shelf, in a pantry or used. A carried bag counts where it's going: a basket is part of its owner's pantry, and the sack is part of the shelves.
+4. Every bag of sugar is on a shelf, in a pantry or used, and they add up to 76, plus 68 for each delivery. A carried bag counts where it's going: a basket is part of its owner's pantry, and the sack is part of the shelves.
 5. A retraction starts only with the original teller, and passes only from friend to friend, as the rumor does.
 6. Nobody lies to me about who told them. A trail that began with the shelves, the ledger or my question ends there. Every other trail reaches the original teller, and there's always one that does.
-7. I win exactly when the shelves last until Friday, and they would if nobody believed the rumor. The grocer sends for the sack in time, so it never loses me the game.
+7. I win a week exactly when the shelves last until Friday, and they would if nobody believed the rumor. The grocer sends for the sack in time, so it never loses me the game.
 8. Once I'm told that all is calm, waiting for Friday always wins, with exactly the bags that I had to spare.
 9. Nobody quotes a story or a tale that didn't reach them.
 10. Whenever the sidebar shows leads, each one is listed or counted, and whoever has owned up is listed.
+11. A week depends only on the town, its number and the bags left the Friday before. One that's begun by its options plays exactly as if I had carried on to it.
+12. If nobody's mood changes, the forecast comes exactly true.
 
 ## Other rules that a player would notice
 - Days run from 8:00 to 18:00, Monday to Thursday. A step or a question takes 5 minutes, a step with the sack 10, and the ledger 15. She starts each day at the shop, with the sack put back.
-- The shop starts with 76 bags. Each of the 16 households shops once a day and uses one bag a night. Someone who would otherwise miss closing time walks on to the shop, even in the middle of a conversation.
+- A month has four weeks. Only a win in one of the first three carries on to the next. Win or lose, a week can be replayed with the same opening bags, and a new town begins at week 1.
+- The shop starts the month with 76 bags. Each later week opens with what Friday's shelves held, plus 68, so it may have fewer to spare than the sack holds. Every pantry is used up over the weekend. "Used" and the closing accounts count the whole month.
+- Each of the 16 households shops once a day and uses one bag a night. Someone who would otherwise miss closing time walks on to the shop, even in the middle of a conversation.
 - A calm shopper buys one bag if their pantry is empty, a worried one always buys two, and a frantic one four.
-- The game is lost the moment that the shop's last bag is sold. She can't fill the sack if that would take the last bags, and the grocer sends for it, wherever she is, when a sale would leave the shelves bare. While it's out, the shelves look six bags thinner.
+- A week is lost the moment that the shop's last bag is sold. She can't fill the sack if that would take the last bags, and the grocer sends for it, wherever she is, when a sale would leave the shelves bare. While it's out, the shelves look six bags thinner.
 - While nobody believes the rumor and there's sugar to spare, neither a basket nor thin shelves frighten anybody, whether the sack is out or not. Only her own question can start the rumor again. A basket that somebody has already looked into doesn't frighten them later that day.
 - "To spare" is what would be left on Friday if everyone were calm from now on. Once there's none, the ledger frightens people, and the original teller won't retract.
-- The week starts with six believers in one chain of friends, the last of whom is at the counter.
+- The forecast is what would happen if everybody kept their present mood. It counts the sack's bags, and today's shopping only for those who haven't done it. It's shown with the week's number, in the line under the map, until the week ends.
+- Weeks 1 to 4 start with 6, 8, 9 and 10 worried people in one chain of friends, the last of whom is at the counter. Everyone else is unaware, even if set right before. The family tree dates that chain "last week" in week 1, and "at the weekend" after it.
+- The homes and friendships last all month. Each week has an original teller, a story and opening words from the grocer that no earlier week of the month had. The notebook's answers are cleared, and the ledger and the sack work afresh.
+- A story has ten versions, so that a chain of ten never repeats one. Later tellings repeat the last.
+- Winning week 4 wins the month. With 1 to 8 bags left of a possible 24 she's kept on, with 9 to 16 she gets a raise, and with more she's made a partner.
 - A friend's word, a basket of two or more bags, or shelves with under eight bags for each day left may each make a calm person worried, or a worried one frantic. The nervous frighten most easily, and the chatty chat most.
 - Someone who was told the rumor and shrugged it off still counts as unaware. They name no source, and aren't in the family tree.
 - Someone whose first source is a basket, the shelves, the ledger or her question speaks of that in their own words, and never quotes the town's story. Whoever had it from them by telling, at any remove, repeats a tale with that same beginning, and a tale about a basket names its owner. It grows taller with each of three tellings, and then repeats. This goes for answers and overheard chats alike.
@@ -34,4 +42,5 @@ None.
 - She can talk within two steps and overhear within three. Everyone's mood shows on the map, but their sources don't.
 - The sidebar has seven rows for leads. Whoever has owned up comes first, and the rest are in order of name. If there are more than seven, six are listed and the last row says how many more there are.
 - The original teller and the chatty seek out friends to pass the retraction on. Others mention it when they meet one.
-- Quitting a game that's under way with q asks first. Games aren't saved.
+- Quitting a game that's under way with q asks first. No file is saved. Quitting with q leaves a line with the options that start the week she's on, or the next if she has just won it. There's none if that's week 1, or the month is won, or after Ctrl-C.
+- `--week` is from 1 to 4. `--left` is refused in week 1. It's from 1 to 12, 16 or 20 in weeks 2, 3 or 4, and 8 by default.
