@@ -16,7 +16,9 @@ pub fn day(time: Time) -> Int { time / ticks_per_day }
 // The ticks since the day began.
 pub fn time_of_day(time: Time) -> Int { time % ticks_per_day }
 
-pub fn day_name(time: Time) -> Text { day_names[day(time)] }
+pub fn name_of_day(number: Int) -> Text { day_names[number] }
+
+pub fn day_name(time: Time) -> Text { name_of_day(day(time)) }
 
 pub fn clock(time: Time) -> Text {
   ticks = time_of_day(time)

@@ -1,5 +1,5 @@
 // The town, which goes about its business one tick at a time.
-part gossip
+part forecast, gossip
 
 import random { Rng }
 import ./calendar { Time }

@@ -274,3 +274,53 @@ test "the retraction passes only between people who meet, and reaches most of th
     expect town.rumor.retractions.size > population / 2
   }
 }
+
+// Runs the real town to the end of the week. After each tick everyone has their old mood back, and
+// the result is none if that's too late, because somebody took fright at the counter.
+fn Town.end_with_moods_kept(self) -> Forecast? {
+  var town = copy self
+  while town.ending() is none {
+    before = copy town
+    town.tick()
+    if Person.all.any(person => {
+      town.was_served(person, before) and town.rumor.belief(person) != @rumor.belief(person)
+    }) {
+      return none
+    }
+
+    town.rumor = @rumor
+  }
+
+  if town.ending() == :sold_out { return :sold_out_on(calendar.day(town.now)) }
+  :left_on_friday(town.sugar.shelves)
+}
+
+test "whatever she has done, the forecast is how the week ends if nobody's mood changes" {
+  set_time_limit(120s)
+  var outcomes = Set<Forecast>()
+  for seed in 1..=16 {
+    var town = Town.new(seed), rng = random.new(seed)
+    while town.ending() is none {
+      if town.end_with_moods_kept() is some(outcome) {
+        expect town.forecast() == outcome
+        outcomes.add(outcome)
+      }
+
+      for _ in 0..29 {
+        if rng.chance(F64(seed % 4) / 3.0) { town.meddle(edit rng) }
+        town.tick()
+      }
+    }
+  }
+
+  expect outcomes.has(:sold_out_on(2)) and outcomes.has(:sold_out_on(3))
+  expect outcomes.count(outcome => outcome is :left_on_friday(_)) >= 5
+}
+
+test "a frantic town is forecast to sell out on the day that its last bag goes" {
+  (left, day) = each((1, 0), (64, 0), (65, 1))
+  var town = Town.new(1)
+  for person in Person.all[..] + Person.all { town.frighten(person, :short_ledger) }
+  town.sugar.sell(:ada, 76 - left)
+  expect town.forecast() == :sold_out_on(day) and town.end_with_moods_kept() == :sold_out_on(day)
+}

@@ -4,15 +4,17 @@ import extra/tui { Frame, Run, Style }
 import ./app { App, random_town }
 import ./calendar
 import ./closing_page
+import ./game { Game }
 import ./help_page
 import ./map_view
 import ./notebook_page
 import ./script
 import ./sidebar
 import ./streets
-import ./town { Town }
+import ./town { Forecast, Town }
 
 const bold = Style { bold: true }
+const warning = Style { color: :red, bold: true }
 
 const min_columns = 80
 const min_rows = 24
@@ -85,7 +87,7 @@ fn street(app: App) {
     ui.column(width: :fill, () => sidebar.show(app))
   })
 
-  ui.separator()
+  if app.game.is_over() { ui.separator() } else { forecast_line(app.game) }
   ui.canvas((edit frame) => draw_journal(edit frame, app))
 }
 
@@ -139,5 +141,25 @@ fn margin(spare: Int) -> Run {
   }
 
   text = if spare == 0 { "(none to spare)" } else { "({-spare} short)" }
-  Run { text, style: Style { color: :red, bold: true } }
+  Run { text, style: warning }
+}
+
+// This is written on the line under the map, so that it takes no row from the leads or the news.
+fn forecast_line(game: Game) {
+  style = ui.theme().muted
+  ui.canvas(height: :fixed(1), (edit frame) => frame.put_row(0, 0, [
+    Run { text: "── ", style },
+    outlook(game.town.forecast()),
+    Run { text: " " + "─".repeat(frame.columns), style },
+  ]))
+}
+
+fn outlook(forecast: Forecast) -> Run {
+  match forecast {
+    :left_on_friday(bags) => Run { text: "At this rate: {bags} left on Friday" }
+    :sold_out_on(day) => Run {
+      text: "At this rate: sold out on {calendar.name_of_day(day)}",
+      style: warning,
+    }
+  }
 }

@@ -250,7 +250,8 @@ test "she isn't offered Friday until the sack is back" {
   var app = calm_thursday(205, "8:00")
   screen = press(edit app, "s")
   expect screen.contains("12+6 in sack (6 to spare)") and screen.contains("0 of 16 believe it")
-  expect screen.contains("All is calm. Take the sack") and not screen.contains("Friday")
+  expect screen.contains("All is calm. Take the sack")
+  expect not screen.replace("At this rate: 6 left on Friday", "").contains("Friday")
   expect press(edit app, "z").contains("Thursday 9:05")
 
   back = press(edit app, "s")
@@ -436,4 +437,33 @@ test "at any size, each lead is listed or counted, and whoever has owned up come
 
   for count in 4..=8 { expect seen.has((count, true)) and seen.has((count, false)) }
   expect seen.has((9, true))
+}
+
+test "the forecast warns her while there are still 12 to spare, and counts the sack's bags" {
+  screen = screen_after("", town_number: 9)
+  expect screen.contains("Shelves 76 (12 to spare)") and screen.contains("6 of 16 believe it")
+  expect screen.contains("At this rate: sold out on Thursday")
+
+  var app = calm_monday()
+  expect press(edit app, "").contains("At this rate: 12 left on Friday")
+  var thursday = calm_thursday(205, "8:00")
+  with_sack = press(edit thursday, "s")
+  expect with_sack.contains("12+6 in sack") and with_sack.contains("At this rate: 6 left on Friday")
+}
+
+test "someone who takes fright after today's shopping is forecast to hoard from tomorrow" {
+  var app = calm_monday()
+  screen = press(edit app, keys_of("^<<<<^^a"))
+  expect screen.contains("Cora turns pale.") and screen.contains("(12 to spare)")
+  expect screen.contains("At this rate: 9 left on Friday")
+}
+
+test "the forecast takes the line under the map, until the week ends" {
+  expect screen_after("").lines()[16] == "── At this rate: sold out on Thursday " + "─".repeat(42)
+  expect screen_after(idle_week).lines()[16] == "─".repeat(80)
+}
+
+test "only a forecast of selling out is red" {
+  expect outlook(:sold_out_on(0)).style.color == :red
+  expect outlook(:left_on_friday(1)).style == Style {}
 }
