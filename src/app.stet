@@ -1,6 +1,7 @@
 // The state of the interface around a game, and what each of the player's commands does.
 import ./calendar
 import ./game { Game }
+import ./month { Week }
 import ./people { Person }
 import ./streets { Direction }
 
@@ -19,7 +20,9 @@ pub type App {
 // A random town gets a number that's short enough to pass on.
 pub fn random_town() -> Int { 1 + Random.below(9999) }
 
-pub fn App.new(town_number: Int) -> App { App.showing(Game.new(town_number)) }
+pub fn App.new(town_number: Int, week: Week = month.first_week) -> App {
+  App.showing(Game.new(town_number, week))
+}
 
 pub fn App.showing(take game: Game) -> App { App { game } }
 

@@ -8,7 +8,6 @@ import ./map_view
 import ./people { Person }
 import ./rumor { Rumor }
 import ./stories { Story }
-import ./sugar
 
 const bold = Style { bold: true }
 
@@ -45,8 +44,8 @@ fn headline(game: Game) -> Text {
 
 fn accounts(game: Game) -> Text {
   bags = game.town.sugar
-  "Of {sugar.opening_stock} bags: {bags.shelves} on the shelves, {bags.in_pantries()} in pantries "
-    + "and {bags.used} used."
+  "Of {game.week().bags_so_far()} bags: {bags.shelves} on the shelves, {bags.in_pantries()} in "
+    + "pantries and {bags.used} used."
 }
 
 // How the town's story grew. The witnesses' tales are no part of it.

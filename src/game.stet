@@ -1,5 +1,6 @@
 // The grocer's assistant, and what she can do. This module knows nothing about the screen.
 import ./calendar
+import ./month { Week }
 import ./people { Person, population }
 import ./rumor { Belief, Hearing, Sign, Source }
 import ./streets { Cell, Direction, Place, talking_distance }
@@ -48,8 +49,9 @@ pub data Note {
   was_calmed_by_sack: Bool = false,
 }
 
+// One week of the month.
 pub type Game {
-  pub readonly number: Int,
+  pub readonly number: Int,  // the town's
   pub readonly town: Town,
   pub readonly at: Cell = streets.shop_door,
   pub readonly journal: List<Event> = [:week_began],
@@ -92,7 +94,11 @@ pub type Game {
   // Only her own question can start the rumor again in a calm town with sugar to spare.
   claim every method except [ask] { @town.stays_calm(old @town) }
 
-pub fn Game.new(number: Int) -> Game { Game { number, town: Town.new(number) } }
+pub fn Game.new(number: Int, week: Week = month.first_week) -> Game {
+  Game { number, town: Town.new(number, week) }
+}
+
+pub fn Game.week(self) -> Week { @town.sugar.week }
 
 pub fn Game.is_over(self) -> Bool { @town.ending() is not none }
 

@@ -1,22 +1,22 @@
 // Every bag of sugar in town. Bags move only through this module's methods.
+import ./month { Week }
 import ./people { Person, population }
-
-// What the shop has on Monday morning. A calm town buys 64 bags by Friday.
-pub const opening_stock = 76
 
 pub const sack_size = 6
 
-pub type Bags = Int where 0 <= it <= opening_stock
+// The town has 280 bags in the whole month.
+pub type Bags = Int where 0 <= it <= 280
 
 pub type Sugar {
+  pub readonly week: Week,
   pub readonly shelves: Bags,
   pantries: [Bags; population],
-  pub readonly used: Bags,
+  pub readonly used: Bags,  // in the whole month
   // The sack's bags still count as the shelves', though shoppers don't see them there.
   pub readonly is_sack_out: Bool = false,
 }
-  // Every bag is on a shelf, in a pantry or used.
-  claim @shelves + @pantries.sum() + @used == opening_stock
+  // Every bag is on a shelf, in a pantry or used. There are 76, and 68 more for each delivery.
+  claim @shelves + @pantries.sum() + @used == 76 + 68 * (@week.number - 1)
   // The sack really is full, and never has the shop's last bags.
   claim if @is_sack_out { @shelves > sack_size }
   // Only a sale takes a bag off the shelves, or adds one to a pantry.
@@ -25,8 +25,10 @@ pub type Sugar {
       and every person: Person { @pantry(person) <= (old self).pantry(person) }
   }
 
-pub fn Sugar.new() -> Sugar {
-  Sugar { shelves: opening_stock, pantries: [0; population], used: 0 }
+// Every pantry was used up over the weekend, so only what was on the shelves is left.
+pub fn Sugar.new(week: Week) -> Sugar {
+  shelves = week.opening_stock()
+  Sugar { week, shelves, pantries: [0; population], used: week.bags_so_far() - shelves }
 }
 
 pub fn Sugar.pantry(self, person: Person) -> Bags { @pantries[Int(person)] }

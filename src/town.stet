@@ -5,6 +5,7 @@ import random { Rng }
 import ./calendar { Time }
 import ./errands { Errands }
 import ./friendships { Friendships }
+import ./month { Week }
 import ./people { Nature, Person, population }
 import ./rumor { Belief, Hearing, Rumor, Sign, Source }
 import ./streets { Cell }
@@ -84,11 +85,14 @@ spec fn Town.sold_only_at_turns(self, earlier: Town) -> Bool {
 pub type Ending = delivered | sold_out
 
 // The same seed always gives the same town. The last to have heard the rumor is at the counter.
-pub fn Town.new(seed: Int) -> Town {
+pub fn Town.new(seed: Int, week: Week = month.first_week) -> Town {
   claim result.is_on_schedule()
+  claim result.sugar.week == week
+  claim result.sugar.shelves == week.left + 68 and result.sugar.in_pantries() == 0
 
-  // A town that was calm from the start would last even with the sack out.
-  claim result.bags_to_spare() > sugar.sack_size
+  // A town that was calm from the start would last, and in week 1 even with the sack out.
+  claim result.bags_to_spare() == week.left + 4
+  claim week.number > 1 or result.bags_to_spare() > sugar.sack_size
 
   var rng = random.new(seed), circle = copy Person.all[..]
   rng.shuffle(edit circle)
@@ -112,7 +116,7 @@ pub fn Town.new(seed: Int) -> Town {
 
   var errands = Errands.new(edit rng)
   errands.start_at_shop(circle[early_tellings])
-  Town { now: 0, rumor, errands, sugar: Sugar.new(), baskets: [0; population], rng }
+  Town { now: 0, rumor, errands, sugar: Sugar.new(week), baskets: [0; population], rng }
 }
 
 pub fn Town.position(self, person: Person) -> Cell { @errands.walker(person).at }

@@ -324,3 +324,19 @@ test "a frantic town is forecast to sell out on the day that its last bag goes" 
   town.sugar.sell(:ada, 76 - left)
   expect town.forecast() == :sold_out_on(day) and town.end_with_moods_kept() == :sold_out_on(day)
 }
+
+test "a calm town lasts any week, even one with fewer to spare than the sack holds" (
+  seed: Int,
+  week: Week,
+) {
+  set_time_limit(120s)
+  var town = Town.new(seed, week), rng = random.new(seed)
+  town.set_everyone_right()
+  while town.ending() is none {
+    town.meddle(edit rng)
+    town.tick()
+    expect town.forecast() == :left_on_friday(week.left + 4)
+  }
+
+  expect town.ending() == :delivered and town.sugar.shelves == week.left + 4
+}

@@ -2,6 +2,7 @@
 import ./app { Page }
 import ./family_tree
 import ./game { Game }
+import ./month { Week }
 import ./people { Person }
 import ./players { Strategy }
 import ./stories
@@ -459,11 +460,20 @@ test "someone who takes fright after today's shopping is forecast to hoard from 
 }
 
 test "the forecast takes the line under the map, until the week ends" {
-  expect screen_after("").lines()[16] == "── At this rate: sold out on Thursday " + "─".repeat(42)
+  expect screen_after("").lines()[16]
+    == "── Week 1 of 4 ── At this rate: sold out on Thursday " + "─".repeat(27)
   expect screen_after(idle_week).lines()[16] == "─".repeat(80)
 }
 
 test "only a forecast of selling out is red" {
   expect outlook(:sold_out_on(0)).style.color == :red
   expect outlook(:left_on_friday(1)).style == Style {}
+}
+
+test "a later week opens with last Friday's bags and a delivery, and accounts for the month" {
+  var app = App.new(9, Week { number: 4, left: 1 })
+  screen = press(edit app, "")
+  expect screen.contains("Shelves 69 (5 to spare)   Pantries 0   Used 211")
+  expect screen.contains("Monday 8:00") and screen.contains("Week 4 of 4")
+  expect press(edit app, idle_week + "\r").contains("Of 280 bags: 0 on the shelves,")
 }
