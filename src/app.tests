@@ -40,9 +40,10 @@ fn App.make(edit self, move: Move) {
   }
 }
 
-test "the rules hold however she plays" (number: Int, moves: List<Move>) {
+test "the rules hold however she plays" (number: Int, week: Week, moves: List<Move>) {
   set_time_limit(120s)
-  var app = App.new(number)
+  var app = App.new(number, week)
+  bags = 76 + 68 * (week.number - 1)
   for move in moves {
     before = copy app.game
     app.make(move)
@@ -53,8 +54,8 @@ test "the rules hold however she plays" (number: Int, moves: List<Move>) {
     expect town.sugar.shelves
         + Person.all.sum(person => town.sugar.pantry(person))
         + town.sugar.used
-      == 76
-    expect town.sugar.used == 16 * calendar.day(town.now)
+      == bags
+    expect town.sugar.used == bags - (week.left + 68) + 16 * calendar.day(town.now)
     expect town.bags_to_spare() <= before.town.bags_to_spare()
 
     teller = town.rumor.original_teller

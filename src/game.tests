@@ -51,9 +51,12 @@ test "she can't ask someone who is out of reach" {
   expect not game.nearby().has(:ada) and game.note(:ada).answer is none and game.town.now == 0
 }
 
-test "the trail leads from the first customer to the original teller, who retracts" (number: Int) {
-  var game = Game.new(number), witness = game.nearby()[0]
-  for _ in 0..5 {
+test "the trail leads from the first customer to the original teller, who retracts" (
+  number: Int,
+  week: Week,
+) {
+  var game = Game.new(number, week), witness = game.nearby()[0]
+  for _ in 0..[5, 7, 8, 9][week.number - 1] {
     some(:names(:told_by(teller))) = game.answer_of(witness) else panic("the trail went cold")
     expect game.leads() == [teller] and game.named_by(teller) == witness
     witness = teller

@@ -1,4 +1,4 @@
-// The month's four weeks, and the sugar that one hands on to the next.
+// The month's four weeks: how hard each is, and the sugar that one hands on to the next.
 
 pub const weeks = 4
 
@@ -25,5 +25,13 @@ pub fn Week.opening_stock(self) -> Int { @left + delivery_size }
 
 // Every bag that the town has had this month, by this week.
 pub fn Week.bags_so_far(self) -> Int { usual_left + delivery_size * @number }
+
+// How many people have the rumor by Monday morning.
+pub table opening_believers(number: WeekNumber) -> Int {
+  1 => 6
+  2 => 8
+  3 => 9
+  4 => 10
+}
 
 expect [1, 2, 3, 4].map(weeks_played => most_left_after(weeks_played)) == [12, 16, 20, 24]

@@ -2,6 +2,7 @@
 // that winning takes some work.
 import random { Rng }
 import ./game { Game }
+import ./month { Week }
 import ./people { Person }
 import ./streets { Cell, Direction }
 
@@ -12,8 +13,13 @@ pub type Strategy =
   | trace_and_soothe
 
 // `dithering` is the share of turns that are wasted, as a person would waste some.
-pub fn play(number: Int, strategy: Strategy, dithering: F64 = 0.0) -> Game {
-  var game = Game.new(number), rng = random.new(number)
+pub fn play(
+  number: Int,
+  strategy: Strategy,
+  dithering: F64 = 0.0,
+  week: Week = month.first_week,
+) -> Game {
+  var game = Game.new(number, week), rng = random.new(number)
   while not game.is_over() {
     take_turn(edit game, if rng.chance(dithering) { :idle } else { strategy })
   }
@@ -135,9 +141,9 @@ fn head_for(edit game: Game, goal: Cell) {
 // A person wastes about this share of their turns.
 const human_dithering = 0.4
 
-fn wins_in_50(strategy: Strategy, dithering: F64) -> Int {
+fn wins_in_50(strategy: Strategy, dithering: F64, week: Week = month.first_week) -> Int {
   List
-    .filled_by(50, i => play(i + 1, strategy, dithering).town.ending())
+    .filled_by(50, i => play(i + 1, strategy, dithering, week).town.ending())
     .count(end => end == :delivered)
 }
 
@@ -150,4 +156,14 @@ test "at a person's pace, it usually takes both the retraction and some soothing
   expect wins_in_50(:trace_and_soothe, human_dithering) >= 30
   expect wins_in_50(:trace, human_dithering) < 30
   expect wins_in_50(:soothe, human_dithering) < 25
+}
+
+test "with the same bags, each week is harder than the last, though brisk play mostly wins it" {
+  set_time_limit(120s)
+  weeks = List.filled_by(4, i => Week { number: i + 1, left: 8 })
+  wins = weeks.map(week => wins_in_50(:trace_and_soothe, human_dithering, week))
+  expect wins[0] > wins[1] > wins[2] > wins[3]
+  for week in weeks[1..] {
+    expect wins_in_50(:trace_and_soothe, 0.0, week) >= 30 and wins_in_50(:idle, 0.0, week) == 0
+  }
 }

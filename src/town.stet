@@ -5,14 +5,11 @@ import random { Rng }
 import ./calendar { Time }
 import ./errands { Errands }
 import ./friendships { Friendships }
-import ./month { Week }
+import ./month { Week, WeekNumber }
 import ./people { Nature, Person, population }
 import ./rumor { Belief, Hearing, Rumor, Sign, Source }
 import ./streets { Cell }
 import ./sugar { Bags, Sugar }
-
-// How many times the rumor has been passed on by Monday morning.
-const early_tellings = 5
 
 pub type Town {
   pub readonly now: Time,
@@ -84,7 +81,8 @@ spec fn Town.sold_only_at_turns(self, earlier: Town) -> Bool {
 
 pub type Ending = delivered | sold_out
 
-// The same seed always gives the same town. The last to have heard the rumor is at the counter.
+// The same seed gives the same friendships in every week. The last to have heard the week's rumor
+// is at the counter.
 pub fn Town.new(seed: Int, week: Week = month.first_week) -> Town {
   claim result.is_on_schedule()
   claim result.sugar.week == week
@@ -96,27 +94,40 @@ pub fn Town.new(seed: Int, week: Week = month.first_week) -> Town {
 
   var rng = random.new(seed), circle = copy Person.all[..]
   rng.shuffle(edit circle)
+  friendships = Friendships.around(circle, edit rng)
 
-  var rumor = Rumor.new(Friendships.around(circle, edit rng), circle[0])
+  start = chain_start(seed, week.number)
+  chain =
+    List.filled_by(month.opening_believers(week.number), i => circle[(start + i) % population])
+  var rumor = Rumor.new(friendships, chain[0])
 
-  // The first telling can't fail, since the circle's first two are different people, and friends.
-  prove circle.count_of(circle[0]) == 1
-  prove circle[1] != circle[0]
-  prove rumor.can_reach(circle[1], :told_by(circle[0]))
+  // The first telling can't fail, since the chain's first two are different people, and friends.
+  prove circle.count_of(chain[0]) == 1
+  prove chain[1] != chain[0]
+  prove rumor.can_reach(chain[1], :told_by(chain[0]))
   spec untold = rumor
-  for i in 0..early_tellings {
+  for i in 0..chain.size - 1 {
     invariant if i == 0 {
       rumor == untold
     } else {
-      rumor.hearings.get(1) == Hearing { who: circle[1], source: :told_by(circle[0]), at: 0 }
+      rumor.hearings.get(1) == Hearing { who: chain[1], source: :told_by(chain[0]), at: 0 }
     }
 
-    rumor.frighten(circle[i + 1], :told_by(circle[i]), 0)
+    rumor.frighten(chain[i + 1], :told_by(chain[i]), 0)
   }
 
+  // Each later week has luck of its own, so that its errands aren't those of week 1.
+  if week.number > 1 { rng = random.stream(seed, week.number) }
   var errands = Errands.new(edit rng)
-  errands.start_at_shop(circle[early_tellings])
+  errands.start_at_shop(chain[chain.size - 1])
   Town { now: 0, rumor, errands, sugar: Sugar.new(week), baskets: [0; population], rng }
+}
+
+// The original teller's place in the circle of friends. No two weeks have the same one.
+fn chain_start(seed: Int, week_number: WeekNumber) -> Int {
+  var places = List.filled_by(population, i => i), rng = random.stream(seed, 1)
+  rng.shuffle(edit places[1..])
+  places[week_number - 1]
 }
 
 pub fn Town.position(self, person: Person) -> Cell { @errands.walker(person).at }

@@ -175,9 +175,11 @@ fn Town.check_sale(self, shopper: Person, before: Town) {
 
 test "whatever she does, each fright has a source in reach, and each household shops once a day" (
   seed: Int,
+  week: Week,
 ) {
   set_time_limit(120s)
-  var town = Town.new(seed), rng = random.new(seed), shoppers = Set<Person>()
+  var town = Town.new(seed, week), rng = random.new(seed), shoppers = Set<Person>()
+  used = 68 * (week.number - 1) + 8 - week.left
   meddling = each(0.0, 0.5)
   loop {
     if rng.chance(meddling) { town.meddle(edit rng) }
@@ -185,7 +187,7 @@ test "whatever she does, each fright has a source in reach, and each household s
     town.tick()
     town.check_frights(before)
     if calendar.day(town.now) > calendar.day(before.now) {
-      expect shoppers.size == 16 and town.sugar.used == 16 * calendar.day(town.now)
+      expect shoppers.size == 16 and town.sugar.used == used + 16 * calendar.day(town.now)
       shoppers.clear()
     } else {
       for person in Person.all {
@@ -299,7 +301,7 @@ test "whatever she has done, the forecast is how the week ends if nobody's mood 
   set_time_limit(120s)
   var outcomes = Set<Forecast>()
   for seed in 1..=16 {
-    var town = Town.new(seed), rng = random.new(seed)
+    var town = Town.new(seed, Week { number: 1 + (seed - 1) / 4, left: 8 }), rng = random.new(seed)
     while town.ending() is none {
       if town.end_with_moods_kept() is some(outcome) {
         expect town.forecast() == outcome
@@ -339,4 +341,38 @@ test "a calm town lasts any week, even one with fewer to spare than the sack hol
   }
 
   expect town.ending() == :delivered and town.sugar.shelves == week.left + 4
+}
+
+test "each week opens with a longer chain of worried friends, which ends at the counter" (
+  seed: Int,
+  week: Week,
+) {
+  town = Town.new(seed, week)
+  chain = town.rumor.hearings.map(hearing => hearing.who)
+  expect chain.size == [6, 8, 9, 10][week.number - 1] and Set.of(chain).size == chain.size
+  expect chain[0] == town.rumor.original_teller
+  for i in 1..chain.size {
+    expect town.rumor.hearings[i]
+      == Hearing { who: chain[i], source: :told_by(chain[i - 1]), at: 0 }
+  }
+
+  for person in Person.all {
+    expect town.rumor.belief(person) == if chain.has(person) { :worried } else { :unaware }
+    expect streets.Place.shop.spots().has(town.position(person)) == (chain.last() == person)
+  }
+}
+
+test "a month keeps its friendships, and has four different original tellers" (
+  seed: Int,
+  left: Int,
+) {
+  first = Town.new(seed)
+  var tellers = Set.of([first.rumor.original_teller])
+  for number in 2..=4 {
+    town = Town.new(seed, Week { number, left: 1 + left.floor_mod(12) })
+    expect town.rumor.friendships == first.rumor.friendships
+    tellers.add(town.rumor.original_teller)
+  }
+
+  expect tellers.size == 4
 }

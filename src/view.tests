@@ -477,3 +477,16 @@ test "a later week opens with last Friday's bags and a delivery, and accounts fo
   expect screen.contains("Monday 8:00") and screen.contains("Week 4 of 4")
   expect press(edit app, idle_week + "\r").contains("Of 280 bags: 0 on the shelves,")
 }
+
+test "a longer chain brings the forecast forward, and so does one bag fewer" {
+  (number, left, sugar, believers, day) = each(
+    (3, 8, "Shelves 76 (12 to spare)   Pantries 0   Used 136", 9, "Thursday"),
+    (3, 7, "Shelves 75 (11 to spare)   Pantries 0   Used 137", 9, "Wednesday"),
+    (4, 1, "Shelves 69 (5 to spare)   Pantries 0   Used 211", 10, "Wednesday"),
+  )
+
+  var app = App.new(9, Week { number, left })
+  screen = press(edit app, "")
+  expect screen.contains(sugar) and screen.contains(" {believers} of 16 believe it")
+  expect screen.contains("At this rate: sold out on {day}")
+}
