@@ -13,13 +13,13 @@ const bold = Style { bold: true }
 
 pub fn show(game: Game) {
   rumor = game.town.rumor
-  story = stories.of_town(game.number)
+  story = game.story()
   ui.label("Town {game.number}: {headline(game)}", style: bold)
   ui.separator()
   ui.scroll("closing", () => {
     ui.text(accounts(game))
     ui.text(growth(rumor, story))
-    tree(game, "The rumor's family tree", family_tree.of_rumor(rumor, story))
+    tree(game, "The rumor's family tree", family_tree.of_rumor(rumor, story, game.week().number))
     if rumor.is_retracted() {
       tree(game, "The retraction's family tree", family_tree.of_retraction(rumor))
     }

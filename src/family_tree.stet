@@ -2,6 +2,7 @@
 part proofs/family_tree
 
 import ./calendar { Time }
+import ./month { WeekNumber }
 import ./people { Person }
 import ./rumor { Hearing, Retraction, Rumor, Source }
 import ./stories { Story }
@@ -10,24 +11,29 @@ import ./stories { Story }
 pub data Row { entry: Int, branches: Text, who: Person, source: Text }
 
 // Has a row for each time that somebody came to believe the rumor.
-pub fn of_rumor(rumor: Rumor, story: Story) -> List<Row> {
+pub fn of_rumor(rumor: Rumor, story: Story, week_number: WeekNumber) -> List<Row> {
   claim every i in 0..rumor.hearings.size { result.count(row => row.entry == i) == 1 }
   claim every row in result {
     0 <= row.entry < rumor.hearings.size
       and row.who == rumor.hearings[row.entry].who
-      and row.source == caption(rumor.hearings, row.entry, story)
+      and row.source == caption(rumor.hearings, row.entry, story, week_number)
   }
 
   hearings = rumor.hearings
   lay_out(List.filled_by(hearings.size, i => parent_hearing(rumor, i))).map(((entry, branches)) => {
-    Row { entry, branches, who: hearings[entry].who, source: caption(hearings, entry, story) }
+    source = caption(hearings, entry, story, week_number)
+    Row { entry, branches, who: hearings[entry].who, source }
   })
 }
 
-fn caption(hearings: [Hearing], entry: Int, story: Story) -> Text {
+fn caption(hearings: [Hearing], entry: Int, story: Story, week_number: WeekNumber) -> Text {
   hearing = hearings[entry]
   again = if hearings[..entry].any(earlier => earlier.who == hearing.who) { "again: " } else { "" }
-  "{again}{describe(hearing.source, story)}, {when(hearing.at)}"
+
+  // Whatever is dated 0 happened before the week began.
+  before_monday = if week_number == 1 { "last week" } else { "at the weekend" }
+  date = if hearing.at == 0 { before_monday } else { when(hearing.at) }
+  "{again}{describe(hearing.source, story)}, {date}"
 }
 
 pub fn of_retraction(rumor: Rumor) -> List<Row> {
@@ -69,9 +75,7 @@ fn describe(source: Source, story: Story) -> Text {
   }
 }
 
-// Whatever is dated 0 happened before the week began.
 fn when(time: Time) -> Text {
-  if time == 0 { return "last week" }
   "{calendar.day_name(time).first_bytes(3)} {calendar.clock(time)}"
 }
 

@@ -1,7 +1,9 @@
 import ./friendships { Friendships }
 import ./game { Game }
+import ./month { Week }
 import ./players { Strategy }
 import ./rumor { Sign }
+import ./stories
 
 fn lines(rows: [Row]) -> List<Text> {
   rows.map(row => "{row.branches}{row.who.title} {row.source}")
@@ -19,7 +21,7 @@ test "the tree shows each source, and a relapse has a row of its own" {
   rumor.frighten(:kit, :sign(:thin_shelves), 359)
   rumor.frighten(:lil, :sign(:short_ledger), 360)
   rumor.frighten(:dot, :basket_of(:kit), 479)
-  expect lines(of_rumor(rumor, stories.of_town(1))) == [
+  expect lines(of_rumor(rumor, stories.of_week(1, 1), 1)) == [
     "Ada saw the carter mending a wheel, last week",
     "├─Bert told by Ada, last week",
     "│ └─Gus saw Bert's basket, Mon 9:05",
@@ -58,13 +60,16 @@ fn links(rows: [Row]) -> List<Link> {
 fn words(row: Row) -> Text { "{row.who.title} {row.source}" }
 
 // These are plain models of the trees, which share no code with them.
-fn plain_time(tick: Int) -> Text {
-  if tick == 0 { return "last week" }
+fn plain_time(tick: Int, week: Week) -> Text {
+  if tick == 0 {
+    return ["last week", "at the weekend"][min(week.number - 1, 1)]
+  }
+
   minutes = 8 * 60 + tick % 120 * 5
   "{["Mon", "Tue", "Wed", "Thu"][tick / 120]} {minutes / 60}:{(minutes % 60).zero_pad(2)}"
 }
 
-fn plain_rumor_links(hearings: [Hearing], story: Story) -> List<Link> {
+fn plain_rumor_links(hearings: [Hearing], story: Story, week: Week) -> List<Link> {
   var links = List<Link>(), latest = Map<Person, Text>()
   for hearing in hearings {
     (how, giver): (Text, Person?) = match hearing.source {
@@ -77,7 +82,7 @@ fn plain_rumor_links(hearings: [Hearing], story: Story) -> List<Link> {
     }
 
     again = if latest.has(hearing.who) { "again: " } else { "" }
-    line = "{hearing.who.title} {again}{how}, {plain_time(hearing.at)}"
+    line = "{hearing.who.title} {again}{how}, {plain_time(hearing.at, week)}"
     links.push((line, giver.map(person => latest.get(person) else panic("{person} never had it"))))
     latest[hearing.who] = line
   }
@@ -85,12 +90,12 @@ fn plain_rumor_links(hearings: [Hearing], story: Story) -> List<Link> {
   links
 }
 
-fn plain_retraction_links(retractions: [Retraction]) -> List<Link> {
+fn plain_retraction_links(retractions: [Retraction], week: Week) -> List<Link> {
   var links = List<Link>(), told = Map<Person, Text>()
   for retraction in retractions {
     Retraction { who, from, at } = retraction
     how = if from is some(friend) { "told by {friend.title}" } else { "took it back" }
-    line = "{who.title} {how}, {plain_time(at)}"
+    line = "{who.title} {how}, {plain_time(at, week)}"
     links.push((line, from.map(friend => told.get(friend) else panic("{friend} never heard"))))
     told[who] = line
   }
@@ -104,17 +109,24 @@ fn have_same_items(a: [Link], b: [Link]) -> Bool {
 }
 
 fn check_trees(game: Game) {
-  (rumor, story) = (game.town.rumor, stories.of_town(game.number))
-  expect have_same_items(links(of_rumor(rumor, story)), plain_rumor_links(rumor.hearings, story))
-  expect have_same_items(links(of_retraction(rumor)), plain_retraction_links(rumor.retractions))
+  (rumor, story, week) = (game.town.rumor, game.story(), game.week())
+  expect have_same_items(
+    links(of_rumor(rumor, story, week.number)),
+    plain_rumor_links(rumor.hearings, story, week),
+  )
+  expect have_same_items(
+    links(of_retraction(rumor)),
+    plain_retraction_links(rumor.retractions, week),
+  )
 }
 
 test "after a whole game, the trees hang everyone under their source, with its words and time" (
   number: Int,
+  week: Week,
   strategy: Strategy,
 ) {
   set_time_limit(120s)
-  check_trees(players.play(number, strategy))
+  check_trees(players.play(number, strategy, week: week))
 }
 
 test "so they do after careless games, which have every kind of source" {

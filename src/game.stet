@@ -3,6 +3,7 @@ import ./calendar
 import ./month { Week }
 import ./people { Person, population }
 import ./rumor { Belief, Hearing, Sign, Source }
+import ./stories { Story }
 import ./streets { Cell, Direction, Place, talking_distance }
 import ./town { Chat, Ending, Town }
 
@@ -99,6 +100,8 @@ pub fn Game.new(number: Int, week: Week = month.first_week) -> Game {
 }
 
 pub fn Game.week(self) -> Week { @town.sugar.week }
+
+pub fn Game.story(self) -> Story { stories.of_week(@number, @week().number) }
 
 pub fn Game.is_over(self) -> Bool { @town.ending() is not none }
 

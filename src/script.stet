@@ -1,17 +1,15 @@
 // Puts what happens into words.
 import ./calendar
 import ./game { Answer, Event, Game, Reaction, Refusal }
+import ./month { WeekNumber }
 import ./people { Person }
 import ./rumor { Belief, Source }
-import ./stories
 import ./sugar
 import ./town { Chat }
 
 pub fn words(game: Game, event: Event) -> Text {
   match event {
-    :week_began =>
-      "Monday. \"Double again,\" mutters the grocer, eyeing his first customer. \"Somebody has "
-        + "said that we're out of sugar. Find out who, before it's true.\""
+    :week_began => opening_words(game.week().number)
     :day_began(day) => mornings[day - 1]
     :week_ended(:delivered) =>
       "Friday. Hooves on the cobbles! The delivery has come, and the " + "shelves have lasted."
@@ -39,6 +37,19 @@ pub fn words(game: Game, event: Event) -> Text {
   }
 }
 
+fn opening_words(week_number: WeekNumber) -> Text {
+  match week_number {
+    1 => "Monday. \"Double again,\" mutters the grocer, eyeing his first customer. \"Somebody has "
+      + "said that we're out of sugar. Find out who, before it's true.\""
+    2 => "Monday. \"They've eaten the lot,\" says the grocer, \"and now there's a new story going "
+      + "round. It had all weekend to travel. Find out who began this one.\""
+    3 => "Monday. \"Three weeks running,\" groans the grocer. \"I heard them at it all through the "
+      + "sermon. More than half the town has it already. Off you go.\""
+    4 => "Monday. \"The last week of the month,\" says the grocer, \"and the worst talk yet. See "
+      + "us through to Friday, and we'll have a word about your future.\""
+  }
+}
+
 const mornings: List<Text> = [
   "Tuesday. Every household has used a bag. You take down the shutters.",
   "Wednesday. The grocer has counted the sugar twice before breakfast.",
@@ -56,7 +67,7 @@ table excuse(refusal: Refusal) -> Str {
 fn says(person: Person, speech: Str) -> Text { "{person.title}: \"{speech}\"" }
 
 fn reply(game: Game, person: Person, belief: Belief, answer: Answer) -> Text {
-  story = stories.of_town(game.number)
+  story = game.story()
   match answer {
     :knows_nothing if belief == :set_right =>
       "I never thought so, and I hear it was all a mistake. " + small_talk(person)
@@ -103,7 +114,7 @@ fn gossip(game: Game, chat: Chat) -> Text {
 
 fn version(game: Game, person: Person) -> Text {
   tale = game.town.rumor.tale_of(person) else panic("only those who have believed it tell it")
-  stories.of_town(game.number).tell(tale)
+  game.story().tell(tale)
 }
 
 fn attribution(source: Source) -> Text {

@@ -1,6 +1,8 @@
 import ./game { week_after_fright }
+import ./month { Week }
 import ./players
 import ./rumor { Sign }
+import ./stories
 
 fn answer_in_words(belief: Belief, answer: Answer) -> Text {
   words(Game.new(1), :asked(:flo, belief, answer))
@@ -68,13 +70,14 @@ test "in answers and in chats, everyone speaks of what reached them, and of noth
   var seen = Set<(Text, Size)>()
   games = List.filled_by(120, i => players.play_carelessly(i + 1))
     + Sign.all.flat_map(sign => List.filled_by(10, i => week_after_fright(i + 1, sign)))
+    + List.filled_by(12, i => players.play(i + 1, :idle, week: Week { number: 2 + i % 3, left: 8 }))
   for game in games {
-    story = stories.of_town(game.number)
+    story = stories.of_week(game.number, game.week().number)
     for person, (beginning, tellings) in what_reached(game) {
       source = game.town.rumor.first_hearing(person)?.source else panic("it reached them")
       told = told_in_chat(game, person)
       if beginning == :misreading {
-        expect told == story.versions[min(tellings, 5)]
+        expect told == story.versions[min(tellings, 9)]
       } else {
         for clue in ["basket", "shelves", "ledger", "question"] {
           expect told.contains(clue) == (clue == clue_to(beginning))
@@ -107,4 +110,9 @@ test "in answers and in chats, everyone speaks of what reached them, and of noth
   for clue in ["basket", "shelves", "ledger", "question"] {
     for tellings in 0..=2 { expect seen.has((clue, tellings)) }
   }
+}
+
+test "the grocer's opening words differ each week" {
+  games = List.filled_by(4, i => Game.new(1, Week { number: i + 1, left: 8 }))
+  expect Set.of(games.map(game => words(game, game.journal[0]))).size == 4
 }

@@ -1,4 +1,5 @@
-// How each town's rumor began, and how it and the witnesses' tales grow in the telling.
+// How each week's rumor began, and how it and the witnesses' tales grow in the telling.
+import ./month { WeekNumber }
 import ./rumor { Beginning, Tale }
 
 pub data Story {
@@ -18,6 +19,10 @@ const stories: List<Story> = [
       "there's no sugar in the whole county",
       "there'll be none till Easter",
       "the King himself is taking his tea plain",
+      "the Crown Jewels have been pawned for one lump",
+      "the last lump in England is under guard in the Tower",
+      "the last lump has been stolen by the French",
+      "there's not a grain of sugar left on earth",
     ],
   },
   Story {
@@ -30,6 +35,10 @@ const stories: List<Story> = [
       "the bridge is down, and the river runs sweet",
       "a whole sugar ship has sunk",
       "the navy is out looking for the sugar fleet",
+      "the navy has gone down with the sugar fleet",
+      "the whole Channel has turned to syrup",
+      "whales are stuck in syrup from here to Norway",
+      "the Atlantic has set, and you can walk to New York",
     ],
   },
   Story {
@@ -42,6 +51,10 @@ const stories: List<Story> = [
       "the refinery has burned down",
       "half of the city is stuck fast in toffee",
       "Parliament means to abolish pudding",
+      "it's to be six months in prison for owning a bun",
+      "the Archbishop has been arrested with a trifle",
+      "the pastry cooks have risen and are marching on London",
+      "the government has fallen, and a baker is on the throne",
     ],
   },
   Story {
@@ -54,11 +67,19 @@ const stories: List<Story> = [
       "a plague of ants has eaten the beet crop",
       "the ants have reached the coast",
       "the army has been called out against the ants",
+      "the army has surrendered to the ants",
+      "the ants have taken London",
+      "the Queen of the ants has moved into the Palace",
+      "the ants have annexed the Empire for its sugar",
     ],
   },
 ]
 
-pub fn of_town(number: Int) -> Story { stories[number.floor_mod(stories.size)] }
+// Each week moves on to the next story.
+pub fn of_week(town_number: Int, week_number: WeekNumber) -> Story {
+  first = town_number.floor_mod(stories.size)
+  stories[(first + week_number - 1) % stories.size]
+}
 
 // The last version can't be topped, so later retellings repeat it.
 pub fn Story.tell(self, tale: Tale) -> Text {
@@ -97,17 +118,32 @@ fn Story.versions_from(self, beginning: Beginning) -> List<Text> {
   }
 }
 
-expect of_town(-1).tell(Tale { beginning: :misreading }) == "there are ants at the grocer's"
+expect of_week(-1, 1).tell(Tale { beginning: :misreading }) == "there are ants at the grocer's"
 
-expect of_town(0).tell(Tale { beginning: :misreading, retellings: 99 })
-  == "the King himself is taking his tea plain"
+expect of_week(0, 1).tell(Tale { beginning: :misreading, retellings: 99 })
+  == "there's not a grain of sugar left on earth"
+
+test "a month has four different stories, and a chain of ten never repeats a version" (
+  number: Int,
+) {
+  var sights = Set<Text>(), told = Set<Text>()
+  for week_number in 1..=4 {
+    story = of_week(number, week_number)
+    sights.add(story.sight)
+    for retellings in 0..10 {
+      told.add(story.tell(Tale { beginning: :misreading, retellings }))
+    }
+  }
+
+  expect sights.size == 4 and told.size == 40
+}
 
 test "a witness's tale grows with each of three tellings, and then it repeats" (
   number: Int,
   beginning: Beginning,
 ) {
   if beginning == :misreading { return }
-  told = List.filled_by(16, retellings => of_town(number).tell(Tale { beginning, retellings }))
+  told = List.filled_by(16, retellings => of_week(number, 1).tell(Tale { beginning, retellings }))
   expect Set.of(told[..4]).size == 4 and told[4..].all(version => version == told[3])
   for story in stories {
     expect not told.any(version => story.versions.any(other => version.contains(other)))

@@ -67,8 +67,7 @@ test "the closing page has the accounts and the family tree, which scrolls" {
 test "scrolling through the closing page shows every row of both trees, in order" {
   game = players.play_carelessly(each(1..=6))
   rumor = game.town.rumor
-  rows =
-    family_tree.of_rumor(rumor, stories.of_town(game.number)) + family_tree.of_retraction(rumor)
+  rows = family_tree.of_rumor(rumor, game.story(), 1) + family_tree.of_retraction(rumor)
   var app = App.showing(game), seen = 0
   app.page = :closing
   for scrolled in 0..=rows.size {
@@ -350,7 +349,7 @@ fn last_answer(app: App, person: Person) -> Text {
 }
 
 fn quotes_story(words: Str, town_number: Int) -> Bool {
-  stories.of_town(town_number).versions.any(version => words.contains(version))
+  stories.of_week(town_number, 1).versions.any(version => words.contains(version))
 }
 
 test "a witness speaks of the basket, and someone who was told the story quotes it" {
