@@ -84,6 +84,11 @@ pub type Game {
   }
   // She never loses while the shop has a bag left, wherever it is, or while there's any to spare.
   claim if @town.ending() == :sold_out { @town.sugar.shelves == 0 and @town.bags_to_spare() <= 0 }
+  // No week has more to spare than it opened with, so what it leaves is within the next one's
+  // limit.
+  claim @town.bags_to_spare() <= @week().left + 4
+  // It stays the same week of the same town.
+  claim every method { @number == old @number and @week() == (old self).week() }
   // A game that's won or lost stays so.
   claim every method except [parade_sack, overhear, talk_with] {
     if (old self).is_over() { identical(self, old self) }
@@ -104,6 +109,27 @@ pub fn Game.week(self) -> Week { @town.sugar.week }
 pub fn Game.story(self) -> Story { stories.of_week(@number, @week().number) }
 
 pub fn Game.is_over(self) -> Bool { @town.ending() is not none }
+
+// The week that she can carry on to, if she has won one of the first three.
+pub fn Game.next_week(self) -> Week? {
+  claim (result is not none) == (@town.ending() == :delivered and @week().number < 4)
+  claim if result is some(next) {
+    next.number == @week().number + 1 and next.left == @town.sugar.shelves
+  }
+
+  if @town.ending() != :delivered or @week().number == month.weeks { return none }
+  Week { number: @week().number + 1, left: @town.sugar.shelves }
+}
+
+// The weekend neither makes nor loses a bag: the pantries are used, and 68 are delivered.
+pub proof fn weekend_keeps_accounts(game: Game, next: Week) {
+  require game.next_week() == next
+
+  spec friday = game.town.sugar
+  spec monday = Game.new(game.number, next).town.sugar
+  claim monday.shelves == friday.shelves + 68 and monday.in_pantries() == 0
+  claim monday.used == friday.used + friday.in_pantries()
+}
 
 // Whether there's nothing left for her to do but wait.
 pub fn Game.is_quiet(self) -> Bool { @town.is_calm() and not @is_over() and not @has_sack() }

@@ -74,7 +74,14 @@ fn is_leaving(opening_key: tui.Key) -> Bool { ui.is_pressed(:escape) or ui.is_pr
 
 fn closing(edit app: App) {
   closing_page.show(app.game)
-  if ui.is_pressed(:char('r'), help: "replay this town") { app = App.new(app.game.number) }
+  if app.game.next_week() is some(week) and ui.is_pressed(:char('c'), help: "carry on") {
+    app = App.new(app.game.number, week)
+  }
+
+  if ui.is_pressed(:char('r'), help: "replay this week") {
+    app = App.new(app.game.number, app.game.week())
+  }
+
   if ui.is_pressed(:char('n'), help: "new town") { app = App.new(random_town()) }
 }
 

@@ -1,7 +1,7 @@
 // A Session runs the view with no terminal.
 import ./app { Page }
 import ./family_tree
-import ./game { Game }
+import ./game { Game, Note }
 import ./month { Week }
 import ./people { Person }
 import ./players { Strategy }
@@ -293,13 +293,19 @@ test "she isn't offered Friday in a town that was calmed too late" {
   expect not app.game.has_sack() and screen.contains("z an hour")
 }
 
-test "thin shelves don't spoil the wait for Friday" {
+// The town has been calmed with only two bags to spare.
+fn calm_wednesday() -> App {
   moves = "a>>..>>.>..^^av.v.<..<.sattas.l.a.....vvv....vv.<<....^^^^^...v.vvvvva^^.^^..^svv...v.vv"
     + "a.^...<...<^^^^^...v.v..v<..vvva^^^..^^^>>.vv.v>.alttl.v.tl.^<..lv.tl^.^.v.ltltl^.^..s^.<<<.<"
     + ".vvv^^.>.....>.<.<^<s.>>.>>..v.^.v<.<<.^<<<<.>>>..>>>>.......v^.>.^..v<<.svvv.v..."
   var app = App.new(61)
   screen = press(edit app, keys_of(moves))
   expect screen.contains("Wednesday 15:35") and screen.contains("All is calm. Press z")
+  app
+}
+
+test "thin shelves don't spoil the wait for Friday" {
+  var app = calm_wednesday()
   expect press(edit app, "z").contains("Friday 8:00") and app.game.town.ending() == :delivered
   expect press(edit app, "\r").contains("bags: 2 on the shelves,")
 }
@@ -488,4 +494,64 @@ test "a longer chain brings the forecast forward, and so does one bag fewer" {
   screen = press(edit app, "")
   expect screen.contains(sugar) and screen.contains(" {believers} of 16 believe it")
   expect screen.contains("At this rate: sold out on {day}")
+}
+
+test "after a win, c carries on to a new rumor in the same town" {
+  var app = calm_monday()
+  expect press(edit app, "z\r").contains("c carry on")
+  friday = copy app.game
+  expect friday.town.rumor.original_teller == :ned and friday.story().sight.contains("shelf")
+
+  screen = press(edit app, "c")
+  expect screen.contains("Monday 8:00") and screen.contains("Week 2 of 4")
+  expect screen.contains("Shelves 80 (16 to spare)   Pantries 0   Used 64")
+  expect app.game.town.rumor.original_teller != :ned and app.game.story() != friday.story()
+
+  notebook = press(edit app, "n")
+  expect notebook.count(" worried ") == 8 and notebook.count(" unaware ") == 8
+  for at, person in Person.all {
+    line = notebook.lines()[3 + at]
+    friends = friday.town.rumor.friendships.friends_of(person)
+    expect line[25..52].is_blank() and app.game.note(person) == Note {}
+    expect line[52..] == friends.map(friend => friend.title.first_bytes(2)).join(" ")
+  }
+}
+
+test "every hoarded bag is missed the next week" {
+  var app = calm_wednesday()
+  expect press(edit app, "z\r").contains("2 on the shelves, 10 in pantries and 64 used.")
+  screen = press(edit app, "c")
+  expect screen.contains("Shelves 70 (6 to spare)   Pantries 0   Used 74")
+  expect screen.contains("At this rate: sold out on Wednesday")
+}
+
+test "after a loss she can't carry on, but can replay that week or begin a new month" {
+  week = each(month.first_week, Week { number: 2, left: 3 }, Week { number: 4, left: 1 })
+  var app = App.new(9, week)
+  monday = press(edit app, "")
+  lost = press(edit app, idle_week + "\r")
+  expect lost.contains("it made itself true") and not lost.contains("carry on")
+  expect press(edit app, "c") == lost
+  expect press(edit app, "r") == monday
+  screen = press(edit app, idle_week + "\rn")
+  expect screen.contains("Week 1 of 4") and screen.contains("Shelves 76 (12 to spare)")
+}
+
+test "a week that she has won can be replayed with its opening bags too" {
+  week = Week { number: 2, left: 12 }
+  var app = App.showing(players.play(1, :trace_and_soothe, week: week)), fresh = App.new(1, week)
+  expect press(edit app, "\r").contains("c carry on")
+  expect press(edit app, "r") == press(edit fresh, "")
+}
+
+test "the last week's tree begins with a chain of ten from the weekend" {
+  var app = App.new(9, Week { number: 4, left: 1 })
+  screen = press(edit app, idle_week + "\r")
+  rows = family_tree.of_rumor(app.game.town.rumor, app.game.story(), 4)
+  for at, row in rows {
+    expect row.source.ends_with(", at the weekend") == (at < 10)
+    if at < 10 {
+      expect screen.contains("{row.branches}{row.who.title} {row.source}")
+    }
+  }
 }
