@@ -1,12 +1,13 @@
-// The page at the end of a game: how it went, and the family trees.
+// The page at the end of a week: how it went, and the family trees.
 import extra/term_ui as ui
 import extra/tui { Run, Style }
 import ./calendar
 import ./family_tree { Row }
 import ./game { Game }
 import ./map_view
+import ./month { Verdict }
 import ./people { Person }
-import ./rumor { Rumor }
+import ./rumor { Belief, Rumor }
 import ./stories { Story }
 
 const bold = Style { bold: true }
@@ -14,9 +15,14 @@ const bold = Style { bold: true }
 pub fn show(game: Game) {
   rumor = game.town.rumor
   story = game.story()
-  ui.label("Town {game.number}: {headline(game)}", style: bold)
+  ui.row(gap: 1, () => {
+    ui.text("Town {game.number}: {headline(game)}", style: bold, width: :fill)
+    ui.label(game.week().title(), style: bold)
+  })
+
   ui.separator()
   ui.scroll("closing", () => {
+    if game.verdict() is some(verdict) { month_won(game.town.sugar.shelves, verdict) }
     ui.text(accounts(game))
     ui.text(growth(rumor, story))
     tree(game, "The rumor's family tree", family_tree.of_rumor(rumor, story, game.week().number))
@@ -30,6 +36,31 @@ pub fn show(game: Game) {
       ui.text("Never believed it: {untouched.map(person => person.title).join(", ")}")
     }
   })
+
+  legend()
+  ui.label("Scroll with Up, Down, Page Up, Page Down, Home and End.", style: Style { dim: true })
+}
+
+fn month_won(bags_left: Int, verdict: Verdict) {
+  bags = bags_left.with_noun("bag", "bags")
+  possible = month.most_left_after(month.weeks)
+  ui.text("You have won the month, with {bags} left out of a possible {possible}.", style: bold)
+  ui.text(grocers_words(verdict))
+  ui.label("")
+}
+
+table grocers_words(verdict: Verdict) -> Str {
+  :kept_on => `"That was closer than I like," says the grocer. You are kept on.`
+  :raise   => `"A tidy month's work," says the grocer. You get a raise.`
+  :partner => `"Fetch the signwriter," says the grocer. You are made a partner.`
+}
+
+fn legend() {
+  samples = Belief.all.flat_map(belief => {
+    [Run { text: "  " }, Run { text: belief.label, style: map_view.belief_style(belief) }]
+  })
+
+  ui.styled_text([Run { text: "Colors are final moods:" }] + samples)
 }
 
 fn headline(game: Game) -> Text {

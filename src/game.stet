@@ -1,6 +1,6 @@
 // The grocer's assistant, and what she can do. This module knows nothing about the screen.
 import ./calendar
-import ./month { Week }
+import ./month { Verdict, Week }
 import ./people { Person, population }
 import ./rumor { Belief, Hearing, Sign, Source }
 import ./stories { Story }
@@ -119,6 +119,19 @@ pub fn Game.next_week(self) -> Week? {
 
   if @town.ending() != :delivered or @week().number == month.weeks { return none }
   Week { number: @week().number + 1, left: @town.sugar.shelves }
+}
+
+// There's a verdict once she has won the last week, and with it the month.
+pub fn Game.verdict(self) -> Verdict? {
+  spec has_won = @town.ending() == :delivered and @week().number == 4
+  spec left = @town.sugar.shelves
+  claim (result == :kept_on) == (has_won and 1 <= left <= 8)
+  claim (result == :raise) == (has_won and 9 <= left <= 16)
+  claim (result == :partner) == (has_won and 17 <= left <= 24)
+  claim (result is none) == not has_won
+
+  if @town.ending() != :delivered or @week().number < month.weeks { return none }
+  month.verdict(@town.sugar.shelves)
 }
 
 // The weekend neither makes nor loses a bag: the pantries are used, and 68 are delivered.

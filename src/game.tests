@@ -15,6 +15,14 @@ pub fn week_after_fright(number: Int, sign: Sign) -> Game {
   game
 }
 
+// Everyone calms down on Monday morning, so the week is won with four bags more than were left.
+pub fn calm_week(number: Int, week: Week) -> Game {
+  var game = Game.new(number, week)
+  for person in Person.all { game.town.calm(person) }
+  game.wait_for_friday()
+  game
+}
+
 // Asks, and shows the ledger or the sack if that's what it takes.
 fn Game.answer_of(edit self, person: Person) -> Answer? {
   @meet(person)

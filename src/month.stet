@@ -1,4 +1,4 @@
-// The month's four weeks: how hard each is, and the sugar that one hands on to the next.
+// The month's four weeks: how hard each is, what one hands on to the next, and the verdict.
 
 pub const weeks = 4
 
@@ -21,6 +21,8 @@ pub const first_week = Week { number: 1, left: usual_left }
 // What the shelves hold after this many weeks, if nobody has hoarded a bag.
 pub fn most_left_after(weeks_played: Int) -> Int { usual_left + calm_surplus * weeks_played }
 
+pub fn Week.title(self) -> Text { "Week {@number} of {weeks}" }
+
 pub fn Week.opening_stock(self) -> Int { @left + delivery_size }
 
 // Every bag that the town has had this month, by this week.
@@ -35,3 +37,10 @@ pub table opening_believers(number: WeekNumber) -> Int {
 }
 
 expect [1, 2, 3, 4].map(weeks_played => most_left_after(weeks_played)) == [12, 16, 20, 24]
+
+pub type Verdict = kept_on | raise | partner
+
+// What the grocer makes of the bags that are left at the end of a month that she has won.
+pub fn verdict(bags_left: Int) -> Verdict {
+  if bags_left <= 8 { :kept_on } else if bags_left <= 16 { :raise } else { :partner }
+}

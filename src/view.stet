@@ -7,7 +7,6 @@ import ./closing_page
 import ./game { Game }
 import ./help_page
 import ./map_view
-import ./month
 import ./notebook_page
 import ./script
 import ./sidebar
@@ -157,7 +156,7 @@ fn forecast_line(game: Game) {
   style = ui.theme().muted
   ui.canvas(height: :fixed(1), (edit frame) => frame.put_row(0, 0, [
     Run { text: "── ", style },
-    Run { text: "Week {game.week().number} of {month.weeks}", style: bold },
+    Run { text: game.week().title(), style: bold },
     Run { text: " ── ", style },
     outlook(game.town.forecast()),
     Run { text: " " + "─".repeat(frame.columns), style },

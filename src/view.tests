@@ -1,7 +1,7 @@
 // A Session runs the view with no terminal.
 import ./app { Page }
 import ./family_tree
-import ./game { Game, Note }
+import ./game { Game, Note, calm_week }
 import ./month { Week }
 import ./people { Person }
 import ./players { Strategy }
@@ -553,5 +553,48 @@ test "the last week's tree begins with a chain of ten from the weekend" {
     if at < 10 {
       expect screen.contains("{row.branches}{row.who.title} {row.source}")
     }
+  }
+}
+
+test "winning week 4 wins the month, with a verdict on the bags left" {
+  (bags, verdict) = each(
+    (5, "kept on"),
+    (8, "kept on"),
+    (9, "get a raise"),
+    (16, "get a raise"),
+    (17, "made a partner"),
+    (24, "made a partner"),
+  )
+
+  var app = App.showing(calm_week(9, Week { number: 4, left: bags - 4 }))
+  screen = press(edit app, "\r")
+  expect screen.contains("won the month, with {bags} bags left out of a possible 24.")
+  for words in ["kept on", "get a raise", "made a partner"] {
+    expect screen.contains(words) == (words == verdict)
+  }
+
+  expect not screen.contains("carry on") and press(edit app, "c") == screen
+}
+
+test "every closing page names its week and its scroll keys, and says what its colors mean" {
+  week = Week { number: each(1..=4), left: 8 }
+  (number, is_won) = (each(9, Int.min_value()), each(true, false))
+  game = if is_won { calm_week(number, week) } else { players.play(number, :idle, week: week) }
+  var app = App.showing(game)
+  top = press(edit app, "\r")
+  expect top.contains("won the month") == (is_won and week.number == 4)
+  for screen in [top, press(edit app, down.repeat(40))] {
+    expect screen.lines()[0].ends_with("Week {week.number} of 4") and not screen.contains("…")
+    expect screen.contains("Scroll with Up, Down, Page Up, Page Down, Home and End.")
+    expect screen.contains("moods:  unaware  worried  frantic  reassured  set right")
+  }
+}
+
+test "the closing page's scroll keys all work, and the next one opens at its top" {
+  (page_up, page_down, home, end) = ("\x1b[5~", "\x1b[6~", "\x1b[H", "\x1b[F")
+  lost = idle_week + "\r"
+  top = screen_after(lost)
+  for (there, back) in [(down, up), (page_down, page_up), (end, home), (end, "r" + lost)] {
+    expect screen_after(lost + there) != top and screen_after(lost + there + back) == top
   }
 }
