@@ -134,6 +134,22 @@ pub fn Game.verdict(self) -> Verdict? {
   month.verdict(@town.sugar.shelves)
 }
 
+// The week to start from if she stops now. Week 1 needs no note, and nothing follows a won month.
+pub fn Game.week_to_resume(self) -> Week? {
+  claim result
+    == if @town.ending() == :delivered {
+      @next_week()
+    } else if @week().number > 1 {
+      @week()
+    } else {
+      none
+    }
+
+  if @verdict() is not none { return none }
+  week = @next_week() else @week()
+  if week == month.first_week { none } else { week }
+}
+
 // The weekend neither makes nor loses a bag: the pantries are used, and 68 are delivered.
 pub proof fn weekend_keeps_accounts(game: Game, next: Week) {
   require game.next_week() == next

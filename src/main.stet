@@ -6,6 +6,7 @@ import terminal
 import extra/term_ui as ui
 import ./app { App, random_town }
 import ./game { Game }
+import ./month { Week, WeekNumber }
 import ./rumor { Rumor }
 import ./sugar { Sugar }
 import ./town { Town }
@@ -26,10 +27,43 @@ claim never uses Rumor.pass_retraction except [Town.maybe_chat]
 
 // Trace a rumor of a sugar shortage before it makes itself true.
 data Options {
-  town: Int?,  // play this town, and not a random one
+  town: Int?,     // play this town, and not a random one
+  week: Int = 1,  // start at this week, from 1 to 4
+  left: Int?,     // the bags on the shelves the Friday before that week, 8 by default
 }
 
-Options is cli.Cli { town as "--town NUMBER" }
+Options is cli.Cli {
+  town as "--town NUMBER", week as "--week W", left as "--left N"
+}
+
+fn Options.starting_week(self) -> Week {
+  // Exactly the weeks that she could carry on to are accepted, and week 1.
+  spec asked = @left else 8
+  claim succeeds == match @week {
+    1 => @left is none
+    2 => 1 <= asked <= 12
+    3 => 1 <= asked <= 16
+    4 => 1 <= asked <= 20
+    else => false
+  }
+
+  claim if succeeds { result.number == @week and result.left == asked }
+
+  number = WeekNumber.of(@week) else fail refusal("--week has to be from 1 to {month.weeks}")
+  left = @left else return Week { number, left: month.usual_left }
+  if number == 1 {
+    fail refusal("--left is only for a --week from 2 to {month.weeks}")
+  }
+
+  most = month.most_left_after(number - 1)
+  if not (1 <= left <= most) {
+    fail refusal("--left has to be from 1 to {most} in week {number}")
+  }
+
+  Week { number, left }
+}
+
+fn refusal(message: LogLine) -> cli.Error { cli.invalid("plenty-of-sugar", message) }
 
 // How long the program has to finish after a signal such as SIGTERM.
 const time_to_stop = 5s
@@ -47,16 +81,25 @@ fn run_on_screen(edit app: App) -> ui.Ending {
   ending
 }
 
+fn say_how_to_carry_on(game: Game) {
+  week = game.week_to_resume() else return
+  Console.print("To carry on: --town {game.number} --week {week.number} --left {week.left}")
+}
+
 fn main() -> u8 {
   options = cli.read<Options>("plenty-of-sugar") catch e { return cli.report(e) }
-  var app = App.new(options.town else random_town())
+  week = options.starting_week() catch e { return cli.report(e) }
+  var app = App.new(options.town else random_town(), week)
   app.page = :help
   ending = run_on_screen(edit app) catch e {
     return io.report(1, "plenty-of-sugar: can't use the terminal: {e}")
   }
 
   match ending {
-    :quit => 0
+    :quit => {
+      say_how_to_carry_on(app.game)
+      0
+    }
     :interrupted => 130  // as a shell reports Ctrl-C
   }
 }

@@ -24,7 +24,7 @@ fn press(edit app: App, keys: Str) -> Text {
 }
 
 // Spells out a game's keys, with ^ v < > for the arrows, a dot for Space and t for Tab.
-fn keys_of(moves: Str) -> Text {
+pub fn keys_of(moves: Str) -> Text {
   moves
     .replace("^", up)
     .replace("v", down)
@@ -310,11 +310,12 @@ test "thin shelves don't spoil the wait for Friday" {
   expect press(edit app, "\r").contains("bags: 2 on the shelves,")
 }
 
+pub const calming_town_20 = "asavvv^^^a<<<a>svvvvvv<<<<la>^^^>>>vvv>>>>>>>ala^^^^^<vv<<<<<a^^>al"
+
 // The town has just been calmed, and Ned is still carrying two bags home.
 fn calm_monday() -> App {
   var app = App.new(20)
-  moves = "asavvv^^^a<<<a>svvvvvv<<<<la>^^^>>>vvv>>>>>>>ala^^^^^<vv<<<<<a^^>al"
-  screen = press(edit app, keys_of(moves))
+  screen = press(edit app, keys_of(calming_town_20))
   expect screen.contains("Monday 14:55") and screen.contains("All is calm. Press z")
   expect app.game.town.basket(:ned) == 2
   app
@@ -597,4 +598,24 @@ test "the closing page's scroll keys all work, and the next one opens at its top
   for (there, back) in [(down, up), (page_down, page_up), (end, home), (end, "r" + lost)] {
     expect screen_after(lost + there) != top and screen_after(lost + there + back) == top
   }
+}
+
+test "a week that she carries on to shows the same screens as one begun afresh, key for key" (
+  choices: List<u8>,
+) {
+  set_time_limit(120s)
+  var carried = calm_monday(), fresh = App.new(20, Week { number: 2, left: 12 })
+  _ = press(edit carried, "\tz\r" + down + "c")
+  moves = "^v<>.talszn?"
+  for choice in choices {
+    at = choice % moves.size
+    key = keys_of(moves[at..at + 1])
+    expect press(edit carried, key) == press(edit fresh, key)
+  }
+
+  while not fresh.game.is_over() {
+    expect press(edit carried, "\rz") == press(edit fresh, "\rz")
+  }
+
+  expect press(edit carried, "\r") == press(edit fresh, "\r")
 }
