@@ -27,6 +27,11 @@ pub fn show() {
       + "teller to teller, get whoever began it to own up, and show them the ledger. Their "
       + "retraction will go from friend to friend, and it's the only calm that lasts."
   )
+  ui.text(
+    "A month has four weeks, each with a new rumor and more believers. Win one to carry on, with "
+      + "what's left on the shelves and 68 bags more. The grocer judges you by the bags left after "
+      + "week 4. Quit, and you're told how to carry on."
+  )
   ui.label("")
   for (key, meaning) in keys {
     ui.styled_text([Run { text: key.pad_end(9), style: bold }, Run { text: meaning }])

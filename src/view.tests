@@ -619,3 +619,9 @@ test "a week that she carries on to shows the same screens as one begun afresh, 
 
   expect press(edit carried, "\r") == press(edit fresh, "\r")
 }
+
+test "the opening page explains the month" {
+  page = screen_after("?").replace("\n", " ")
+  expect page.contains("A month has four weeks") and page.contains("how to carry on.")
+  expect page.contains("enter play")
+}
