@@ -86,6 +86,7 @@ pub type Ending = delivered | sold_out
 pub fn Town.new(seed: Int, week: Week = month.first_week) -> Town {
   claim result.is_on_schedule()
   claim result.sugar.week == week
+  claim result.rumor.hearings.size == [6, 8, 9, 10][week.number - 1]
   claim result.sugar.shelves == week.left + 68 and result.sugar.in_pantries() == 0
 
   // A town that was calm from the start would last, and in week 1 even with the sack out.
@@ -96,25 +97,9 @@ pub fn Town.new(seed: Int, week: Week = month.first_week) -> Town {
   rng.shuffle(edit circle)
   friendships = Friendships.around(circle, edit rng)
 
-  start = chain_start(seed, week.number)
-  chain =
-    List.filled_by(month.opening_believers(week.number), i => circle[(start + i) % population])
-  var rumor = Rumor.new(friendships, chain[0])
-
-  // The first telling can't fail, since the chain's first two are different people, and friends.
-  prove circle.count_of(chain[0]) == 1
-  prove chain[1] != chain[0]
-  prove rumor.can_reach(chain[1], :told_by(chain[0]))
-  spec untold = rumor
-  for i in 0..chain.size - 1 {
-    invariant if i == 0 {
-      rumor == untold
-    } else {
-      rumor.hearings.get(1) == Hearing { who: chain[1], source: :told_by(chain[0]), at: 0 }
-    }
-
-    rumor.frighten(chain[i + 1], :told_by(chain[i]), 0)
-  }
+  proof permutation_distinct(circle, Person.all, person => person)
+  chain = chain_along(circle, chain_start(seed, week.number), month.opening_believers(week.number))
+  rumor = told_along(chain, friendships)
 
   // Each later week has luck of its own, so that its errands aren't those of week 1.
   if week.number > 1 { rng = random.stream(seed, week.number) }
@@ -125,9 +110,46 @@ pub fn Town.new(seed: Int, week: Week = month.first_week) -> Town {
 
 // The original teller's place in the circle of friends. No two weeks have the same one.
 fn chain_start(seed: Int, week_number: WeekNumber) -> Int {
+  claim 0 <= result < population
+
   var places = List.filled_by(population, i => i), rng = random.stream(seed, 1)
   rng.shuffle(edit places[1..])
   places[week_number - 1]
+}
+
+fn chain_along(circle: [Person], start: Int, size: Int) -> List<Person> {
+  proved require circle.size == population and circle.all_distinct(person => person)
+  proved require 0 <= start < population and 0 <= size <= population
+
+  claim result.size == size and result.all_distinct(person => person)
+  claim every i in 0..size { result[i] == circle[(start + i) % population] }
+
+  List.filled_by(size, i => circle[(start + i) % population])
+}
+
+// The rumor on Monday morning, when each of these friends has told the next.
+fn told_along(chain: [Person], take friendships: Friendships) -> Rumor {
+  proved require chain.size >= 2 and chain.all_distinct(person => person)
+  proved require every i in 1..chain.size { friendships.joins(chain[i - 1], chain[i]) }
+
+  claim result.original_teller == chain[0] and result.hearings.size == chain.size
+  claim every i in 1..chain.size {
+    result.hearings[i] == Hearing { who: chain[i], source: :told_by(chain[i - 1]), at: 0 }
+  }
+
+  var rumor = Rumor.new(friendships, chain[0])
+  for i in 1..chain.size {
+    invariant rumor.original_teller == chain[0] and rumor.friendships == old friendships
+    invariant rumor.hearings.size == i and rumor.retractions.is_empty()
+    invariant every j in 0..chain.size { rumor.believes(chain[j]) == (j < i) }
+    invariant every j in 1..i {
+      rumor.hearings[j] == Hearing { who: chain[j], source: :told_by(chain[j - 1]), at: 0 }
+    }
+
+    rumor.frighten(chain[i], :told_by(chain[i - 1]), 0)
+  }
+
+  rumor
 }
 
 pub fn Town.position(self, person: Person) -> Cell { @errands.walker(person).at }
