@@ -6,21 +6,40 @@ pub type Forecast = left_on_friday(Int) | sold_out_on(day: Int)
 
 // The sack's bags count, since the grocer would send for them.
 pub fn Town.forecast(self) -> Forecast {
-  for day in calendar.day(@now)..calendar.shopping_days {
-    if @demand_through(day) >= @sugar.shelves { return :sold_out_on(day) }
+  // Once the week has ended, the forecast is what happened.
+  claim if @ending() == :delivered { result == :left_on_friday(@sugar.shelves) }
+  claim if @ending() == :sold_out and @now < calendar.delivery {
+    result == :sold_out_on(calendar.day(@now))
   }
 
-  :left_on_friday(@sugar.shelves - @demand_through(calendar.shopping_days - 1))
+  claim result == @expected_ending()
+
+  today = calendar.day(@now)
+  var left = Int(@sugar.shelves)
+  for day in today..calendar.shopping_days {
+    invariant left == if day == today { @sugar.shelves } else { @left_after(day - today) }
+    invariant every nights in 1..=day - today { @left_after(nights) > 0 }
+
+    left = @sugar.shelves - @demand_for(day + 1 - today)
+    if left <= 0 { return :sold_out_on(day) }
+  }
+
+  :left_on_friday(left)
 }
 
-// How many more bags the town would want by the end of this day.
-fn Town.demand_through(self, day: Int) -> Int {
-  nights = day + 1 - calendar.day(@now)
+// How many more bags the town would want, in its present mood, to get through this many nights.
+fn Town.demand_for(self, nights: Int) -> Int {
+  proved require 1 <= nights <= calendar.shopping_days
+
+  claim result == @all_want(nights) and result >= 0
+
   Person.all.sum(person => @demand_of(person, nights))
 }
 
 // A believer buys as much at every visit, and anyone else buys what their pantry lacks.
 fn Town.demand_of(self, person: Person, nights: Int) -> Int {
+  claim result == @wants(person, nights)
+
   pantry = @sugar.pantry(person)
   if not @rumor.believes(person) { return max(nights - pantry, 0) }
   visits = if @errands.walker(person).has_shopped() { nights - 1 } else { nights }

@@ -1,5 +1,5 @@
 // The town, which goes about its business one tick at a time.
-part forecast, gossip
+part forecast, gossip, proofs/forecast
 
 import random { Rng }
 import ./calendar { Time }
@@ -40,6 +40,12 @@ pub type Town {
   claim every method except [serve, pass_night] { @keeps_spare_bags(old self) }
   // Left to itself, a calm town stays calm.
   claim every method except [frighten, serve, pass_night] { @stays_calm(old self) }
+  // Only she calms people, so a mood that changes during a tick doesn't change back in it.
+  claim every method except [calm] { @moods_move_on(old self) }
+  // Neither the sack nor keeping people talking changes the forecast, unless it changes a mood.
+  claim every pub method {
+    if @keeps_moods(old self) { @expected_ending() == (old self).expected_ending() }
+  }
   // Nothing keeps anyone from the shop.
   claim every method except [serve, pass_night] {
     if (old self).is_on_schedule() { @is_on_schedule() }
@@ -221,6 +227,15 @@ pub fn Town.tick(edit self) {
   claim @now == old @now + if (old self).ending() is none { 1 } else { 0 }
   claim if @sugar.is_sack_out { old @sugar.is_sack_out }
 
+  // If nobody's mood changes, nor does the forecast, until it has come true.
+  claim if @keeps_moods(old self) { @forecast() == (old self).forecast() } by {
+    if calendar.day(@now) > calendar.day(old @now) {
+      night_keeps_forecast(old self, self)
+    } else if @now > old @now {
+      sales_keep_forecast(old self, self)
+    }
+  }
+
   // By nightfall every household has shopped, and then each uses one bag.
   claim if calendar.day(@now) > calendar.day(old @now) {
     every person: Person {
@@ -250,6 +265,9 @@ pub fn Town.tick(edit self) {
     invariant every other: Person {
       @errands.walker(other).is_in_time(if Int(other) < at { @now } else { old @now })
     }
+
+    invariant @moods_move_on(old self) and @sugar.used == old @sugar.used
+    invariant every other: Person { @buys_as_forecast(old self, other) }
 
     // Each sale so far was at a turn in this tick, and no turn is taken twice.
     invariant @sold_only_at_turns(old self)
