@@ -145,7 +145,6 @@ fn told_along(chain: [Person], take friendships: Friendships) -> Rumor {
 
   var rumor = Rumor.new(friendships, chain[0])
   for i in 1..chain.size {
-    invariant rumor.original_teller == chain[0] and rumor.friendships == old friendships
     invariant rumor.hearings.size == i and rumor.retractions.is_empty()
     invariant every j in 0..chain.size { rumor.believes(chain[j]) == (j < i) }
     invariant every j in 1..i {

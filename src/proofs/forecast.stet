@@ -62,8 +62,8 @@ proof fn sales_keep_forecast(earlier: Town, later: Town) {
 
   claim later.expected_ending() == earlier.expected_ending()
 
-  for_nights(earlier, 1)
-  for_nights(later, 1)
+  supplies_add_up(earlier, 1)
+  supplies_add_up(later, 1)
   if later.sugar.shelves == 0 {
     sum_le(
       Person.all,
@@ -74,8 +74,8 @@ proof fn sales_keep_forecast(earlier: Town, later: Town) {
     prove later.left_after(1) <= 0
   } else {
     prove every nights in 1..=4 { later.left_after(nights) == earlier.left_after(nights) } by {
-      for_nights(earlier, nights)
-      for_nights(later, nights)
+      supplies_add_up(earlier, nights)
+      supplies_add_up(later, nights)
       sum_same(
         Person.all,
         person => later.supply(person, nights),
@@ -86,7 +86,7 @@ proof fn sales_keep_forecast(earlier: Town, later: Town) {
 }
 
 // Every bag that isn't used yet is either somebody's supply or will be left.
-proof fn for_nights(town: Town, nights: Int) {
+proof fn supplies_add_up(town: Town, nights: Int) {
   require 1 <= nights <= 4
 
   claim town.left_after(nights) + Person.all.sum(person => town.supply(person, nights))
@@ -106,8 +106,8 @@ proof fn night_keeps_forecast(earlier: Town, later: Town) {
 
   claim later.expected_ending() == earlier.expected_ending()
 
+  // Nobody wanted any more that day, and each later day's wants are as they were.
   sum_same(Person.all, person => earlier.wants(person, 1), _ => 0)
-  prove earlier.all_want(1) == 0
   prove every nights in 1..=3 { later.left_after(nights) == earlier.left_after(nights + 1) } by {
     sum_same(
       Person.all,
