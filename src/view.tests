@@ -1,4 +1,5 @@
 // A Session runs the view with no terminal.
+import random
 import ./app { Page }
 import ./family_tree
 import ./game { Game, Note, calm_week }
@@ -600,24 +601,20 @@ test "the closing page's scroll keys all work, and the next one opens at its top
   }
 }
 
-test "a week that she carries on to shows the same screens as one begun afresh, key for key" (
-  choices: List<u8>,
-) {
+test "a week that she carries on to shows the same screens as one begun afresh, key for key" {
   set_time_limit(120s)
   var carried = calm_monday(), fresh = App.new(20, Week { number: 2, left: 12 })
-  _ = press(edit carried, "\tz\r" + down + "c")
-  moves = "^v<>.talszn?"
-  for choice in choices {
-    at = choice % moves.size
-    key = keys_of(moves[at..at + 1])
+  expect press(edit carried, "\tz\r" + down + "c") == press(edit fresh, "")
+
+  var rng = random.new(each(1..=8))
+  moves = "^^vv<<>>..ttaallsszn?"
+  while not fresh.game.is_over() {
+    at = rng.below(moves.size)
+    key = if fresh.page == :street { keys_of(moves[at..at + 1]) } else { "\r" }
     expect press(edit carried, key) == press(edit fresh, key)
   }
 
-  while not fresh.game.is_over() {
-    expect press(edit carried, "\rz") == press(edit fresh, "\rz")
-  }
-
-  expect press(edit carried, "\r") == press(edit fresh, "\r")
+  expect press(edit carried, "\r") == press(edit fresh, "\r") and fresh.page == :closing
 }
 
 test "the opening page explains the month" {
