@@ -1,7 +1,7 @@
 # Notes
 
 ## Open questions
-None.
+- Should `p` send somebody to a believer who isn't their friend? The ticket asks for "the nearest person who still believes the rumor", but SPEC.md and rule 5 keep the retraction to friendships, and the ticket doesn't lift that. So they go to the nearest *friend* who believes it, even past a nearer believer, and have nobody to tell if no friend does. All of the ticket's cases fit either reading.
 
 ## Rules that must always hold
 1. Nobody believes the rumor without having heard it or seen evidence. The original teller's evidence is what they misread.
@@ -16,6 +16,8 @@ None.
 10. Whenever the sidebar shows leads, each one is listed or counted, and whoever has owned up is listed.
 11. A week depends only on the town, its number and the bags left the Friday before. One that's begun by its options plays exactly as if I had carried on to it.
 12. If nobody's mood changes, the forecast comes exactly true.
+13. An errand never costs anybody their day's shopping.
+14. If I never press `p`, every week plays as it did before there was such a key.
 
 ## Other rules that a player would notice
 - Days run from 8:00 to 18:00, Monday to Thursday. A step or a question takes 5 minutes, a step with the sack 10, and the ledger 15. She starts each day at the shop, with the sack put back.
@@ -42,5 +44,9 @@ None.
 - She can talk within two steps and overhear within three. Everyone's mood shows on the map, but their sources don't.
 - The sidebar has seven rows for leads. Whoever has owned up comes first, and the rest are in order of name. If there are more than seven, six are listed and the last row says how many more there are.
 - The original teller and the chatty seek out friends to pass the retraction on. Others mention it when they meet one.
+- `p` sends someone who is set right to their nearest friend who believes the rumor. Distance is counted from where they stand, as her reach is, and ties go by name. It takes five minutes, even with the sack. Someone who isn't set right, or has nobody to tell, says so, which takes no time.
+- Someone on her errand follows that friend at their usual pace, and may stop to chat on the way. They set the friend right as soon as they're within two steps, even if the friend has calmed down or either has just been chatting. If they're that close when she asks, it's done at once.
+- They break off the errand when it's their usual time to shop, and go on with it straight from the counter, basket in hand. Afterward they go back to wherever they were going.
+- The errand ends when the friend is set right, by anybody, or at nightfall. Asking again chooses afresh, so someone who then has nobody to tell gives up the old errand.
 - Quitting a game that's under way with q asks first. No file is saved. Quitting with q leaves a line with the options that start the week she's on, or the next if she has just won it. There's none if that's week 1, or the month is won, or after Ctrl-C.
 - `--week` is from 1 to 4. `--left` is refused in week 1. It's from 1 to 12, 16 or 20 in weeks 2, 3 or 4, and 8 by default.
