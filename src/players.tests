@@ -167,3 +167,30 @@ test "with the same bags, each week is harder than the last, though brisk play m
     expect wins_in_50(:trace_and_soothe, 0.0, week) >= 30 and wins_in_50(:idle, 0.0, week) == 0
   }
 }
+
+// Boils down where everybody stood, what they believed and what was sold, after each turn of a
+// week.
+fn fingerprint(number: Int, week_number: month.WeekNumber) -> Int {
+  var game = Game.new(number, Week { number: week_number, left: 8 }), rng = random.new(number)
+  var digest = 0
+  while not game.is_over() {
+    take_careless_turn(edit game, edit rng)
+    town = game.town
+    for person in Person.all {
+      Cell { x, y } = town.position(person)
+      for figure in [town.now, x, y, Int(town.rumor.belief(person)), town.sugar.pantry(person)] {
+        digest = (digest * 1009 + figure) % 1_000_000_007
+      }
+    }
+  }
+
+  digest
+}
+
+// These were recorded before she could send anybody off with the retraction.
+test "if she never passes it on, each week plays as it always has" {
+  set_time_limit(120s)
+  (week_number, recorded) =
+    each((1, 10613688728), (2, 9241874420), (3, 13709709318), (4, 14162342129))
+  expect List.filled_by(25, i => fingerprint(i + 1, week_number)).sum() == recorded
+}
