@@ -1,5 +1,6 @@
 // Where the townspeople go. Each of them visits the grocer's once a day and carries the shopping
-// home, and spends the rest of the day at meeting places or looking for friends.
+// home, and spends the rest of the day at meeting places or looking for friends. Someone who is
+// sent to have a word with a friend puts off all of that but the grocer's.
 import random { Rng }
 import ./calendar { Time }
 import ./friendships { Friendships }
@@ -26,6 +27,7 @@ pub type Walker {
   ticks_to_stay: Int,
   shopping_time: ShoppingTime?,  // none once they've been to the shop today
   held_until: Int = 0,
+  pub readonly word_for: Person? = none,  // the friend that they've been sent to
 }
 
 pub fn Walker.has_shopped(self) -> Bool { @shopping_time is none }
@@ -49,7 +51,7 @@ pub type Errands { walkers: List<Walker> }
     }
   }
   // People move only at their own turn, so they stand still while a tick's gossip goes round.
-  claim every method except [advance, start_at_shop, walker] {
+  claim every method except [advance, step_after, start_at_shop, walker] {
     every person: Person { @walker(person).at == (old self).walker(person).at }
   }
   // Nothing makes anyone late for the shop.
@@ -95,6 +97,18 @@ pub fn Errands.hold(edit self, person: Person, until: Int) {
   walker.held_until = max(walker.held_until, until)
 }
 
+// Sends someone after this friend, or after nobody, in place of whoever they were sent to before.
+pub fn Errands.send_word(edit self, messenger: Person, friend: Person?) {
+  @walker(messenger).word_for = friend
+}
+
+// Nobody goes after this person any longer.
+pub fn Errands.drop_words_for(edit self, friend: Person) {
+  for edit walker in @walkers {
+    if walker.word_for == friend { walker.word_for = none }
+  }
+}
+
 pub type Arrival = at_counter | at_home
 
 // Moves one person on by a tick, and says if that leaves them at the counter or at home.
@@ -121,12 +135,14 @@ pub fn Errands.advance(
   edit walker = @walker(person)
   is_hurrying = not walker.is_in_time(now)
   if now < walker.held_until and not is_hurrying { return none }
+  is_dawdling = not is_hurrying and (now + Int(person)) % dawdle_period == 0
   if walker.shopping_time is some(due)
       and calendar.time_of_day(now) >= due
       and walker.errand != :shop {
     @send(person, :shop, edit rng)
+  } else if walker.errand != :shop and walker.word_for is some(friend) {
+    if not is_dawdling { @step_after(person, friend) }
   } else if not walker.steps.is_empty() {
-    is_dawdling = not is_hurrying and (now + Int(person)) % dawdle_period == 0
     if not is_dawdling and walker.steps.pop() is some(step) { walker.at = walker.at.toward(step) }
   } else if walker.errand == :shop {
     @send(person, :home(person), edit rng)
@@ -140,6 +156,16 @@ pub fn Errands.advance(
   }
 
   none
+}
+
+// Takes a step toward wherever the friend is now, and keeps the way back to their own goal.
+fn Errands.step_after(edit self, person: Person, friend: Person) {
+  proved require @walker(person).errand != :shop
+
+  step = streets.route(@walker(person).at, @walker(friend).at).first() else return
+  edit walker = @walker(person)
+  walker.at = walker.at.toward(step)
+  walker.steps = streets.route(walker.at, walker.goal).reversed()
 }
 
 // Half of the time a person goes to join a friend.
