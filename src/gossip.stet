@@ -43,6 +43,7 @@ pub fn Town.ongoing_chats(self) -> List<Chat> {
 fn Town.gossip(edit self) {
   now = @now
   @chats.retain(chat => now < chat.began + ticks_between_chats)
+  for person in Person.all { @deliver_word(person) }
   for person in Person.all {
     invariant @stays_calm(old self) and @keeps_spare_bags(old self) and @rumor.follows(old @rumor)
 
@@ -67,6 +68,31 @@ fn Town.carry_retraction(edit self, person: Person) {
   }
 }
 
+// The retraction passes only between friends, so a nearer believer who isn't one is passed over.
+fn Town.nearest_believing_friend(self, person: Person) -> Person? {
+  believers = @rumor.friendships.friends_of(person).filter(friend => @rumor.believes(friend))
+  believers.min_by(friend => @position(friend).distance(@position(person)))
+}
+
+// Sends someone who is set right off with the retraction, and returns who it's for. Any earlier
+// errand of hers is given up, even if there's nobody to tell now.
+pub fn Town.send_word(edit self, messenger: Person) -> Person? {
+  proved require @rumor.belief(messenger) == :set_right
+
+  friend = @nearest_believing_friend(messenger)
+  @errands.send_word(messenger, friend)
+  @deliver_word(messenger)
+  friend
+}
+
+// Someone who was sent speaks up as soon as their friend is near.
+fn Town.deliver_word(edit self, messenger: Person) {
+  friend = @errands.walker(messenger).word_for else return
+  if @position(friend).distance(@position(messenger)) <= streets.talking_distance {
+    @maybe_chat(messenger, friend)
+  }
+}
+
 fn Town.maybe_chat(edit self, speaker: Person, listener: Person) {
   proved require @are_together(speaker, listener)
 
@@ -75,7 +101,8 @@ fn Town.maybe_chat(edit self, speaker: Person, listener: Person) {
   }
 
   if not @rumor.friendships.joins(speaker, listener) { return }
-  if @has_just_chatted(speaker) or @has_just_chatted(listener) { return }
+  was_sent = @errands.walker(speaker).word_for == listener
+  if not was_sent and (@has_just_chatted(speaker) or @has_just_chatted(listener)) { return }
   topic = topic_between(@rumor.belief(speaker), @rumor.belief(listener))
   if topic != :retraction and not @rng.chance(chat_chance(speaker.nature)) { return }
 
@@ -83,7 +110,10 @@ fn Town.maybe_chat(edit self, speaker: Person, listener: Person) {
   for person in [speaker, listener] { @errands.hold(person, @now + chat_ticks) }
   match topic {
     :rumor => @maybe_frighten(listener, :told_by(speaker))
-    :retraction => @rumor.pass_retraction(speaker, listener, @now)
+    :retraction => {
+      @rumor.pass_retraction(speaker, listener, @now)
+      @errands.drop_words_for(listener)
+    }
     :small_talk => {}
   }
 }
