@@ -5,7 +5,7 @@ import ./month { Week }
 import ./people { Person }
 import ./streets { Direction }
 
-pub type Command = walk(Direction) | wait | wait_long | ask | show_ledger | shift_sack
+pub type Command = walk(Direction) | wait | wait_long | ask | show_ledger | shift_sack | pass_it_on
 
 pub type Page = help | street | notebook | giving_up | closing
 
@@ -54,6 +54,7 @@ pub fn App.perform(edit self, command: Command) {
     :wait_long => @game.wait(calendar.ticks_per_hour)
     :ask => if @chosen is some(person) { @game.ask(person) }
     :show_ledger => if @chosen is some(person) { @game.show_ledger(person) }
+    :pass_it_on => if @chosen is some(person) { @game.pass_it_on(person) }
   }
 
   if @game.journal.size > journal_size { @news_start = journal_size }

@@ -32,6 +32,9 @@ pub type Event =
   | question_frightened(Person)
   | showed_ledger(Person, Belief, Reaction)  // with what they believe afterward
   | will_talk(Person)
+  | sent_word(messenger: Person, friend: Person)
+  | nothing_to_pass_on(Person)
+  | nobody_to_tell(Person)
   | overheard(Chat)
   | took_sack
   | returned_sack
@@ -407,6 +410,16 @@ fn Game.reaction_to_ledger(self, person: Person) -> Reaction {
   if not @town.rumor.believes(person) { return :untroubled }
   if person.nature == :stubborn or not @can_be_calmed(person) { return :unmoved }
   if @note(person).was_calmed_by_ledger { :not_again } else { :calmed }
+}
+
+// Asks this person to go and tell the retraction to a friend who still believes the rumor.
+pub fn Game.pass_it_on(edit self, person: Person) {
+  if not @can_talk_to(person) { return }
+  if @town.rumor.belief(person) != :set_right { return @journal.push(:nothing_to_pass_on(person)) }
+
+  friend = @town.send_word(person) else return @journal.push(:nobody_to_tell(person))
+  @journal.push(:sent_word(person, friend))
+  @talk_with(person, 1)
 }
 
 spec fn Game.is_with(self, person: Person) -> Bool {

@@ -107,6 +107,7 @@ fn play_keys(edit app: App) {
   if ui.is_pressed(:char('a'), help: "ask") { app.perform(:ask) }
   if ui.is_pressed(:char('l'), help: "ledger") { app.perform(:show_ledger) }
   if ui.is_pressed(:char('s'), help: "sack") { app.perform(:shift_sack) }
+  if ui.is_pressed(:char('p')) { app.perform(:pass_it_on) }
   if ui.is_pressed(:char(' '), help: "wait") { app.perform(:wait) }
   long_wait = if app.game.is_quiet() { "to Friday" } else { "an hour" }
   if ui.is_pressed(:char('z'), help: long_wait) { app.perform(:wait_long) }

@@ -622,3 +622,82 @@ test "the opening page explains the month" {
   expect page.contains("A month has four weeks") and page.contains("how to carry on.")
   expect page.contains("enter play")
 }
+
+// Plays these moves, which leave her with this person at this time.
+fn app_after(moves: Str, number: Int, when: Str, partner: Person, week_number: Int = 1) -> App {
+  var app = App.new(number, Week { number: week_number, left: 8 })
+  expect press(edit app, keys_of(moves)).starts_with(when) and app.partner() == partner
+  app
+}
+
+test "someone who isn't set right has nothing to pass on" {
+  var app = App.new(9)
+  screen = press(edit app, "p")
+  expect screen.contains(`Kit: "I've nothing to pass on."`) and screen.contains("▸ Kit    worried")
+  expect screen.contains("Monday 8:00")
+}
+
+test "someone who is set right in a calm town has nobody to tell" {
+  var app = calm_monday()
+  screen = press(edit app, "p")
+  expect screen.contains(`Ned: "I've nobody to tell.`) and screen.contains("Monday 14:55")
+}
+
+test "with nobody in reach, p does nothing" {
+  screen = screen_after(down.repeat(3), town_number: 1)
+  expect screen.contains("Nobody within reach")
+  expect screen_after(down.repeat(3) + "p", town_number: 1) == screen
+}
+
+fn with_hetty() -> App {
+  app_after("asa>>>>>^^avv<<svla^<<<<<<<avvvvvv>ata^^alvvl>>>", 50, "Monday 13:20", :hetty)
+}
+
+test "someone who is set right says where they're going, which takes five minutes" {
+  var app = with_hetty()
+  screen = press(edit app, "p")
+  expect screen.contains(`Hetty: "I'll go and have a word with Lil."`)
+  expect screen.contains("Monday 13:25")
+}
+
+// Presses only Space, until that day begins or the week ends.
+fn wait_until(edit app: App, day_name: Str) {
+  while calendar.day_name(app.game.town.now) != day_name and not app.game.is_over() {
+    app.perform(:wait)
+  }
+}
+
+test "she can send somebody while she carries the sack, and the closing page shows the telling" {
+  moves = "asa<<<<^^^^>>>>>a>>a>>vvvv<<s>>^^^^<la<<<<<<<<vvva^^^>>>>>>>>>>>>>>ala<<<<vvvvvvvv<v<v"
+    + "<<<<<<<vvv>vvval^^^^^tl^sv^>>>>vvv"
+  var app = app_after(moves, 13, "Tuesday 11:15", :olive), unsent = copy app
+  wait_until(edit unsent, "Friday")
+  expect unsent.game.town.rumor.belief(:ada) != :set_right
+
+  screen = press(edit app, "p")
+  expect screen.contains("have a word with Ada.") and screen.contains("@S")
+  expect screen.contains("Tuesday 11:20")
+  wait_until(edit app, "Friday")
+  expect press(edit app, "\r" + down.repeat(40)).contains("Ada told by Olive, Tue")
+}
+
+test "someone who is sent on their way to the shop still buys their sugar" {
+  moves = "asavvv<vv<^^^a^>>asla^>>>>>^^^^>>>>>>>vvvvv^<ala>^^^ala^<a<<<<<vvvv<<<s>>^^^^a"
+    + "<<<<<<<<<<<<<^^^^<atalttlttlvvvvv<ttlv>vvv>>v>l^^^^^^>vvv>>vvlv>>^ttlv>ttl^^"
+  var app = app_after(moves, 49, "Tuesday 14:00", :ada, week_number: 2)
+  expect press(edit app, "p").contains("have a word with Mabel.")
+  wait_until(edit app, "Wednesday")
+  expect app.game.town.rumor.belief(:mabel) == :set_right
+  expect press(edit app, "").contains("Wednesday 8:00") and press(edit app, "").contains("Used 100")
+}
+
+test "an errand ends at nightfall" {
+  moves = "asa>>>>>a>a<<<s>>^^^lavvvvvvvvv<<<atala^^^<vv<v<alttl^>>^>>>>l^^<lvvvtl^^^^^>^^^^>>>>>>>"
+    + "vvvlvvvv<<vs<<<<^^^^>><<vvvvvvv>vvv>>^^^^^^>.>>>>>^^^^vvvv<<s<<<<<vvtl..........."
+  var app = app_after(moves, 35, "Tuesday 17:50", :percy)
+  expect press(edit app, "p").contains("have a word with Hetty.")
+  expect press(edit app, " ").contains("Wednesday 8:00")
+  town = app.game.town
+  expect town.rumor.believes(:hetty) and town.position(:percy) == streets.doorstep(:percy)
+  expect town.errands.walker(:percy).word_for is none
+}
