@@ -42,6 +42,7 @@
 - The stubborn name names once they've seen the sack go by, or are asked while she carries it, or there's too little sugar to fill it.
 - The sack calms people within three steps, but only while she walks, and not on the paving outside the shop. She can't show the ledger while she carries it.
 - She can talk within two steps and overhear within three. Everyone's mood shows on the map, but their sources don't.
+- `p` is offered in the sidebar, under the people within reach, since the line of keys is full.
 - The sidebar has seven rows for leads. Whoever has owned up comes first, and the rest are in order of name. If there are more than seven, six are listed and the last row says how many more there are.
 - The original teller and the chatty seek out friends to pass the retraction on. Others mention it when they meet one.
 - `p` sends someone who is set right to their nearest friend who believes the rumor. Distance is counted from where they stand, as her reach is, and ties go by name. It takes five minutes, even with the sack. Someone who isn't set right, or has nobody to tell, says so, which takes no time.

@@ -23,6 +23,15 @@ pub fn calm_week(number: Int, week: Week) -> Game {
   game
 }
 
+// The original teller has taken it back, and is within her reach as the week ends.
+pub fn week_ended_beside_teller() -> Game {
+  var game = Game.new(1)
+  game.town.retract()
+  while not game.is_over() { game.wait(1) }
+  game.meet(game.town.rumor.original_teller)
+  game
+}
+
 // Asks, and shows the ledger or the sack if that's what it takes.
 fn Game.answer_of(edit self, person: Person) -> Answer? {
   @meet(person)

@@ -14,6 +14,7 @@ const keys: List<(Text, Text)> = [
   ("", "won't talk without it."),
   ("s", "Fetch or return a full sack, at the shop. Walking the streets with it"),
   ("", "calms each onlooker once, and the stubborn won't talk without it."),
+  ("p", "Pass it on. Send someone who is set right to a friend who believes it."),
   ("Tab", "Turn to someone else within reach."),
   ("Space z", "Wait five minutes, or an hour."),
 ]
@@ -32,7 +33,6 @@ pub fn show() {
       + "what's left on the shelves and 68 bags more. The grocer judges you by the bags left after "
       + "week 4. Quit, and you're told how to carry on."
   )
-  ui.label("")
   for (key, meaning) in keys {
     ui.styled_text([Run { text: key.pad_end(9), style: bold }, Run { text: meaning }])
   }

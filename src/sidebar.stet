@@ -28,6 +28,12 @@ fn company(app: App) {
   person_line(app.game, "▸ ", partner)
   ui.label("  {partner.nature.name} {partner.trade}")
   for person in others.first_items(listed - 1) { person_line(app.game, "  ", person) }
+
+  // The line of keys is full, so this one is offered here.
+  is_playing = app.page == :street and not app.game.is_over()
+  if is_playing and app.game.town.rumor.belief(partner) == :set_right {
+    ui.label("Press p to pass it on.", style: Style { bold: true })
+  }
 }
 
 fn person_line(game: Game, marker: Str, person: Person) {

@@ -2,7 +2,7 @@
 import random
 import ./app { Page }
 import ./family_tree
-import ./game { Game, Note, calm_week }
+import ./game { Game, Note, calm_week, week_ended_beside_teller }
 import ./month { Week }
 import ./people { Person }
 import ./players { Strategy }
@@ -649,12 +649,15 @@ test "with nobody in reach, p does nothing" {
   expect screen_after(down.repeat(3) + "p", town_number: 1) == screen
 }
 
+const offer = "Press p to pass it on."
+
 fn with_hetty() -> App {
   app_after("asa>>>>>^^avv<<svla^<<<<<<<avvvvvv>ata^^alvvl>>>", 50, "Monday 13:20", :hetty)
 }
 
 test "someone who is set right says where they're going, which takes five minutes" {
   var app = with_hetty()
+  expect press(edit app, "").contains(offer)
   screen = press(edit app, "p")
   expect screen.contains(`Hetty: "I'll go and have a word with Lil."`)
   expect screen.contains("Monday 13:25")
@@ -681,10 +684,14 @@ test "she can send somebody while she carries the sack, and the closing page sho
   expect press(edit app, "\r" + down.repeat(40)).contains("Ada told by Olive, Tue")
 }
 
-test "someone who is sent on their way to the shop still buys their sugar" {
+fn with_ada() -> App {
   moves = "asavvv<vv<^^^a^>>asla^>>>>>^^^^>>>>>>>vvvvv^<ala>^^^ala^<a<<<<<vvvv<<<s>>^^^^a"
     + "<<<<<<<<<<<<<^^^^<atalttlttlvvvvv<ttlv>vvv>>v>l^^^^^^>vvv>>vvlv>>^ttlv>ttl^^"
-  var app = app_after(moves, 49, "Tuesday 14:00", :ada, week_number: 2)
+  app_after(moves, 49, "Tuesday 14:00", :ada, week_number: 2)
+}
+
+test "someone who is sent on their way to the shop still buys their sugar" {
+  var app = with_ada()
   expect press(edit app, "p").contains("have a word with Mabel.")
   wait_until(edit app, "Wednesday")
   expect app.game.town.rumor.belief(:mabel) == :set_right
@@ -700,4 +707,57 @@ test "an errand ends at nightfall" {
   town = app.game.town
   expect town.rumor.believes(:hetty) and town.position(:percy) == streets.doorstep(:percy)
   expect town.errands.walker(:percy).word_for is none
+}
+
+test "the opening page explains p, and still has every key and the legend" {
+  page = screen_after("?")
+  lines = page.lines()
+  for key in ["arrows", "a", "l", "s", "p", "Tab", "Space z"] {
+    expect lines.count(line => line.starts_with(key.pad_end(9))) == 1
+  }
+
+  expect lines.any(line => line.contains("Pass it on.") and line.ends_with("who believes it."))
+  expect lines[0].contains("PLENTY OF SUGAR") and lines[22].ends_with("ok the retraction")
+  expect lines[23] == "enter play  q quit"
+}
+
+test "p is offered just when she's with someone who is set right, and every other key still shows" {
+  set_time_limit(120s)
+  var seen = Set<(Bool, Bool)>(), was_crowded = false
+  for number in 1..=3 {
+    var game = Game.new(number), rng = random.new(number)
+    while not game.is_over() {
+      var app = App.showing(game)
+      screen = press(edit app, "")
+      is_set_right = screen.lines()[2].contains("set right")
+      expect screen.contains(offer) == is_set_right and not screen.contains("…")
+      long_wait = if game.is_quiet() { "z to Friday" } else { "z an hour" }
+      expect screen.lines()[23]
+        == "a ask  l ledger  s sack  space wait  {long_wait}  n notebook  ? help  q quit"
+      if game.nearby().size >= 4 and is_set_right { was_crowded = true }
+      seen.add((is_set_right, game.is_quiet()))
+      for _ in 0..3 { players.take_careless_turn(edit game, edit rng) }
+    }
+  }
+
+  expect seen.size == 4 and was_crowded
+}
+
+test "the offer follows Tab from one person to the next" {
+  var app = with_ada()
+  expect press(edit app, "").contains(offer)
+  screen = press(edit app, "\t")
+  expect screen.contains("▸ Ned    unaware") and not screen.contains(offer)
+  expect press(edit app, "p").contains(`Ned: "I've nothing to pass on."`)
+}
+
+test "p isn't offered while she's asked about quitting, or once the week has ended" {
+  var app = with_hetty()
+  screen = press(edit app, "qp")
+  expect screen.contains("Monday 13:20") and not screen.contains(offer)
+
+  var ended = App.showing(week_ended_beside_teller())
+  last = press(edit ended, "")
+  expect last.lines()[2].contains("set right") and not last.contains(offer)
+  expect press(edit ended, "p") == last
 }
