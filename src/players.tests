@@ -194,3 +194,32 @@ test "if she never passes it on, each week plays as it always has" {
     each((1, 10613688728), (2, 9241874420), (3, 13709709318), (4, 14162342129))
   expect List.filled_by(25, i => fingerprint(i + 1, week_number)).sum() == recorded
 }
+
+// Plays well, and sends off anybody within reach who is set right and has a friend to tell.
+fn play_with_messengers(number: Int, week: Week) -> Game {
+  var game = Game.new(number, week), rng = random.new(number)
+  while not game.is_over() {
+    for person in game.nearby() {
+      if game.town.errands.walker(person).word_for is none { game.pass_it_on(person) }
+    }
+
+    take_turn(edit game, if rng.chance(human_dithering) { :idle } else { :trace_and_soothe })
+  }
+
+  game
+}
+
+test "passing it on wins more of the last week, and keeps to the friendships" {
+  set_time_limit(120s)
+  week = Week { number: 4, left: 8 }
+  games = List.filled_by(50, i => play_with_messengers(i + 1, week))
+  wins = games.count(game => game.town.ending() == :delivered)
+  expect wins > wins_in_50(:trace_and_soothe, human_dithering, week)
+  for game in games {
+    rumor = game.town.rumor
+    for retraction in rumor.retractions {
+      friend = retraction.from else continue
+      expect rumor.friendships.joins(friend, retraction.who)
+    }
+  }
+}
