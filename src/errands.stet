@@ -61,6 +61,12 @@ pub type Errands { walkers: List<Walker> }
         or @walker(person).ticks_to_be_served() <= (old self).walker(person).ticks_to_be_served()
     }
   }
+  // Neither shopping nor anything else that they do makes anyone forget who they were sent to.
+  claim every method except [send_word, drop_words_for, walker] {
+    every person: Person {
+      @walker(person).word_for == (old self).walker(person).word_for
+    }
+  }
   // Nobody heads for the shop twice in a day.
   claim every walker in @walkers { not (walker.has_shopped() and walker.errand == :shop) }
 
@@ -68,6 +74,7 @@ pub type Errands { walkers: List<Walker> }
 pub fn Errands.new(edit rng: Rng) -> Errands {
   claim every person: Person { not result.walker(person).has_shopped() }
   claim every person: Person { result.walker(person).is_in_time(0) }
+  claim every person: Person { result.walker(person).word_for is none }
 
   walkers = Person.all.map(person => Walker {
     at: streets.doorstep(person),
@@ -104,6 +111,11 @@ pub fn Errands.send_word(edit self, messenger: Person, friend: Person?) {
 
 // Nobody goes after this person any longer.
 pub fn Errands.drop_words_for(edit self, friend: Person) {
+  claim every person: Person {
+    spec was_for = (old self).walker(person).word_for
+    @walker(person).word_for == if was_for == friend { none } else { was_for }
+  }
+
   for edit walker in @walkers {
     if walker.word_for == friend { walker.word_for = none }
   }

@@ -291,11 +291,14 @@ pub fn Game.wait_for_friday(edit self) {
 
 fn Game.pass_time(edit self, ticks: Int, is_listening: Bool) {
   claim if @has_sack() { (old self).has_sack() }
+  claim if ticks == 1 and not (old self).is_over() { @town.now == old @town.now + 1 }
 
   if @is_over() { return }
 
   today = calendar.day(@town.now)
-  for _ in 0..ticks {
+  for passed in 0..ticks {
+    invariant @town.now == old @town.now + passed and not @is_over()
+
     had_sack = @has_sack()
     @town.tick()
     is_same_day = calendar.day(@town.now) == today
@@ -414,6 +417,16 @@ fn Game.reaction_to_ledger(self, person: Person) -> Reaction {
 
 // Asks this person to go and tell the retraction to a friend who still believes the rumor.
 pub fn Game.pass_it_on(edit self, person: Person) {
+  // Only someone within reach who is set right is sent, and only sending them takes any time.
+  spec can_be_sent = (old self).is_with(person) and (old @town).rumor.belief(person) == :set_right
+  claim before Town.send_word(_, messenger) { can_be_sent and messenger == person }
+  claim if can_be_sent { Town.send_word(messenger: person) called }
+  claim if can_be_sent and not (old @town).is_next_to_tell(person, none) {
+    @town.now == old @town.now + 1
+  } else {
+    @town.now == old @town.now and @town.rumor == old @town.rumor
+  }
+
   if not @can_talk_to(person) { return }
   if @town.rumor.belief(person) != :set_right { return @journal.push(:nothing_to_pass_on(person)) }
 

@@ -43,9 +43,9 @@ pub fn Town.ongoing_chats(self) -> List<Chat> {
 fn Town.gossip(edit self) {
   now = @now
   @chats.retain(chat => now < chat.began + ticks_between_chats)
-  for person in Person.all { @deliver_word(person) }
   for person in Person.all {
     invariant @stays_calm(old self) and @keeps_spare_bags(old self) and @rumor.follows(old @rumor)
+    invariant @keeps_errands(old self)
 
     @carry_retraction(person)
     for other in @people_near(@position(person), streets.talking_distance) {
@@ -68,10 +68,28 @@ fn Town.carry_retraction(edit self, person: Person) {
   }
 }
 
+spec fn Town.could_be_sent_to(self, messenger: Person, other: Person) -> Bool {
+  @rumor.friendships.joins(messenger, other) and @rumor.believes(other)
+}
+
+// Whether this is the nearest friend who believes it, and the first by name of those who are.
+pub spec fn Town.is_next_to_tell(self, messenger: Person, friend: Person?) -> Bool {
+  chosen = friend else return every other: Person { not @could_be_sent_to(messenger, other) }
+  steps = streets.steps_apart(@position(messenger), @position(chosen))
+  @could_be_sent_to(messenger, chosen) and every other: Person {
+    if @could_be_sent_to(messenger, other) {
+      spec other_steps = streets.steps_apart(@position(messenger), @position(other))
+      steps < other_steps or (steps == other_steps and Int(chosen) <= Int(other))
+    }
+  }
+}
+
 // The retraction passes only between friends, so a nearer believer who isn't one is passed over.
 fn Town.nearest_believing_friend(self, person: Person) -> Person? {
+  claim @is_next_to_tell(person, result)
+
   believers = @rumor.friendships.friends_of(person).filter(friend => @rumor.believes(friend))
-  believers.min_by(friend => @position(friend).distance(@position(person)))
+  believers.min_by(friend => (@position(friend).distance(@position(person)), Int(friend)))
 }
 
 // Sends someone who is set right off with the retraction, and returns who it's for. Any earlier
@@ -79,14 +97,38 @@ fn Town.nearest_believing_friend(self, person: Person) -> Person? {
 pub fn Town.send_word(edit self, messenger: Person) -> Person? {
   proved require @rumor.belief(messenger) == :set_right
 
+  claim (old self).is_next_to_tell(messenger, result)
+  claim if result is some(friend) {
+    @word_for(messenger) == friend or @rumor.belief(friend) == :set_right
+  } else {
+    @word_for(messenger) is none and @rumor == old @rumor
+  }
+
+  claim @has_spoken_up(messenger)
+
   friend = @nearest_believing_friend(messenger)
   @errands.send_word(messenger, friend)
   @deliver_word(messenger)
+  proof talk_keeps_forecast(old self, self)
   friend
+}
+
+fn Town.deliver_words(edit self) {
+  claim every person: Person { @has_spoken_up(person) }
+
+  for at, person in Person.all {
+    invariant @stays_calm(old self) and @keeps_spare_bags(old self) and @rumor.follows(old @rumor)
+    invariant @keeps_errands(old self)
+    invariant every other: Person { Int(other) >= at or @has_spoken_up(other) }
+
+    @deliver_word(person)
+  }
 }
 
 // Someone who was sent speaks up as soon as their friend is near.
 fn Town.deliver_word(edit self, messenger: Person) {
+  claim @has_spoken_up(messenger)
+
   friend = @errands.walker(messenger).word_for else return
   if @position(friend).distance(@position(messenger)) <= streets.talking_distance {
     @maybe_chat(messenger, friend)
@@ -99,6 +141,8 @@ fn Town.maybe_chat(edit self, speaker: Person, listener: Person) {
   claim before Rumor.pass_retraction(_, from, who, at) {
     from == speaker and who == listener and at == old @now
   }
+
+  claim if (old self).word_for(speaker) == listener { @rumor.belief(listener) == :set_right }
 
   if not @rumor.friendships.joins(speaker, listener) { return }
   was_sent = @errands.walker(speaker).word_for == listener

@@ -5,6 +5,7 @@ import screen_io { ScreenIo }
 import terminal
 import extra/term_ui as ui
 import ./app { App, random_town }
+import ./errands { Errands }
 import ./game { Game }
 import ./month { Week, WeekNumber }
 import ./rumor { Rumor }
@@ -24,6 +25,9 @@ claim never uses Town.frighten except [Game.ask, Game.show_ledger]
 // The retraction starts only over the ledger, and is passed on only in a chat.
 claim never uses Rumor.retract except [Game.show_ledger]
 claim never uses Rumor.pass_retraction except [Town.maybe_chat]
+
+// Nobody is sent off with it unless she asks.
+claim never uses Errands.send_word except [Game.pass_it_on]
 
 // Trace a rumor of a sugar shortage before it makes itself true.
 data Options {

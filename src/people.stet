@@ -30,4 +30,5 @@ pub table Person | title: Str | trade: Str       | nature: Nature {
 }
 
 expect Person.all.size == population
+expect Person.all.map(person => person.title).is_sorted()
 expect Set.of(Person.all.map(person => person.title[0])).size == population

@@ -91,6 +91,9 @@ pub type Rumor {
         and any j in 0..i { @retractions[j].who == friend }
     }
   }
+  claim every person: Person {
+    if @beliefs[Int(person)] == :set_right { @beliefs[Int(@original_teller)] == :set_right }
+  }
   // Each time that somebody comes to believe it is recorded, and no record is changed or lost.
   claim every method { @follows(old self) }
   // Only a fright is recorded.

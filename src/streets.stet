@@ -55,8 +55,12 @@ pub fn Cell.toward(self, direction: Direction) -> Cell {
 // The number of steps between two cells if nothing is in the way.
 pub fn Cell.distance(self, other: Cell) -> Int { (@x - other.x).abs() + (@y - other.y).abs() }
 
+pub spec fn steps_apart(one: Cell, other: Cell) -> Int {
+  max(one.x, other.x) - min(one.x, other.x) + max(one.y, other.y) - min(one.y, other.y)
+}
+
 pub spec fn are_within(steps: Int, one: Cell, other: Cell) -> Bool {
-  max(one.x, other.x) - min(one.x, other.x) + max(one.y, other.y) - min(one.y, other.y) <= steps
+  steps_apart(one, other) <= steps
 }
 
 // No two open cells are more steps apart than this.

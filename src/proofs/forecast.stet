@@ -54,6 +54,23 @@ spec fn Town.buys_as_forecast(self, earlier: Town, person: Person) -> Bool {
   }
 }
 
+proof fn talk_keeps_forecast(earlier: Town, later: Town) {
+  require later.now == earlier.now and identical(later.sugar, earlier.sugar)
+  require every person: Person { later.has_shopped(person) == earlier.has_shopped(person) }
+
+  claim if later.keeps_moods(earlier) { later.expected_ending() == earlier.expected_ending() }
+
+  if later.keeps_moods(earlier) {
+    prove every nights in 1..=4 { later.left_after(nights) == earlier.left_after(nights) } by {
+      sum_same(
+        Person.all,
+        person => later.wants(person, nights),
+        person => earlier.wants(person, nights),
+      )
+    }
+  }
+}
+
 proof fn sales_keep_forecast(earlier: Town, later: Town) {
   require later.keeps_moods(earlier) and calendar.day(later.now) == calendar.day(earlier.now)
   require later.sugar.used == earlier.sugar.used and later.sugar.week == earlier.sugar.week
