@@ -14,6 +14,7 @@ It needs a UTF-8 terminal of at least 80 by 24. The town moves only when you do.
 | a | Ask who told them |
 | l | Show the stockroom ledger, which calms a person once. The discreet won't talk without it |
 | s | Fetch or return a full sack at the shop. Walking the streets with it calms each onlooker once. The stubborn won't talk without it |
+| p | Pass it on: send someone who is set right to their nearest friend who still believes the rumor. Their own shopping comes first, and they give up at nightfall |
 | Tab | Turn to someone else within reach |
 | Space, z | Wait five minutes, or an hour. If nobody believes the rumor, the sack is back and there's sugar to spare, z waits for Friday |
 | n, ?, q | Notebook, help, quit |
@@ -30,7 +31,7 @@ These hold in every town and week, however she plays. The proofs are about the g
 
 **The sugar**
 - Every bag is on a shelf, in a pantry or used, and they add up to 76, plus 68 for each delivery.
-- Each household shops exactly once a day and uses one bag a night, however long it's kept talking. This rests on no walk being over 35 steps, which is checked at run time, and tested for every pair of cells.
+- Each household shops exactly once a day and uses one bag a night, however long it's kept talking, and whoever it's sent after. This rests on no walk being over 35 steps, which is checked at run time, and tested for every pair of cells.
 - A pantry grows only at its owner's turn at the counter. A frantic shopper buys four, a worried one two, and a calm one buys one if their pantry is empty, or else what's left if that's less. That they're really standing at the shop for their turn is only tested.
 - "To spare" never rises, stays the same while nobody believes the rumor, and on Friday is what's on the shelves. A week starts with four more to spare than were left the Friday before, which in week 1 is more than the sack holds.
 - A week counts as won exactly when it's Friday and the shop still has sugar, and a finished week stays as it ended. She never loses while the shop has a bag left, even in the sack, or while there's any to spare.
@@ -48,6 +49,11 @@ These hold in every town and week, however she plays. The proofs are about the g
 - Her question frightens only the person that she asks, if they're nervous and unaware. The ledger frightens only the person that she shows it to, if there's none to spare. If that makes a new believer, the record names them and the cause.
 - The retraction starts only when the original teller has owned up and sees a ledger with sugar to spare, and then it always does. It passes only between friends within two steps, and whoever has heard it never believes the rumor again.
 
+**Passing it on**
+- Nobody is sent off with the retraction unless she asks them, and they're within reach and set right. Then they always are, if a friend of theirs believes the rumor, and it takes five minutes. Otherwise no time passes and no mood changes.
+- They're sent to the nearest such friend, and a tie goes to the first in the list of townspeople. That the list is in order of name, and what they say, are only tested.
+- An errand lasts, even through their shopping, until the friend is set right, night falls or she asks again, and no longer. Once the two are within two steps, the friend is set right, whatever their mood. That they walk toward the friend, and that the telling is put down to them, are only tested.
+
 **The trail and the trees**
 - Anyone who has believed the rumor names their first source, and the sources in her notebook stay true. An answer stays there until she asks that person again. Only the discreet hold out for the ledger, and only the stubborn for the sack, until they've seen it or it can't be filled, and never while she's carrying it. Nobody forgets what they've been shown. The original teller names nobody, and owns up exactly when they've been named.
 - Following first sources always ends at the original teller, or at someone who was frightened by the shelves, the ledger or her question. There's always somebody whose first source is the original teller. That she can catch them all in time is only tested.
@@ -56,7 +62,7 @@ These hold in every town and week, however she plays. The proofs are about the g
 - The rumor's family tree has exactly one row for each time that somebody came to believe it, with that person and the caption made from that record. The retraction's has one for each person who heard it. A caption's words and time, the row that it hangs under, and that the closing page shows every row, are only tested.
 
 ## What's only tested
-Besides what's named above: where errands lead, whom the ledger and the sack calm, that a month keeps its friendships and never repeats an original teller or a story, that each week's notebook starts empty, the words, the screens and the keys. So is the balance: simple players show that doing nothing loses, that at a person's pace it usually takes both the retraction and some soothing to win week 1, and that with the same bags each week is harder than the last. Indexes and ranges that aren't proved are checked at run time, so there's no proof that the program never panics.
+Besides what's named above: where errands lead, whom the ledger and the sack calm, that a month keeps its friendships and never repeats an original teller or a story, that each week's notebook starts empty, the words, the screens and the keys. A hundred weeks that were recorded before there was a `p` key check that they still play the same without it. The balance is only tested too: simple players show that doing nothing loses, that at a person's pace it usually takes both the retraction and some soothing to win week 1, that with the same bags each week is harder than the last, and that passing it on wins more of week 4. Indexes and ranges that aren't proved are checked at run time, so there's no proof that the program never panics.
 
 ## The code
 | In src/ | What it has |
