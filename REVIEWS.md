@@ -24,3 +24,24 @@ These aren't counted as bugs, since an owner could have wanted each of them.
   `asavvv^^^a<<<a>svvvvvv<<<<la>^^^>>>vvv>>>>>>>ala^^^^^<vv<<<<<a^^>alz`
 - **One key's news can overflow its six rows, and can't be scrolled back.** It's rare. In `--town 1760`, the last step below never shows "Jonah is ready to name names", though the sidebar does say that he'll talk.
   `alavvv^<<<<^^<<<a>a>^^^^>>>>>>>>>>vvvvvavvvvv>>>^a^<^^^^<<<<sv>`
+
+## 2027-01-07, of 04c6cb1
+A second review of the same code, which looks where the first didn't: at the words, the notebook, the family trees, how the retraction spreads by itself, and the terminal. Keys are written as above. The first review's findings are still open.
+
+**What I tried.** A throwaway player played 4,000 whole weeks: towns 1 to 250, in all four weeks and four styles of play. I compared both trees on each closing page with the week's records (rows, parents, sources and times) and the notebook's sources with the first tellings, checked that someone who has held out talks just when the sidebar says so, and read through each kind of line that was said. On a terminal I tried Ctrl-Z and `fg`, SIGTERM, hanging up, pasted text, stray keys, `NO_COLOR` and other terminal types, a window of 200 by 60, resizing a scrolled closing page, replaying a week, and quitting in a negative town. There was no panic, and no fault in the trees, the notebook or the terminal. I found one bug, and repeated each input below in the built program.
+
+### Bugs
+**1. Someone who is set right can listen to a friend tell the rumor, and never mention the retraction.** The friend goes on believing it, and hoards.
+- Input: `--town 136`, the keys below, and then Space 16 times, which is Monday 12:45. Olive has been set right, and the notebook lists Bert as her friend.
+  `avvv<vv<^^^avvavv<^a^^^^vv>>>>>ala^al`
+- Right answer: Olive sets Bert right when they talk, so he buys one bag. NOTES.md says "The original teller and the chatty seek out friends to pass the retraction on. Others mention it when they meet one." SPEC.md says that it "travels the same friendships".
+- What it did: the news says `Bert, to Olive: "Don't spread it about, but the grocer is hiding sugar under his bed."` They stand together for a quarter of an hour, and Olive says nothing. Bert is still worried, and five Spaces later, at 13:10, he buys two bags.
+- It happens to the original teller too, and can go on for hours. In `--town 226`, type the keys below, and Edgar says "I take it back, and I'll tell my friends so." Press Space 30 times, which is Monday 14:45. He has walked to his friend Bert's door, and stays within two steps of him until nightfall. They chat four times, each time about Bert's rumor, and on Tuesday morning Bert is still worried.
+  `a>>>>>^av<<s>a>attta<<slavvv<<<<v<<a^^^^<^^^al`
+- It's common. In 1,210 of the 4,000 weeks, a believer told the rumor to a friend who was already set right, and wasn't corrected. A calm friend's small talk goes unanswered in the same way, which leaves them free to take fright later. This may be part of the ticket's "People who are set right stand idle while a neighbor goes on hoarding."
+
+### For the owner to decide
+- **Mending that bug changes weeks in which `p` is never pressed,** which rule 14 in NOTES.md and the hundred recorded weeks forbid. Either that rule or "mention it when they meet one" has to give.
+- **Someone stubborn promises a name that they don't have.** In `--town 36`, after `avv>svvl>p^^v^a`, Jonah says "Come back with a full sack, and I'll tell you who said there wasn't one." Nobody said so to him: the family tree has "Jonah saw Lil's basket". Rule 6 says that nobody lies about who told them, though the source that he gives in the end is true.
+- **People who did believe it deny it over the ledger.** In `--town 20`, after the keys below, Ned has just owned up and taken it back. One more `l` gets "Very neat. I wasn't worried, you know." It may be meant as a joke.
+  `asavvv^^^a<<<a>svvvvvv<<<<la>^^^>>>vvv>>>>>>>ala^^^^^<vv<<<<<a^^>al`
