@@ -169,13 +169,18 @@ test "with the same bags, each week is harder than the last, though brisk play m
 }
 
 // Boils down where everybody stood, what they believed and what was sold, after each turn of a
-// week.
-fn fingerprint(number: Int, week_number: month.WeekNumber) -> Int {
+// week, or each before the retraction.
+fn fingerprint(
+  number: Int,
+  week_number: month.WeekNumber,
+  ends_at_retraction: Bool = false,
+) -> Int {
   var game = Game.new(number, Week { number: week_number, left: 8 }), rng = random.new(number)
   var digest = 0
   while not game.is_over() {
     take_careless_turn(edit game, edit rng)
     town = game.town
+    if ends_at_retraction and town.rumor.is_retracted() { break }
     for person in Person.all {
       Cell { x, y } = town.position(person)
       for figure in [town.now, x, y, Int(town.rumor.belief(person)), town.sugar.pantry(person)] {
@@ -193,6 +198,15 @@ test "if she never passes it on, each week plays as it always has" {
   (week_number, recorded) =
     each((1, 10613688728), (2, 9241874420), (3, 13709709318), (4, 14162342129))
   expect List.filled_by(25, i => fingerprint(i + 1, week_number)).sum() == recorded
+}
+
+// A change to how the retraction travels mustn't change these.
+test "until the original teller takes it back, each week plays as it always has" {
+  set_time_limit(120s)
+  (week_number, recorded) =
+    each((1, 11524932160), (2, 13173072207), (3, 12496189611), (4, 12000183265))
+  digests = List.filled_by(25, i => fingerprint(i + 1, week_number, ends_at_retraction: true))
+  expect digests.sum() == recorded
 }
 
 // Plays well, and sends off anybody within reach who is set right and has a friend to tell.
