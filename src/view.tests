@@ -761,3 +761,43 @@ test "p isn't offered while she's asked about quitting, or once the week has end
   expect last.lines()[2].contains("set right") and not last.contains(offer)
   expect press(edit ended, "p") == last
 }
+
+// The whole of the closing page, once she has waited out the week.
+fn closing_page_of(take app: App) -> Text {
+  wait_until(edit app, "Friday")
+  press(edit app, "\r") + press(edit app, down.repeat(15)) + press(edit app, down.repeat(40))
+}
+
+test "someone who is set right doesn't hear out a friend's rumor, but tells them the retraction" {
+  var app = App.new(136)
+  _ = press(edit app, keys_of("avvv<vv<^^^avvavv<^a^^^^vv>>>>>ala^al") + " ".repeat(15))
+  expect app.game.town.rumor.belief(:bert) == :worried
+
+  // She's four steps from Olive, so it takes one more to overhear her.
+  var nearer = copy app
+  expect press(edit nearer, keys_of(">")).contains(`Olive, to Bert: "Mabel has taken it all back!"`)
+
+  screen = press(edit app, " ")
+  expect screen.starts_with("Monday 12:45") and app.game.town.rumor.belief(:bert) == :set_right
+  above_olive = app.game.town.position(:olive).toward(:north)
+  expect on_map(screen, above_olive) == "ok" and not screen.contains("Bert, to Olive")
+
+  expect press(edit app, " ".repeat(5)).contains("Shelves 57 ")
+  expect app.game.town.basket(:bert) == 1
+  expect closing_page_of(app).contains("Bert told by Olive, Mon 12:45")
+}
+
+// The two characters that the map has for this cell.
+fn on_map(screen: Str, cell: streets.Cell) -> Text {
+  row = screen.lines()[1 + cell.y].pad_end(80).char_list()
+  "{row[2 * cell.x]}{row[2 * cell.x + 1]}"
+}
+
+test "the original teller takes it back at a believing friend's door, in their first chat" {
+  var app = App.new(226)
+  _ = press(edit app, keys_of("a>>>>>^av<<s>a>attta<<slavvv<<<<v<<a^^^^<^^^al"))
+  expect app.game.town.rumor.is_retracted() and app.game.town.rumor.original_teller == :edgar
+  expect press(edit app, " ".repeat(30)).starts_with("Monday 14:45")
+  expect app.game.town.rumor.belief(:bert) == :set_right
+  expect closing_page_of(app).contains("Bert told by Edgar, Mon 14:45")
+}
