@@ -162,6 +162,17 @@ fn Town.maybe_chat(edit self, speaker: Person, listener: Person) {
   }
 }
 
+// Whether anybody who was set right then has set right everyone that they've chatted with since.
+spec fn Town.chats_share_retraction(self, earlier: Town) -> Bool {
+  every chat in @chats {
+    spec one_knew = earlier.rumor.belief(chat.speaker) == :set_right
+      or earlier.rumor.belief(chat.listener) == :set_right
+    if one_knew and not earlier.chats.has(chat) {
+      @rumor.belief(chat.speaker) == :set_right and @rumor.belief(chat.listener) == :set_right
+    }
+  }
+}
+
 fn Town.has_just_chatted(self, person: Person) -> Bool {
   @chats.any(chat => chat.speaker == person or chat.listener == person)
 }

@@ -38,6 +38,8 @@ pub type Town {
   }
   // Only she begins an errand, and by day it lasts until the friend is set right.
   claim every method except [send_word, tick, pass_night] { @keeps_errands(old self) }
+  // When two friends begin a chat and one is set right, both then are.
+  claim every method { @chats_share_retraction(old self) }
   // A pantry grows only at its owner's turn at the counter, which is their one turn of the day.
   claim every method except [serve] { @sold_only_at_turns(old self) }
   // The rumor's history is only added to.

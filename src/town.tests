@@ -277,6 +277,38 @@ test "the retraction passes only between people who meet, and reaches most of th
   }
 }
 
+test "no chat leaves just one of two friends set right, and people rest between chats" (
+  seed: Int,
+  week: Week,
+) {
+  set_time_limit(120s)
+  var town = Town.new(seed, week), rng = random.new(seed), last_chat = Map<Person, Time>()
+  town.retract()
+  while town.ending() is none {
+    if rng.chance(0.3) { town.meddle(edit rng) }
+    known = town.rumor.retractions.size
+    town.tick()
+    if calendar.time_of_day(town.now) == 0 { last_chat.clear() }
+
+    var tellings = List<rumor.Retraction>()
+    for chat in town.chats.filter(chat => chat.began == town.now) {
+      pair = [chat.speaker, chat.listener]
+      expect pair.count(person => town.rumor.belief(person) == :set_right) != 1
+      for person in pair {
+        if last_chat.get(person) is some(began) { expect town.now - began >= 12 }
+        last_chat[person] = town.now
+      }
+
+      if chat.topic == :retraction {
+        tellings.push(rumor.Retraction { who: chat.listener, from: chat.speaker, at: town.now })
+      }
+    }
+
+    // The news and the map go by the chats, and the family tree by the records.
+    expect tellings == town.rumor.retractions[known..]
+  }
+}
+
 // Runs the real town to the end of the week. After each tick everyone has their old mood back, and
 // the result is none if that's too late, because somebody took fright at the counter.
 fn Town.end_with_moods_kept(self) -> Forecast? {
