@@ -1,7 +1,7 @@
 # Notes
 
 ## Open questions
-- Should `p` send somebody to a believer who isn't their friend? The ticket asks for "the nearest person who still believes the rumor", but SPEC.md and rule 5 keep the retraction to friendships, and the ticket doesn't lift that. So they go to the nearest *friend* who believes it, even past a nearer believer, and have nobody to tell if no friend does. All of the ticket's cases fit either reading.
+None.
 
 ## Rules that must always hold
 1. Nobody believes the rumor without having heard it or seen evidence. The original teller's evidence is what they misread.
@@ -17,7 +17,7 @@
 11. A week depends only on the town, its number and the bags left the Friday before. One that's begun by its options plays exactly as if I had carried on to it.
 12. If nobody's mood changes, the forecast comes exactly true.
 13. An errand never costs anybody their day's shopping.
-14. If I never press `p`, every week plays as it did before there was such a key.
+14. When two friends begin a chat and one is set right, both then are.
 
 ## Other rules that a player would notice
 - Days run from 8:00 to 18:00, Monday to Thursday. A step or a question takes 5 minutes, a step with the sack 10, and the ledger 15. She starts each day at the shop, with the sack put back.
@@ -44,7 +44,7 @@
 - She can talk within two steps and overhear within three. Everyone's mood shows on the map, but their sources don't.
 - `p` is offered in the sidebar, under the people within reach, since the line of keys is full.
 - The sidebar has seven rows for leads. Whoever has owned up comes first, and the rest are in order of name. If there are more than seven, six are listed and the last row says how many more there are.
-- The original teller and the chatty seek out friends to pass the retraction on. Others mention it when they meet one.
+- The original teller and the chatty seek out friends to pass the retraction on. Others mention it when they meet one, whichever of the two would have spoken first, and it's shown as their telling. People rest between chats, even with that to tell.
 - `p` sends someone who is set right to their nearest friend who believes the rumor. Distance is counted from where they stand, as her reach is, and ties go by name. It takes five minutes, even with the sack. Someone who isn't set right, or has nobody to tell, says so, which takes no time.
 - Someone on her errand follows that friend at their usual pace, and may stop to chat on the way. They set the friend right as soon as they're within two steps, even if the friend has calmed down or either has just been chatting. If they're that close when she asks, it's done at once.
 - They break off the errand when it's their usual time to shop, and go on with it straight from the counter, basket in hand. Afterward they go back to wherever they were going.

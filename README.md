@@ -49,7 +49,8 @@ These hold in every town and week, however the assistant ("she") plays. The proo
 - Each time that somebody comes to believe it, their source is recorded, and no record is changed or lost. If the source is a townsperson, they had the rumor earlier, and if they told it, the two are friends.
 - After that start, nobody grows more afraid without a cause: a chat with a believer or the sight of two or more bags in a basket, both within two steps, thin shelves at their turn at the counter, or her question or ledger. That chats, baskets and shelves ever do frighten anybody is only tested.
 - Her question frightens only the person that she asks, and only if they're nervous and unaware. The ledger frightens only the person that she shows it to, and only if there's no sugar to spare. If either makes a new believer, it's recorded as their source.
-- The retraction starts exactly when the original teller, having owned up, is shown a ledger with sugar to spare. It passes only between friends within two steps, and whoever has heard it never believes that week's rumor again. That it spreads without her sending anybody is only tested.
+- The retraction starts exactly when the original teller, having owned up, is shown a ledger with sugar to spare. It passes only between friends within two steps, and whoever has heard it never believes that week's rumor again.
+- When two friends begin a chat and one is set right, both then are. That friends ever do chat without her sending anybody, and that they rest between chats, are only tested.
 
 **Passing it on**
 - Somebody is sent off with the retraction exactly when she asks, they're within reach and set right, and a friend of theirs believes the rumor. That takes five minutes. If nobody is sent, no time passes and no mood changes.
@@ -68,7 +69,7 @@ These hold in every town and week, however the assistant ("she") plays. The proo
 - The rumor's family tree has exactly one row for each time that somebody came to believe it, and the retraction's has one for each person who heard it. That a row gives the right source and time, and hangs under the right row, is only tested.
 
 ## What's only tested
-Besides what's named above: where errands lead, whom the ledger and the sack calm, that a month keeps its friendships and never repeats an original teller or a story, and that each week's notebook starts empty. A hundred weeks that were recorded before there was a `p` key check that they still play the same without it. The balance is only tested too: simple players show that doing nothing loses, that at a person's pace it usually takes both the retraction and some soothing to win week 1, that with the same bags each week is harder than the last, and that passing it on wins more of week 4. Indexes and ranges that aren't proved are checked at run time, so there's no proof that the program never panics.
+Besides what's named above: where errands lead, whom the ledger and the sack calm, that a month keeps its friendships and never repeats an original teller or a story, and that each week's notebook starts empty. A hundred recorded weeks check that the town doesn't change by accident, with separate figures for the time before the retraction. The balance is only tested too: simple players show that doing nothing loses, that at a person's pace it usually takes both the retraction and some soothing to win week 1, that with the same bags each week is harder than the last, and that passing it on wins more of week 4. Indexes and ranges that aren't proved are checked at run time, so there's no proof that the program never panics.
 
 ## The code
 | In src/ | What it has |

@@ -382,6 +382,7 @@ test "a calm town lasts until Friday however long she keeps the sack, and she's 
     var game = players.play_until_calm(number)
     (heard, spare) = (game.town.rumor.hearings.size, game.town.bags_to_spare())
     if spare <= 0 { continue }
+    can_fill_it = game.town.sugar.shelves > 6
     while not game.is_over() {
       if not game.has_sack() { game.shift_sack() }
       game.wait(1)
@@ -390,8 +391,8 @@ test "a calm town lasts until Friday however long she keeps the sack, and she's 
     expect game.town.rumor.hearings.size == heard
     expect game.town.ending() == :delivered and game.town.sugar.shelves == spare
     times = game.journal.count(event => event == :sack_sent_for)
-    expect times == if spare <= 6 { 1 } else { 0 }
-    if times > 0 { sent_for += 1 } else { kept += 1 }
+    expect times == if spare <= 6 and can_fill_it { 1 } else { 0 }
+    if times > 0 { sent_for += 1 } else if can_fill_it { kept += 1 }
   }
 
   expect sent_for > 0 and kept > 0

@@ -46,11 +46,17 @@ fn Town.gossip(edit self) {
   for person in Person.all {
     invariant @stays_calm(old self) and @keeps_spare_bags(old self) and @rumor.follows(old @rumor)
     invariant @keeps_errands(old self)
+    invariant @moods_move_on(old self) and @chats_share_retraction(old self)
 
     @carry_retraction(person)
     for other in @people_near(@position(person), streets.talking_distance) {
+      invariant @stays_calm(old self) and @keeps_spare_bags(old self) and @rumor.follows(old @rumor)
+      invariant @keeps_errands(old self)
+      invariant @moods_move_on(old self) and @chats_share_retraction(old self)
+
       if other == person { continue }
       @maybe_chat(person, other)
+      prove @keeps_errands(old self)
       @maybe_glance(person, other)
     }
   }
@@ -135,23 +141,34 @@ fn Town.deliver_word(edit self, messenger: Person) {
   }
 }
 
-fn Town.maybe_chat(edit self, speaker: Person, listener: Person) {
-  proved require @are_together(speaker, listener)
+fn Town.maybe_chat(edit self, opener: Person, other: Person) {
+  proved require @are_together(opener, other)
 
+  spec opener_knows = (old @rumor).belief(opener) == :set_right
   claim before Rumor.pass_retraction(_, from, who, at) {
-    from == speaker and who == listener and at == old @now
+    at == old @now and (from, who) == if opener_knows { (opener, other) } else { (other, opener) }
   }
 
-  claim if (old self).word_for(speaker) == listener { @rumor.belief(listener) == :set_right }
+  claim if (old self).word_for(opener) == other { @rumor.belief(other) == :set_right }
 
-  if not @rumor.friendships.joins(speaker, listener) { return }
-  was_sent = @errands.walker(speaker).word_for == listener
-  if not was_sent and (@has_just_chatted(speaker) or @has_just_chatted(listener)) { return }
+  if not @rumor.friendships.joins(opener, other) { return }
+  was_sent = @errands.walker(opener).word_for == other
+  if not was_sent and (@has_just_chatted(opener) or @has_just_chatted(other)) { return }
+  if not @has_retraction_for(opener, other) and not @rng.chance(chat_chance(opener.nature)) {
+    return
+  }
+
+  // The retraction comes first, whoever would have spoken.
+  (speaker, listener) = if @has_retraction_for(other, opener) {
+    (other, opener)
+  } else {
+    (opener, other)
+  }
+
   topic = topic_between(@rumor.belief(speaker), @rumor.belief(listener))
-  if topic != :retraction and not @rng.chance(chat_chance(speaker.nature)) { return }
-
   @chats.push(Chat { speaker, listener, topic, began: @now })
-  for person in [speaker, listener] { @errands.hold(person, @now + chat_ticks) }
+  @errands.hold(speaker, @now + chat_ticks)
+  @errands.hold(listener, @now + chat_ticks)
   match topic {
     :rumor => @maybe_frighten(listener, :told_by(speaker))
     :retraction => {
@@ -162,12 +179,16 @@ fn Town.maybe_chat(edit self, speaker: Person, listener: Person) {
   }
 }
 
+fn Town.has_retraction_for(self, person: Person, other: Person) -> Bool {
+  topic_between(@rumor.belief(person), @rumor.belief(other)) == :retraction
+}
+
 // Whether anybody who was set right then has set right everyone that they've chatted with since.
 spec fn Town.chats_share_retraction(self, earlier: Town) -> Bool {
-  every chat in @chats {
+  every chat: Chat {
     spec one_knew = earlier.rumor.belief(chat.speaker) == :set_right
       or earlier.rumor.belief(chat.listener) == :set_right
-    if one_knew and not earlier.chats.has(chat) {
+    if one_knew and @chats.has(chat) and not earlier.chats.has(chat) {
       @rumor.belief(chat.speaker) == :set_right and @rumor.belief(chat.listener) == :set_right
     }
   }

@@ -248,7 +248,7 @@ fn calm_thursday(number: Int, clock: Str) -> App {
 }
 
 test "she isn't offered Friday until the sack is back" {
-  var app = calm_thursday(205, "8:00")
+  var app = calm_thursday(121, "8:00")
   screen = press(edit app, "s")
   expect screen.contains("12+6 in sack (6 to spare)") and screen.contains("0 of 16 believe it")
   expect screen.contains("All is calm. Take the sack")
@@ -258,11 +258,11 @@ test "she isn't offered Friday until the sack is back" {
   back = press(edit app, "s")
   expect back.contains("All is calm. Press z") and not back.contains("Take the sack")
   expect press(edit app, "z").contains("Friday 8:00") and app.game.town.ending() == :delivered
-  expect press(edit app, "\r").starts_with("Town 205: plenty of sugar!")
+  expect press(edit app, "\r").starts_with("Town 121: plenty of sugar!")
 }
 
 test "if she keeps the sack anyway, the grocer sends for it, and the shelves last" {
-  var app = calm_thursday(205, "8:00")
+  var app = calm_thursday(121, "8:00")
   screen = press(edit app, "s" + "z".repeat(7))
   expect screen.contains("sends a boy running") and not screen.contains("@S")
   expect press(edit app, "z").contains("Friday 8:00")
@@ -270,7 +270,7 @@ test "if she keeps the sack anyway, the grocer sends for it, and the shelves las
 }
 
 test "picking up the sack doesn't lose a calm town" {
-  var app = calm_thursday(588, "14:20")
+  var app = calm_thursday(1506, "14:45")
   screen = press(edit app, "")
   expect screen.contains("Shelves 8 (5 to spare)") and screen.contains("All is calm. Press z")
   expect press(edit app, "s").contains("sends a boy running") and app.game.town.ending() is none
@@ -278,7 +278,7 @@ test "picking up the sack doesn't lose a calm town" {
 }
 
 test "nor does holding it, though it leaves the shelves looking nearly bare" {
-  var app = calm_thursday(381, "14:05")
+  var app = calm_thursday(82, "14:20")
   screen = press(edit app, "s")
   expect screen.contains("2+6 in sack (7 to spare)") and screen.contains("0 of 16 believe it")
   later = press(edit app, " ")
@@ -287,7 +287,7 @@ test "nor does holding it, though it leaves the shelves looking nearly bare" {
 }
 
 test "she isn't offered Friday in a town that was calmed too late" {
-  var app = App.showing(players.play_until_calm(174, dithering: 0.4))
+  var app = App.showing(players.play_until_calm(8, dithering: 0.4))
   if app.game.has_sack() { _ = press(edit app, "s") }
   screen = press(edit app, "")
   expect screen.contains("(1 short)") and screen.contains("0 of 16 believe it")
@@ -296,12 +296,9 @@ test "she isn't offered Friday in a town that was calmed too late" {
 
 // The town has been calmed with only two bags to spare.
 fn calm_wednesday() -> App {
-  moves = "a>>..>>.>..^^av.v.<..<.sattas.l.a.....vvv....vv.<<....^^^^^...v.vvvvva^^.^^..^svv...v.vv"
-    + "a.^...<...<^^^^^...v.v..v<..vvva^^^..^^^>>.vv.v>.alttl.v.tl.^<..lv.tl^.^.v.ltltl^.^..s^.<<<.<"
-    + ".vvv^^.>.....>.<.<^<s.>>.>>..v.^.v<.<<.^<<<<.>>>..>>>>.......v^.>.^..v<<.svvv.v..."
-  var app = App.new(61)
-  screen = press(edit app, keys_of(moves))
-  expect screen.contains("Wednesday 15:35") and screen.contains("All is calm. Press z")
+  var app = App.showing(players.play_until_calm(285, dithering: 0.4))
+  screen = press(edit app, "")
+  expect screen.contains("Wednesday 11:20") and screen.contains("All is calm. Press z")
   app
 }
 
@@ -454,7 +451,7 @@ test "the forecast warns her while there are still 12 to spare, and counts the s
 
   var app = calm_monday()
   expect press(edit app, "").contains("At this rate: 12 left on Friday")
-  var thursday = calm_thursday(205, "8:00")
+  var thursday = calm_thursday(121, "8:00")
   with_sack = press(edit thursday, "s")
   expect with_sack.contains("12+6 in sack") and with_sack.contains("At this rate: 6 left on Friday")
 }
@@ -673,15 +670,13 @@ fn wait_until(edit app: App, day_name: Str) {
 test "she can send somebody while she carries the sack, and the closing page shows the telling" {
   moves = "asa<<<<^^^^>>>>>a>>a>>vvvv<<s>>^^^^<la<<<<<<<<vvva^^^>>>>>>>>>>>>>>ala<<<<vvvvvvvv<v<v"
     + "<<<<<<<vvv>vvval^^^^^tl^sv^>>>>vvv"
-  var app = app_after(moves, 13, "Tuesday 11:15", :olive), unsent = copy app
-  wait_until(edit unsent, "Friday")
-  expect unsent.game.town.rumor.belief(:ada) != :set_right
+  var app = app_after(moves, 13, "Tuesday 11:15", :olive)
+  expect closing_page_of(app).contains("Ada told by Ivy, Tue 13:10")
 
   screen = press(edit app, "p")
   expect screen.contains("have a word with Ada.") and screen.contains("@S")
   expect screen.contains("Tuesday 11:20")
-  wait_until(edit app, "Friday")
-  expect press(edit app, "\r" + down.repeat(40)).contains("Ada told by Olive, Tue")
+  expect closing_page_of(app).contains("Ada told by Olive, Tue 12:25")
 }
 
 fn with_ada() -> App {
@@ -700,13 +695,13 @@ test "someone who is sent on their way to the shop still buys their sugar" {
 
 test "an errand ends at nightfall" {
   moves = "asa>>>>>a>a<<<s>>^^^lavvvvvvvvv<<<atala^^^<vv<v<alttl^>>^>>>>l^^<lvvvtl^^^^^>^^^^>>>>>>>"
-    + "vvvlvvvv<<vs<<<<^^^^>><<vvvvvvv>vvv>>^^^^^^>.>>>>>^^^^vvvv<<s<<<<<vvtl..........."
-  var app = app_after(moves, 35, "Tuesday 17:50", :percy)
-  expect press(edit app, "p").contains("have a word with Hetty.")
+    + "vvvlvvvv<<vs<<<<^^^^>><<vvvvvvv>vvv>>^^^^^^>.>>>>>^^^^vvvv<<s<<<<<vvtl..............t"
+  var app = app_after(moves, 35, "Tuesday 17:50", :lil)
+  expect press(edit app, "p").contains("have a word with Ivy.")
   expect press(edit app, " ").contains("Wednesday 8:00")
   town = app.game.town
-  expect town.rumor.believes(:hetty) and town.position(:percy) == streets.doorstep(:percy)
-  expect town.errands.walker(:percy).word_for is none
+  expect town.rumor.believes(:ivy) and town.position(:lil) == streets.doorstep(:lil)
+  expect town.errands.walker(:lil).word_for is none
 }
 
 test "the opening page explains p, and still has every key and the legend" {
