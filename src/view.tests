@@ -796,3 +796,25 @@ test "the original teller takes it back at a believing friend's door, in their f
   expect app.game.town.rumor.belief(:bert) == :set_right
   expect closing_page_of(app).contains("Bert told by Edgar, Mon 14:45")
 }
+
+test "a believer is drawn over someone calm on the same spot" {
+  var app = App.new(179)
+  screen = press(edit app, "zzz")
+  expect screen.starts_with("Monday 11:00") and screen.contains("11 of 16 believe it")
+  expect screen.lines()[13].contains("DOBe")
+
+  drawn = Person.all.map(person => on_map(screen, app.game.town.position(person)))
+  expect Set.of(drawn).count(letters => letters == letters.upper_ascii()) == 11
+}
+
+test "the sidebar counts everyone within reach, if there are more than it lists" {
+  var app = App.new(39)
+  lines = press(edit app, "zz").lines()
+  expect lines[0].starts_with("Monday 10:00") and lines[1].ends_with(" 6 with you (Tab: next)")
+  for (row, name) in [(2, "▸ Olive"), (4, "  Bert"), (5, "  Edgar"), (6, "  Jonah")] {
+    expect lines[row].contains(name)
+  }
+
+  reached = List.filled_by(6, i => screen_after("zz" + "\t".repeat(i), town_number: 39))
+  for name in ["Kit", "Percy"] { expect reached.any(screen => screen.contains("▸ {name}")) }
+}
