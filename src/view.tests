@@ -384,19 +384,21 @@ test "someone whom her question frightened blames that, and quotes no story" {
   expect not quotes_story(cora, 20)
 }
 
-// The sidebar's rows below the count of believers, without the empty ones.
-fn lead_rows(screen: Str) -> List<Text> {
-  var rows = List<Text>()
-  for line in screen.lines()[9..=15] {
+// What the sidebar has in each of the map's rows.
+fn sidebar_rows(screen: Str) -> List<Text> {
+  screen.lines()[1..=15].map(line => {
     var row = ""
     for column, char in line.char_list() {
       if column > 2 * streets.width { row.push_char(char) }
     }
 
-    if not row.is_blank() { rows.push(row) }
-  }
+    row
+  })
+}
 
-  rows
+// The sidebar's rows below the count of believers, without the empty ones.
+fn lead_rows(screen: Str) -> List<Text> {
+  sidebar_rows(screen)[8..].filter(row => not row.is_blank())
 }
 
 test "a fifth lead is listed" {
@@ -817,4 +819,66 @@ test "the sidebar counts everyone within reach, if there are more than it lists"
 
   reached = List.filled_by(6, i => screen_after("zz" + "\t".repeat(i), town_number: 39))
   for name in ["Kit", "Percy"] { expect reached.any(screen => screen.contains("▸ {name}")) }
+}
+
+// Checks what's drawn where each person stands, and returns whom a believer was drawn over.
+fn check_map(screen: Str, app: App) -> List<Text> {
+  (town, partner, leads) = (app.game.town, app.partner(), app.game.leads())
+  var covered = List<Text>()
+  for person in Person.all {
+    spot = town.position(person)
+    letters = on_map(screen, spot)
+    expect letters.starts_with("@") == (spot == app.game.at)
+    if spot == app.game.at { continue }
+
+    here = Person.all.filter(other => town.position(other) == spot)
+    believers = here.filter(other => town.rumor.believes(other))
+    expect (letters == letters.upper_ascii()) == not believers.is_empty()
+
+    choices = if believers.is_empty() { here } else { believers }
+    drawn = choices.first_where(other => other == partner)
+      else choices.last_where(other => leads.has(other))
+      else choices[choices.size - 1]
+    expect letters.upper_ascii() == drawn.title[..2].upper_ascii()
+    if person == drawn or believers.is_empty() { continue }
+    mood = if believers.has(person) { "believing" } else { "calm" }
+    role = if person == partner { "partner" } else if leads.has(person) { "lead" } else { "other" }
+    covered.push("{mood} {role}")
+  }
+
+  covered
+}
+
+fn check_company(screen: Str, app: App) {
+  near = Person.all.filter(person => app.game.town.position(person).distance(app.game.at) <= 2)
+  rows = sidebar_rows(screen)[..7]
+  listed = Person.all.filter(person => rows.any(row => row.contains(" {person.title} ")))
+  expect listed.size == min(near.size, 4) and listed.all(person => near.has(person))
+  expect rows[0] == match near.size {
+    0 => "Nobody within reach"
+    1 => "With you"
+    2..=4 => "With you (Tab: next)"
+    else => "{near.size} with you (Tab: next)"
+  }
+}
+
+test "the map shows a believer wherever one stands, and everyone in reach is listed or counted" {
+  set_time_limit(120s)
+  var covered = Set<Text>(), crowds = Set<Int>()
+  for number in 1..=16 {
+    var game = Game.new(number, Week { number: 1 + number % 4, left: 8 }), rng = random.new(number)
+    while not game.is_over() {
+      var app = App.showing(game)
+      for _ in 0..rng.below(3) { app.choose_next_partner() }
+      screen = press(edit app, "")
+      covered.extend(check_map(screen, app))
+      check_company(screen, app)
+      crowds.add(game.nearby().size)
+      for _ in 0..2 { players.take_careless_turn(edit game, edit rng) }
+    }
+  }
+
+  expect covered
+    == Set.of(["calm partner", "calm lead", "calm other", "believing lead", "believing other"])
+  for size in 0..=6 { expect crowds.has(size) }
 }
