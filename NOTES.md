@@ -18,6 +18,7 @@ None.
 12. If nobody's mood changes, the forecast comes exactly true.
 13. An errand never costs anybody their day's shopping.
 14. When two friends begin a chat and one is set right, both then are.
+15. Wherever a believer stands, the map shows a believer, or me.
 
 ## Other rules that a player would notice
 - Days run from 8:00 to 18:00, Monday to Thursday. A step or a question takes 5 minutes, a step with the sack 10, and the ledger 15. She starts each day at the shop, with the sack put back.
@@ -41,7 +42,9 @@ None.
 - The ledger and the sack each take one step of fear away, once per person. The ledger doesn't calm the stubborn, and neither calms the original teller. Someone who was calmed can be frightened again.
 - The stubborn name names once they've seen the sack go by, or are asked while she carries it, or there's too little sugar to fill it.
 - The sack calms people within three steps, but only while she walks, and not on the paving outside the shop. She can't show the ledger while she carries it.
-- She can talk within two steps and overhear within three. Everyone's mood shows on the map, but their sources don't.
+- She can talk within two steps and overhear within three. The map shows people's moods, but not their sources.
+- Among believers on one spot, or where there's none, the map shows the person that she's with, or else a lead, and ties go to the last by name.
+- The sidebar lists four of the people within reach. If there are more, its heading counts them all, and Tab reaches the rest.
 - `p` is offered in the sidebar, under the people within reach, since the line of keys is full.
 - The sidebar has seven rows for leads. Whoever has owned up comes first, and the rest are in order of name. If there are more than seven, six are listed and the last row says how many more there are.
 - The original teller and the chatty seek out friends to pass the retraction on. Others mention it when they meet one, whichever of the two would have spoken first, and it's shown as their telling. People rest between chats, even with that to tell.

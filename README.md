@@ -20,7 +20,9 @@ It needs a UTF-8 terminal of at least 80 by 24. The town moves only when you do.
 | n, ?, q | Notebook, help, quit |
 | c, r, n | On a closing page: carry on after a win, replay the week, or begin a new town |
 
-Believers are drawn in capitals. Those who quote the town's story are on a trail of tellings to the original teller, and a tale of a basket, the shelves, the ledger or your questions leads back to a witness. The original teller owns up once somebody has named them, and retracts when you then show the ledger. Win or lose, each week closes with its rumor's family tree.
+Believers are drawn in capitals, and over anybody calm on the same spot. Two believers on one spot show as one, and you're drawn over everybody.
+
+Those who quote the town's story are on a trail of tellings to the original teller, and a tale of a basket, the shelves, the ledger or your questions leads back to a witness. The original teller owns up once somebody has named them, and retracts when you then show the ledger. Win or lose, each week closes with its rumor's family tree.
 
 Each of the four weeks has a new rumor, which 6, 8, 9 and then 10 people believe by Monday. A later week opens with what Friday's shelves held plus 68 bags, and empty pantries, so every hoarded bag is missed. The line under the map forecasts how the week would end if everybody kept their present mood. After week 4 the grocer judges you by the bags left, out of a possible 24: with 1 to 8 you're kept on, with 9 to 16 you get a raise, and with more you're made a partner.
 

@@ -60,8 +60,12 @@ pub fn draw(edit frame: Frame, game: Game, partner: Person?) {
     put(edit frame, game.town.position(person).toward(:north), "??", lead_style)
   }
 
-  // Where people overlap, the ones who matter to her are drawn on top.
-  for person in Person.all.sorted_by(person => (partner == person, leads.has(person))) {
+  // Where people overlap, a believer is drawn on top, and otherwise whoever matters most to her.
+  bottom_to_top = Person.all.sorted_by(person => {
+    (game.town.rumor.believes(person), partner == person, leads.has(person))
+  })
+
+  for person in bottom_to_top {
     belief = game.town.rumor.belief(person)
     style = Style { ..belief_style(belief), underline: partner == person }
     put(edit frame, game.town.position(person), initials(person, belief), style)

@@ -24,7 +24,7 @@ pub fn show(app: App) {
 fn company(app: App) {
   partner = app.partner() else return ui.label("Nobody within reach", style: heading)
   others = app.game.nearby().filter(person => person != partner)
-  ui.label(if others.is_empty() { "With you" } else { "With you (Tab: next)" }, style: heading)
+  ui.label(company_heading(1 + others.size), style: heading)
   person_line(app.game, "▸ ", partner)
   ui.label("  {partner.nature.name} {partner.trade}")
   for person in others.first_items(listed - 1) { person_line(app.game, "  ", person) }
@@ -34,6 +34,11 @@ fn company(app: App) {
   if is_playing and app.game.town.rumor.belief(partner) == :set_right {
     ui.label("Press p to pass it on.", style: Style { bold: true })
   }
+}
+
+fn company_heading(in_reach: Int) -> Text {
+  if in_reach > listed { return "{in_reach} with you (Tab: next)" }
+  if in_reach > 1 { "With you (Tab: next)" } else { "With you" }
 }
 
 fn person_line(game: Game, marker: Str, person: Person) {
