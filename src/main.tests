@@ -85,6 +85,7 @@ test "q leaves the options that start the week she's on, or the next if she has 
   (options, keys, quit, resumed) = each(
     ("--town 20", won, "q", "--town 20 --week 2 --left 12"),
     ("--town 20", won + "\r", "q", "--town 20 --week 2 --left 12"),
+    ("--town 20", won + "\rnnr\x1b", "q", "--town 20 --week 2 --left 12"),
     ("--town 20", won + "\rc", "q", "--town 20 --week 2 --left 12"),
     ("--town 9 --week 4 --left 1", lost, "q", "--town 9 --week 4 --left 1"),
     ("--town 9 --week 4 --left 1", lost + "cr", "q", "--town 9 --week 4 --left 1"),

@@ -882,3 +882,48 @@ test "the map shows a believer wherever one stands, and everyone in reach is lis
     == Set.of(["calm partner", "calm lead", "calm other", "believing lead", "believing other"])
   for size in 0..=6 { expect crowds.has(size) }
 }
+
+const escape = "\x1b"
+
+fn won_week_1() -> App {
+  var app = calm_monday()
+  expect press(edit app, "z\r").contains("c carry on")
+  app
+}
+
+test "after a win, n and r ask first, and n or Escape goes back to the page" {
+  (key, question, answers) = each(
+    (
+      "n",
+      "Begin a new town? You'd lose this month: town 20, week 2, with 12 bags left.",
+      "y yes, give up this month  n no, go back",
+    ),
+    (
+      "r",
+      "Replay this week? You'd lose this win, which carries 12 bags on to week 2.",
+      "y yes, give up this win  n no, go back",
+    ),
+  )
+
+  var app = won_week_1()
+  page = press(edit app, "")
+  asking = press(edit app, key)
+  expect asking.starts_with("Town 20:") and asking.lines()[22..] == [question, answers]
+  expect press(edit app, each("n", escape)) == page
+}
+
+test "y then replays the week, or begins a new town" {
+  var replayed = won_week_1(), begun = won_week_1()
+  expect press(edit replayed, "ry") == screen_after("", town_number: 20)
+  screen = press(edit begun, "ny")
+  expect screen.contains("Week 1 of 4") and screen == screen_after("", begun.game.number)
+}
+
+test "after losing a later week only n asks first, and after losing the first neither does" {
+  var app = App.new(9, Week { number: 2, left: 8 })
+  monday = press(edit app, "")
+  lost = press(edit app, idle_week + "\r")
+  expect press(edit app, "n").contains("You'd lose this month: town 9, week 2, with 8 bags left.")
+  expect press(edit app, "n") == lost and press(edit app, "r") == monday
+  expect screen_after(idle_week + "\r" + each("n", "r"), town_number: 9).starts_with("Monday 8:00")
+}
