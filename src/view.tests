@@ -927,3 +927,48 @@ test "after losing a later week only n asks first, and after losing the first ne
   expect press(edit app, "n") == lost and press(edit app, "r") == monday
   expect screen_after(idle_week + "\r" + each("n", "r"), town_number: 9).starts_with("Monday 8:00")
 }
+
+fn draw(edit app: App, edit session: ui.Session) -> Text {
+  session.render((edit provider) => with ui.View = edit provider { show(edit app) }).text()
+}
+
+// Calls `check` after every run of up to `depth` keys that the screen takes, other than y.
+fn after_any_keys(take app: App, size: (Int, Int), depth: Int, check: fn(App)) {
+  check(app)
+  if depth == 0 or not app.game.is_over() { return }
+  var session = ui.Session.new(size)
+  _ = draw(edit app, edit session)
+  for event in session.active_events() {
+    if event is :key(:char('y'), _) { continue }
+    var tried = copy app, fresh = ui.Session.new(size)
+    fresh.send_event(event)
+    _ = draw(edit tried, edit fresh)
+    after_any_keys(tried, size, depth - 1, check)
+  }
+}
+
+fn ended_week(number: month.WeekNumber, is_won: Bool) -> App {
+  week = Week { number, left: 8 }
+  App.showing(if is_won { calm_week(9, week) } else { players.play(9, :idle, week: week) })
+}
+
+test "once a week has ended, nothing but y loses her place in the month" {
+  set_time_limit(120s)
+  app = ended_week(each(1..=4), is_won: each(true, false))
+  place = app.game.week_to_resume() else return
+  after_any_keys(app, (80, 24), 3, later => {
+    expect later.game.number == 9 and later.game.week_to_resume() == place
+  })
+}
+
+test "n asks just when quitting would leave a line, and r just when c is offered" {
+  (number, is_won, key) = (each(1..=4), each(true, false), each("n", "r"))
+  var app = ended_week(number, is_won)
+  can_carry_on = press(edit app, "\r").contains("c carry on")
+  should_ask = can_carry_on or (key == "n" and number > 1 and not is_won)
+  screen = press(edit app, key)
+  expect screen.contains("You'd lose") == should_ask and not screen.contains("…")
+  if should_ask { expect press(edit app, "y").starts_with("Monday 8:00") }
+  expect app.page == :street and app.game.town.now == 0
+  expect app.game.week().number == if key == "r" { number } else { 1 }
+}
