@@ -53,4 +53,5 @@ None.
 - They break off the errand when it's their usual time to shop, and go on with it straight from the counter, basket in hand. Afterward they go back to wherever they were going.
 - The errand ends when the friend is set right, by anybody, or at nightfall. Asking again chooses afresh, so someone who then has nobody to tell gives up the old errand.
 - Quitting a game that's under way with q asks first. No file is saved. Quitting with q leaves a line with the options that start the week she's on, or the next if she has just won it. There's none if that's week 1, or the month is won, or after Ctrl-C.
+- On a closing page, `n` asks first if quitting would leave that line, and `r` if she could carry on. The question says what she'd lose, and only `y`, `n` or Escape answers it.
 - `--week` is from 1 to 4. `--left` is refused in week 1. It's from 1 to 12, 16 or 20 in weeks 2, 3 or 4, and 8 by default.

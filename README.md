@@ -18,7 +18,7 @@ It needs a UTF-8 terminal of at least 80 by 24. The town moves only when you do.
 | Tab | Turn to someone else within reach |
 | Space, z | Wait five minutes, or an hour. If nobody believes the rumor, the sack is back and there's sugar to spare, z waits for Friday |
 | n, ?, q | Notebook, help, quit |
-| c, r, n | On a closing page: carry on after a win, replay the week, or begin a new town |
+| c, r, n | On a closing page: carry on after a win, replay the week, or begin a new town. If r or n would lose you a week that you've reached, it asks first |
 
 Believers are drawn in capitals, and over anybody calm on the same spot. Two believers on one spot show as one, and you're drawn over everybody.
 

@@ -7,7 +7,15 @@ import ./streets { Direction }
 
 pub type Command = walk(Direction) | wait | wait_long | ask | show_ledger | shift_sack | pass_it_on
 
-pub type Page = help | street | notebook | giving_up | closing
+pub type Restart = replay | new_town
+
+pub type Page =
+  | help
+  | street
+  | notebook
+  | giving_up
+  | closing
+  | restarting(Restart, at_stake: Week)  // asks first, under the closing page
 
 pub type App {
   pub page: Page = :street,
@@ -25,6 +33,23 @@ pub fn App.new(town_number: Int, week: Week = month.first_week) -> App {
 }
 
 pub fn App.showing(take game: Game) -> App { App { game } }
+
+// Asks first if she would lose a week that she has reached.
+pub fn App.request_restart(edit self, restart: Restart) {
+  at_stake = match restart {
+    :replay => @game.next_week()
+    :new_town => @game.week_to_resume()
+  }
+
+  if at_stake is some(week) { @page = :restarting(restart, week) } else { @restart(restart) }
+}
+
+pub fn App.restart(edit self, restart: Restart) {
+  self = match restart {
+    :replay => App.new(@game.number, @game.week())
+    :new_town => App.new(random_town())
+  }
+}
 
 // Who she would talk to: the one that she chose, or else a lead, or else whoever is nearest.
 pub fn App.partner(self) -> Person? {

@@ -101,7 +101,7 @@ test "there's no such line in week 1, or after Ctrl-C" {
   (options, keys, quit, exit_code) = each(
     ("--town 9", "", "q", 0),
     ("--town 9", lost, "q", 0),
-    ("--town 9 --week 2", lost + "n", "q", 0),
+    ("--town 9 --week 2", lost + "ny", "q", 0),
     ("--town 9 --week 2", "", "\x03", 130),
   )
 

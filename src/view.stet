@@ -1,12 +1,13 @@
 // What the screen shows, and what each key does.
 import extra/term_ui as ui
 import extra/tui { Frame, Run, Style }
-import ./app { App, random_town }
+import ./app { App, Restart }
 import ./calendar
 import ./closing_page
 import ./game { Game }
 import ./help_page
 import ./map_view
+import ./month { Week }
 import ./notebook_page
 import ./script
 import ./sidebar
@@ -23,7 +24,11 @@ const min_rows = 24
 pub fn show(edit app: App) {
   ui.with_size((columns, rows) => {
     if columns < min_columns or rows < min_rows { too_small() } else { page(edit app) }
-    quit_keys(edit app)
+    match app.page {
+      :restarting(restart, at_stake) => restart_question(edit app, restart, at_stake)
+      else => quit_keys(edit app)
+    }
+
     ui.key_help()
   })
 }
@@ -53,6 +58,7 @@ fn page(edit app: App) {
       }
     }
     :closing => closing(edit app)
+    :restarting(_, _) => closing_page.show(app.game)
   }
 }
 
@@ -77,11 +83,29 @@ fn closing(edit app: App) {
     app = App.new(app.game.number, week)
   }
 
-  if ui.is_pressed(:char('r'), help: "replay this week") {
-    app = App.new(app.game.number, app.game.week())
+  if ui.is_pressed(:char('r'), help: "replay this week") { app.request_restart(:replay) }
+  if ui.is_pressed(:char('n'), help: "new town") { app.request_restart(:new_town) }
+}
+
+fn restart_question(edit app: App, restart: Restart, at_stake: Week) {
+  bags = at_stake.left.with_noun("bag", "bags")
+  (question, yes) = match restart {
+    :replay => (
+      "Replay this week? You'd lose this win, which carries {bags} on to week {at_stake.number}.",
+      "yes, give up this win",
+    )
+    :new_town => (
+      "Begin a new town? You'd lose this month: town {app.game.number}, week {at_stake.number}, "
+        + "with {bags} left.",
+      "yes, give up this month",
+    )
   }
 
-  if ui.is_pressed(:char('n'), help: "new town") { app = App.new(random_town()) }
+  ui.text(question, style: warning)
+  if ui.is_pressed(:char('y'), help: yes) { app.restart(restart) }
+  if ui.is_pressed(:char('n'), help: "no, go back") or ui.is_pressed(:escape) {
+    app.page = :closing
+  }
 }
 
 fn street(app: App) {

@@ -3,7 +3,6 @@ import random
 import ./app { Page }
 import ./family_tree
 import ./game { Game, Note, calm_week, week_ended_beside_teller }
-import ./month { Week }
 import ./people { Person }
 import ./players { Strategy }
 import ./stories
@@ -534,7 +533,7 @@ test "after a loss she can't carry on, but can replay that week or begin a new m
   expect lost.contains("it made itself true") and not lost.contains("carry on")
   expect press(edit app, "c") == lost
   expect press(edit app, "r") == monday
-  screen = press(edit app, idle_week + "\rn")
+  screen = press(edit app, idle_week + if week.number == 1 { "\rn" } else { "\rny" })
   expect screen.contains("Week 1 of 4") and screen.contains("Shelves 76 (12 to spare)")
 }
 
@@ -542,7 +541,7 @@ test "a week that she has won can be replayed with its opening bags too" {
   week = Week { number: 2, left: 12 }
   var app = App.showing(players.play(1, :trace_and_soothe, week: week)), fresh = App.new(1, week)
   expect press(edit app, "\r").contains("c carry on")
-  expect press(edit app, "r") == press(edit fresh, "")
+  expect press(edit app, "ry") == press(edit fresh, "")
 }
 
 test "the last week's tree begins with a chain of ten from the weekend" {
@@ -971,4 +970,16 @@ test "n asks just when quitting would leave a line, and r just when c is offered
   if should_ask { expect press(edit app, "y").starts_with("Monday 8:00") }
   expect app.page == :street and app.game.town.now == 0
   expect app.game.week().number == if key == "r" { number } else { 1 }
+}
+
+test "the question leaves the page scrolled as it was, and can be answered in a small window" {
+  key = each("n", "r")
+  var app = won_week_1(), other = won_week_1()
+  scrolled = press(edit other, down.repeat(40))
+  expect scrolled != press(edit app, "")
+    and press(edit app, down.repeat(40) + key + "n") == scrolled
+
+  _ = press(edit app, key)
+  expect not quits(edit app, "n", (70, 20)) and app.page == :closing
+  expect quits(edit app, "q", (70, 20))
 }
