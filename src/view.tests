@@ -983,3 +983,11 @@ test "the question leaves the page scrolled as it was, and can be answered in a 
   expect not quits(edit app, "n", (70, 20)) and app.page == :closing
   expect quits(edit app, "q", (70, 20))
 }
+
+test "a stubborn witness holds out for the sack without promising a teller's name" {
+  var app = App.new(36)
+  screen = press(edit app, keys_of("avv>svvl>p^^v^a"))
+  expect app.game.town.rumor.first_hearing(:jonah)?.source == :basket_of(:lil)
+  expect screen.contains("▸ Jonah  worried")
+  expect screen.contains(`Jonah: "Come back with a full sack, and I'll tell you how I know."`)
+}
