@@ -112,6 +112,35 @@ test "in answers and in chats, everyone speaks of what reached them, and of noth
   }
 }
 
+test "nothing that leads up to a holdout's answer promises more than they know" {
+  set_time_limit(120s)
+  var seen = Set<Text>()
+  games = List.filled_by(20, i => players.play_carelessly(i + 1))
+    + Sign.all.flat_map(sign => List.filled_by(3, i => week_after_fright(i + 1, sign)))
+  for game in games {
+    for person in Person.all {
+      source = game.town.rumor.first_hearing(person)?.source else continue
+      if source == :misreading { continue }
+      seen.add(if source is :told_by(_) { "told" } else { clue_to(source) })
+
+      // These are the same for everyone, so they mustn't say that there was a teller.
+      for_sack = words(game, :asked(person, :worried, :wants_sack))
+      for_ledger = words(game, :asked(person, :worried, :wants_ledger))
+      expect for_sack == says(person, "Come back with a full sack, and I'll tell you how I know.")
+      expect not for_ledger.contains("who") and not for_ledger.contains("I'll")
+
+      answer = words(game, :asked(person, :worried, :names(source)))
+      has_a_name = Person.all.any(other => {
+        answer.ends_with("from {other.title}.\"") or answer.ends_with("{other.title}'s basket.\"")
+      })
+
+      expect words(game, :will_talk(person)).contains("name") == has_a_name
+    }
+  }
+
+  expect seen == Set.of(["told", "basket", "shelves", "ledger", "question"])
+}
+
 test "the grocer's opening words differ each week" {
   games = List.filled_by(4, i => Game.new(1, Week { number: i + 1, left: 8 }))
   expect Set.of(games.map(game => words(game, game.journal[0]))).size == 4
