@@ -18,7 +18,7 @@ pub fn words(game: Game, event: Event) -> Text {
     :asked(person, belief, answer) => says(person, reply(game, person, belief, answer))
     :showed_ledger(person, belief, reaction) =>
       "You open the ledger. " + says(person, verdict(belief, reaction))
-    :will_talk(person) => "{person.title} is ready to name names, if you ask again."
+    :will_talk(person) => "{person.title} is ready to {offer(game, person)}, if you ask again."
     :sent_word(messenger, friend) => says(messenger, "I'll go and have a word with {friend.title}.")
     :nothing_to_pass_on(person) => says(person, "I've nothing to pass on.")
     :nobody_to_tell(person) => says(person, "I've nobody to tell. None of my friends believes it.")
@@ -69,6 +69,15 @@ table excuse(refusal: Refusal) -> Str {
 
 fn says(person: Person, speech: Str) -> Text { "{person.title}: \"{speech}\"" }
 
+// Someone who had it from the shop itself has nobody to name.
+fn offer(game: Game, person: Person) -> Str {
+  if game.town.rumor.first_hearing(person)?.source is some(:sign(_)) {
+    "talk"
+  } else {
+    "name names"
+  }
+}
+
 fn reply(game: Game, person: Person, belief: Belief, answer: Answer) -> Text {
   story = game.story()
   match answer {
@@ -76,7 +85,7 @@ fn reply(game: Game, person: Person, belief: Belief, answer: Answer) -> Text {
       "I never thought so, and I hear it was all a mistake. " + small_talk(person)
     :knows_nothing => "Short of sugar? I never thought so. {small_talk(person)}"
     :names(source) => "{account(game, person, belief, source)} {attribution(source)}"
-    :wants_sack => "Come back with a full sack, and I'll tell you who said there wasn't one."
+    :wants_sack => "Come back with a full sack, and I'll tell you how I know."
     :wants_ledger => "I don't name names on your say-so. Let me see your ledger first."
     :evades => "Who told me? Oh, one hears things. Why, has somebody given you my name?"
     :confesses if belief == :set_right =>
