@@ -991,3 +991,17 @@ test "a stubborn witness holds out for the sack without promising a teller's nam
   expect screen.contains("▸ Jonah  worried")
   expect screen.contains(`Jonah: "Come back with a full sack, and I'll tell you how I know."`)
 }
+
+test "someone who has believed it doesn't deny that over the ledger" {
+  var app = calm_monday()
+  expect press(edit app, "l").contains(`Ned: "Very neat. I've stopped worrying, you know."`)
+}
+
+test "someone who hasn't believed it wasn't worried, and the news still says so once they are" {
+  var app = App.new(36)
+  said = `Jonah: "Very neat. I wasn't worried, you know."`
+  screen = press(edit app, keys_of("avv>svvl"))
+  expect screen.contains("▸ Jonah  unaware") and screen.contains(said)
+  expect press(edit app, keys_of(">p^^v^a")).contains("▸ Jonah  worried")
+  expect app.game.journal.any(event => script.words(app.game, event).ends_with(said))
+}
