@@ -407,6 +407,9 @@ fn Game.reaction_to_ledger(self, person: Person) -> Reaction {
   claim (result == :retracts)
     == (can_be_moved and not is_short and @note(person).answer == :confesses)
 
+  // Nobody who has believed it this week makes out that they never did.
+  claim if result == :untroubled { @town.rumor.first_hearing(person) is none }
+
   if @town.rumor.belief(person) == :set_right { return :untroubled }
   if @town.bags_to_spare() <= 0 { return :frightened }
   if @note(person).answer == :confesses { return :retracts }

@@ -1,3 +1,4 @@
+import random
 import ./game { week_after_fright }
 import ./month { Week }
 import ./players
@@ -139,6 +140,38 @@ test "nothing that leads up to a holdout's answer promises more than they know" 
   }
 
   expect seen == Set.of(["told", "basket", "shelves", "ledger", "question"])
+}
+
+test "people say that they never worried only if they hadn't, and the words stay as they were said" {
+  set_time_limit(120s)
+  var seen = Set<(Belief, Bool)>()
+  for number in 1..=30 {
+    var game = Game.new(number), rng = random.new(number), said = List<Text>()
+    while not game.is_over() {
+      rumor = game.town.rumor
+      players.take_careless_turn(edit game, edit rng)
+      for event in game.journal[said.size..] {
+        line = words(game, event)
+        said.push(line)
+        (:showed_ledger(person, _, _) | :asked(person, _, _)) = event else continue
+        had_believed = rumor.hearings.any(hearing => hearing.who == person)
+        if line.contains("I never thought so") { expect not had_believed }
+        if not line.contains("Very neat.") { continue }
+        ending = if had_believed { "I've stopped worrying" } else { "I wasn't worried" }
+        expect line.ends_with("\"Very neat. {ending}, you know.\"")
+        seen.add((rumor.belief(person), had_believed))
+      }
+    }
+
+    expect game.journal.map(event => words(game, event)) == said
+  }
+
+  expect seen == Set.of([
+    (Belief.unaware, false),
+    (:reassured, true),
+    (:set_right, false),
+    (:set_right, true),
+  ])
 }
 
 test "the grocer's opening words differ each week" {
