@@ -40,6 +40,7 @@ None.
 - People keep to the story or tale that first convinced them, whatever they hear later.
 - Asking a nervous person who hasn't heard the rumor gives it to them, and the family tree says so.
 - The ledger and the sack each take one step of fear away, once per person. The ledger doesn't calm the stubborn, and neither calms the original teller. Someone who was calmed can be frightened again.
+- Someone calm who is shown the ledger, and isn't frightened by it, says "I wasn't worried" if they haven't believed it this week, and otherwise "I've stopped worrying".
 - The stubborn name names once they've seen the sack go by, or are asked while she carries it, or there's too little sugar to fill it. Until then they all say "Come back with a full sack, and I'll tell you how I know."
 - A holdout who has been shown their proof is "ready to name names" if they have a teller or a basket's owner to name, and otherwise "ready to talk".
 - The sack calms people within three steps, but only while she walks, and not on the paving outside the shop. She can't show the ledger while she carries it.

@@ -11,7 +11,7 @@ import ./town { Chat, Ending, Town }
 pub type Answer = knows_nothing | names(Source) | wants_ledger | wants_sack | evades | confesses
 
 // How someone takes the ledger.
-pub type Reaction = retracts | calmed | frightened | untroubled | unmoved | not_again
+pub type Reaction = retracts | calmed | frightened | untroubled | over_it | unmoved | not_again
 
 // Going through the ledger takes a quarter of an hour.
 const ledger_ticks = 3
@@ -387,7 +387,7 @@ pub fn Game.show_ledger(edit self, person: Person) {
       @notes[Int(person)].was_calmed_by_ledger = true
     }
     :frightened => @town.frighten(person, :short_ledger)
-    :untroubled | :unmoved | :not_again => {}
+    :untroubled | :over_it | :unmoved | :not_again => {}
   }
 
   @journal.push(:showed_ledger(person, @town.rumor.belief(person), reaction))
@@ -409,11 +409,15 @@ fn Game.reaction_to_ledger(self, person: Person) -> Reaction {
 
   // Nobody who has believed it this week makes out that they never did.
   claim if result == :untroubled { @town.rumor.first_hearing(person) is none }
+  claim if result == :over_it {
+    @town.rumor.first_hearing(person) is not none and not @town.rumor.believes(person)
+  }
 
-  if @town.rumor.belief(person) == :set_right { return :untroubled }
+  at_ease: Reaction = if @town.rumor.first_hearing(person) is none { :untroubled } else { :over_it }
+  if @town.rumor.belief(person) == :set_right { return at_ease }
   if @town.bags_to_spare() <= 0 { return :frightened }
   if @note(person).answer == :confesses { return :retracts }
-  if not @town.rumor.believes(person) { return :untroubled }
+  if not @town.rumor.believes(person) { return at_ease }
   if person.nature == :stubborn or not @can_be_calmed(person) { return :unmoved }
   if @note(person).was_calmed_by_ledger { :not_again } else { :calmed }
 }

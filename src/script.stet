@@ -111,6 +111,7 @@ table verdict(belief: Belief, reaction: Reaction) -> Str {
   _        | :calmed     => "Well, it does add up. I'll buy what I need and no more."
   _        | :frightened => "But this won't last till Friday! So it's true!"
   _        | :untroubled => "Very neat. I wasn't worried, you know."
+  _        | :over_it    => "Very neat. I've stopped worrying, you know."
   _        | :unmoved    => "Anyone can write numbers. I go by my own eyes."
   _        | :not_again  => "You've shown me that once, and I'm still not easy."
 }
