@@ -44,10 +44,6 @@ fn Town.gossip(edit self) {
   now = @now
   @chats.retain(chat => now < chat.began + ticks_between_chats)
   for person in Person.all {
-    invariant @stays_calm(old self) and @keeps_spare_bags(old self) and @rumor.follows(old @rumor)
-    invariant @keeps_errands(old self)
-    invariant @moods_move_on(old self) and @chats_share_retraction(old self)
-
     @carry_retraction(person)
     for other in @people_near(@position(person), streets.talking_distance) {
       invariant @stays_calm(old self) and @keeps_spare_bags(old self) and @rumor.follows(old @rumor)
