@@ -64,7 +64,7 @@ These hold in every town and week, however the assistant ("she") plays. The proo
   - The discreet hold out until they've seen the ledger.
   - The stubborn hold out until they've seen the sack, unless she's carrying it or it can't be filled. When they count as having seen it is only tested.
   - The original teller names nobody, and owns up exactly when somebody has named them.
-- Only someone who hasn't believed it this week takes the ledger as one who never worried.
+- Nobody who has believed it this week denies that over the ledger.
 - The sources in her notebook are true, and an answer stays there until she asks that person again. Nobody forgets having seen the ledger or the sack.
 - Following first sources always ends at the original teller, or at someone who was frightened by the shelves, the ledger or her question. At least one trail reaches the original teller. That she can follow it in time is only tested.
 - Each of her leads is either listed or counted under "and N more", and one who has owned up comes first. Who counts as a lead, and the order of the rest, are only tested.

@@ -927,22 +927,22 @@ test "after losing a later week only n asks first, and after losing the first ne
   expect screen_after(idle_week + "\r" + each("n", "r"), town_number: 9).starts_with("Monday 8:00")
 }
 
-fn draw(edit app: App, edit session: ui.Session) -> Text {
-  session.render((edit provider) => with ui.View = edit provider { show(edit app) }).text()
+fn draw(edit app: App, edit session: ui.Session) {
+  _ = session.render((edit provider) => with ui.View = edit provider { show(edit app) })
 }
 
 // Calls `check` after every run of up to `depth` keys that the screen takes, other than y.
-fn after_any_keys(take app: App, size: (Int, Int), depth: Int, check: fn(App)) {
+fn after_any_keys(take app: App, depth: Int, check: fn(App)) {
   check(app)
   if depth == 0 or not app.game.is_over() { return }
-  var session = ui.Session.new(size)
-  _ = draw(edit app, edit session)
+  var session = ui.Session.new((80, 24))
+  draw(edit app, edit session)
   for event in session.active_events() {
     if event is :key(:char('y'), _) { continue }
-    var tried = copy app, fresh = ui.Session.new(size)
+    var tried = copy app, fresh = ui.Session.new((80, 24))
     fresh.send_event(event)
-    _ = draw(edit tried, edit fresh)
-    after_any_keys(tried, size, depth - 1, check)
+    draw(edit tried, edit fresh)
+    after_any_keys(tried, depth - 1, check)
   }
 }
 
@@ -955,7 +955,7 @@ test "once a week has ended, nothing but y loses her place in the month" {
   set_time_limit(120s)
   app = ended_week(each(1..=4), is_won: each(true, false))
   place = app.game.week_to_resume() else return
-  after_any_keys(app, (80, 24), 3, later => {
+  after_any_keys(app, 3, later => {
     expect later.game.number == 9 and later.game.week_to_resume() == place
   })
 }
