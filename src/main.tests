@@ -3,7 +3,8 @@ import sockets { FakeSignals }
 import system { FakeEnv, FakeLog, FakeStdin, FakeStdout }
 import unix { FakeTerminal }
 import extra/tui
-import ./view { calming_town_20, keys_of }
+import ./screens { keys_of }
+import ./view { calming_town_20 }
 
 with Env = FakeEnv.new(),
   Log = FakeLog.new(),

@@ -1,38 +1,13 @@
-// A Session runs the view with no terminal.
 import random
 import ./app { Page }
 import ./family_tree
 import ./game { Game, Note, calm_week, week_ended_beside_teller }
 import ./people { Person }
 import ./players { Strategy }
+import ./screens {
+  down, draw, escape, idle_week, keys_of, on_map, press, screen_after, sidebar_rows, up,
+}
 import ./stories
-
-const up = "\x1b[A"
-const down = "\x1b[B"
-
-// Returns the text on the screen after these keys are typed.
-fn screen_after(keys: Str, town_number: Int = 3) -> Text {
-  var app = App.new(town_number)
-  press(edit app, keys)
-}
-
-fn press(edit app: App, keys: Str) -> Text {
-  var session = ui.Session.new((80, 24))
-  session.send_keys(keys)
-  frame = session.render((edit provider) => with ui.View = edit provider { show(edit app) })
-  frame.text()
-}
-
-// Spells out a game's keys, with ^ v < > for the arrows, a dot for Space and t for Tab.
-pub fn keys_of(moves: Str) -> Text {
-  moves
-    .replace("^", up)
-    .replace("v", down)
-    .replace("<", "\x1b[D")
-    .replace(">", "\x1b[C")
-    .replace(".", " ")
-    .replace("t", "\t")
-}
 
 test "the week begins at the grocer's" {
   expect screen_after("").contains("Monday 8:00")
@@ -48,8 +23,6 @@ test "the status bar accounts for the sugar" {
   expect screen_after("").contains("Shelves 76 (12 to spare)   Pantries 0   Used 0")
   expect screen_after(" ").contains("Shelves 74 (12 to spare)   Pantries 2   Used 0")
 }
-
-const idle_week = "z".repeat(40)
 
 test "doing nothing empties the shelves" {
   expect screen_after(idle_week).contains("The shelves are bare,")
@@ -119,8 +92,7 @@ fn has_quit_after(keys: Str) -> Bool {
 
 fn quits(edit app: App, keys: Str, size: (Int, Int)) -> Bool {
   var session = ui.Session.new(size)
-  session.send_keys(keys)
-  _ = session.render((edit provider) => with ui.View = edit provider { show(edit app) })
+  _ = draw(edit app, edit session, keys)
   session.has_quit()
 }
 
@@ -142,11 +114,11 @@ test "on any page and at any size, no one key ends a game that's under way, and 
   var app = App.new(3), session = ui.Session.new(size)
   app.perform(:wait)
   app.page = each(Page.help, :street, :notebook)
-  _ = session.render((edit provider) => with ui.View = edit provider { show(edit app) })
+  _ = draw(edit app, edit session)
   for event in session.active_events() {
     var tried = copy app, fresh = ui.Session.new(size)
     fresh.send_event(event)
-    _ = fresh.render((edit provider) => with ui.View = edit provider { show(edit tried) })
+    _ = draw(edit tried, edit fresh)
     expect not fresh.has_quit() and tried.game.number == 3 and tried.game.town.now >= 1
   }
 
@@ -158,10 +130,9 @@ test "a window of any size is drawn, and a small one pauses the game" (
   rows: u8,
   shown: Page,
 ) {
-  var app = App.new(3), session = ui.Session.new((Int(columns), Int(rows)))
+  var app = App.new(3)
   app.page = shown
-  session.send_keys(" ")
-  _ = session.render((edit provider) => with ui.View = edit provider { show(edit app) })
+  _ = press(edit app, " ", (Int(columns), Int(rows)))
   expect (app.game.town.now == 1) == (shown == :street and columns >= 80 and rows >= 24)
 }
 
@@ -209,12 +180,12 @@ test "any keys can be pressed on any page, and nothing is cut off" (
 ) {
   set_time_limit(120s)
   var app = App.new(number), session = ui.Session.new((80, 24))
-  _ = session.render((edit provider) => with ui.View = edit provider { show(edit app) })
+  _ = draw(edit app, edit session)
   for choice in choices {
     events = session.active_events()
     session.send_event(events[choice % events.size])
-    frame = session.render((edit provider) => with ui.View = edit provider { show(edit app) })
-    expect not frame.text().contains("…")
+    screen = draw(edit app, edit session)
+    expect not screen.contains("…")
   }
 }
 
@@ -223,10 +194,10 @@ test "every screen of a well played game fits, with the latest news in full" {
   while not game.is_over() {
     players.take_turn(edit game, :trace_and_soothe)
     var app = App.showing(game)
-    frame = session.render((edit provider) => with ui.View = edit provider { show(edit app) })
-    expect not frame.text().contains("…")
+    screen = draw(edit app, edit session)
+    expect not screen.contains("…")
     latest = script.words(app.game, app.game.journal.last() else panic("it's never empty"))
-    expect frame.text().replace("\n", " ").contains(latest)
+    expect screen.replace("\n", " ").contains(latest)
   }
 }
 
@@ -383,18 +354,6 @@ test "someone whom her question frightened blames that, and quotes no story" {
   expect not quotes_story(cora, 20)
 }
 
-// What the sidebar has in each of the map's rows.
-fn sidebar_rows(screen: Str) -> List<Text> {
-  screen.lines()[1..=15].map(line => {
-    var row = ""
-    for column, char in line.char_list() {
-      if column > 2 * streets.width { row.push_char(char) }
-    }
-
-    row
-  })
-}
-
 // The sidebar's rows below the count of believers, without the empty ones.
 fn lead_rows(screen: Str) -> List<Text> {
   sidebar_rows(screen)[8..].filter(row => not row.is_blank())
@@ -427,9 +386,8 @@ test "at any size, each lead is listed or counted, and whoever has owned up come
         owned_up = leads.filter(person => game.note(person).answer == :confesses)
         expected =
           owned_up + Person.all.filter(person => leads.has(person) and not owned_up.has(person))
-        var app = App.showing(game), session = ui.Session.new(size)
-        frame = session.render((edit provider) => with ui.View = edit provider { show(edit app) })
-        rows = lead_rows(frame.text())
+        var app = App.showing(game)
+        rows = lead_rows(press(edit app, "", size))
         listed = if leads.size <= 7 { leads.size } else { 6 }
         expect rows.size == min(leads.size, 7)
         for at in 0..listed { expect rows[at].starts_with("? {expected[at].title}") }
@@ -783,12 +741,6 @@ test "someone who is set right doesn't hear out a friend's rumor, but tells them
   expect closing_page_of(app).contains("Bert told by Olive, Mon 12:45")
 }
 
-// The two characters that the map has for this cell.
-fn on_map(screen: Str, cell: streets.Cell) -> Text {
-  row = screen.lines()[1 + cell.y].pad_end(80).char_list()
-  "{row[2 * cell.x]}{row[2 * cell.x + 1]}"
-}
-
 test "the original teller takes it back at a believing friend's door, in their first chat" {
   var app = App.new(226)
   _ = press(edit app, keys_of("a>>>>>^av<<s>a>attta<<slavvv<<<<v<<a^^^^<^^^al"))
@@ -882,8 +834,6 @@ test "the map shows a believer wherever one stands, and everyone in reach is lis
   for size in 0..=6 { expect crowds.has(size) }
 }
 
-const escape = "\x1b"
-
 fn won_week_1() -> App {
   var app = calm_monday()
   expect press(edit app, "z\r").contains("c carry on")
@@ -927,21 +877,17 @@ test "after losing a later week only n asks first, and after losing the first ne
   expect screen_after(idle_week + "\r" + each("n", "r"), town_number: 9).starts_with("Monday 8:00")
 }
 
-fn draw(edit app: App, edit session: ui.Session) {
-  _ = session.render((edit provider) => with ui.View = edit provider { show(edit app) })
-}
-
 // Calls `check` after every run of up to `depth` keys that the screen takes, other than y.
 fn after_any_keys(take app: App, depth: Int, check: fn(App)) {
   check(app)
   if depth == 0 or not app.game.is_over() { return }
   var session = ui.Session.new((80, 24))
-  draw(edit app, edit session)
+  _ = draw(edit app, edit session)
   for event in session.active_events() {
     if event is :key(:char('y'), _) { continue }
     var tried = copy app, fresh = ui.Session.new((80, 24))
     fresh.send_event(event)
-    draw(edit tried, edit fresh)
+    _ = draw(edit tried, edit fresh)
     after_any_keys(tried, depth - 1, check)
   }
 }
