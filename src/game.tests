@@ -23,6 +23,11 @@ pub fn calm_week(number: Int, week: Week) -> Game {
   game
 }
 
+// She is at the shop as this day begins in town 1, which `town.calm_morning` has staged.
+pub fn calm_morning(day: Int, spare: Int, shoppers: Int, at_counter: Int = 0) -> Game {
+  Game { number: 1, town: town.calm_morning(day, spare, shoppers, at_counter) }
+}
+
 // The original teller has taken it back, and is within her reach as the week ends.
 pub fn week_ended_beside_teller() -> Game {
   var game = Game.new(1)

@@ -3,8 +3,8 @@ import sockets { FakeSignals }
 import system { FakeEnv, FakeLog, FakeStdin, FakeStdout }
 import unix { FakeTerminal }
 import extra/tui
+import ./scenes { calming_town_20 }
 import ./screens { keys_of }
-import ./view { calming_town_20 }
 
 with Env = FakeEnv.new(),
   Log = FakeLog.new(),

@@ -15,6 +15,24 @@ fn Town.run_to_end(edit self) {
   while @ending() is none { @tick() }
 }
 
+// Town 1 as this day begins, with everybody calm since Monday and only `spare` bags to spare. Just
+// `shoppers` households have any more to buy this week, and `at_counter` of those are about to be
+// served. They're the most easily frightened, so a town that didn't stay calm would show it.
+pub fn calm_morning(day: Int, spare: Int, shoppers: Int, at_counter: Int) -> Town {
+  require at_counter <= shoppers < population
+
+  var town = Town.new(1)
+  for person in Person.all { town.calm(person) }
+  while calendar.day(town.now) < day { town.tick() }
+
+  queue = Person.all.sorted_by(person => -fright_chance(town.rumor.belief(person), person.nature))
+  for person in queue[..at_counter] { town.errands.start_at_shop(person) }
+  for person in queue[shoppers..] { town.sugar.sell(person, calendar.shopping_days - day) }
+  hoarder = queue[shoppers]
+  town.sugar.sell(hoarder, town.bags_to_spare() - spare)
+  town
+}
+
 test "the first customer buys double, and carries it home" {
   var town = Town.new(1)
   town.tick()

@@ -4,6 +4,10 @@ import ./family_tree
 import ./game { Game, Note, calm_week, week_ended_beside_teller }
 import ./people { Person }
 import ./players { Strategy }
+import ./scenes {
+  app_after, calm_monday, calm_thursday, calm_wednesday, closing_page_of, ended_week, wait_until,
+  walk_to, with_ada, with_hetty, won_week_1,
+}
 import ./screens {
   down, draw, escape, idle_week, keys_of, on_map, press, screen_after, sidebar_rows, up,
 }
@@ -207,18 +211,8 @@ test "a customer who is kept talking all day still shops before closing time" {
   expect not screen.contains("13 to spare")
 }
 
-// The town was calmed in time, and she has been waiting at the shop since Thursday began.
-fn calm_thursday(number: Int, clock: Str) -> App {
-  var game = players.play_until_calm(number, dithering: 0.4)
-  while calendar.day_name(game.town.now) != "Thursday" or calendar.clock(game.town.now) != clock {
-    game.wait(1)
-  }
-
-  App.showing(game)
-}
-
 test "she isn't offered Friday until the sack is back" {
-  var app = calm_thursday(121, "8:00")
+  var app = calm_thursday(spare: 6, shoppers: 12)
   screen = press(edit app, "s")
   expect screen.contains("12+6 in sack (6 to spare)") and screen.contains("0 of 16 believe it")
   expect screen.contains("All is calm. Take the sack")
@@ -228,65 +222,51 @@ test "she isn't offered Friday until the sack is back" {
   back = press(edit app, "s")
   expect back.contains("All is calm. Press z") and not back.contains("Take the sack")
   expect press(edit app, "z").contains("Friday 8:00") and app.game.town.ending() == :delivered
-  expect press(edit app, "\r").starts_with("Town 121: plenty of sugar!")
+  expect press(edit app, "\r").starts_with("Town 1: plenty of sugar!")
 }
 
 test "if she keeps the sack anyway, the grocer sends for it, and the shelves last" {
-  var app = calm_thursday(121, "8:00")
-  screen = press(edit app, "s" + "z".repeat(7))
+  var app = calm_thursday(spare: 6, shoppers: 12)
+  _ = press(edit app, "s")
+  while app.game.has_sack() { app.perform(:wait) }
+  screen = press(edit app, "")
+  expect screen.starts_with("Thursday")
   expect screen.contains("sends a boy running") and not screen.contains("@S")
   expect press(edit app, "z").contains("Friday 8:00")
   expect press(edit app, "\r").contains("6 on the shelves,")
 }
 
-test "picking up the sack doesn't lose a calm town" {
-  var app = calm_thursday(1506, "14:45")
+test "picking up the sack doesn't lose a calm town, even as the last bags on show are sold" {
+  var app = calm_thursday(spare: 5, shoppers: 3, at_counter: 2)
   screen = press(edit app, "")
   expect screen.contains("Shelves 8 (5 to spare)") and screen.contains("All is calm. Press z")
   expect press(edit app, "s").contains("sends a boy running") and app.game.town.ending() is none
   expect press(edit app, "z").contains("Friday 8:00") and app.game.town.ending() == :delivered
 }
 
-test "nor does holding it, though it leaves the shelves looking nearly bare" {
-  var app = calm_thursday(82, "14:20")
+test "holding the sack doesn't frighten a calm town, though the shelves look nearly bare" {
+  var app = calm_thursday(spare: 7, shoppers: 1)
   screen = press(edit app, "s")
   expect screen.contains("2+6 in sack (7 to spare)") and screen.contains("0 of 16 believe it")
-  later = press(edit app, " ")
+  while app.game.town.sugar.shelves == 8 { app.perform(:wait) }
+  later = press(edit app, "")
   expect later.contains("1+6 in sack (7 to spare)") and later.contains("0 of 16 believe it")
-  expect press(edit app, "zzzz").contains("Friday 8:00") and app.game.town.sugar.shelves == 7
+  expect press(edit app, "z".repeat(10)).contains("Friday 8:00")
+    and app.game.town.sugar.shelves == 7
 }
 
 test "she isn't offered Friday in a town that was calmed too late" {
-  var app = App.showing(players.play_until_calm(8, dithering: 0.4))
-  if app.game.has_sack() { _ = press(edit app, "s") }
+  var app = calm_thursday(spare: -1, shoppers: 12)
   screen = press(edit app, "")
   expect screen.contains("(1 short)") and screen.contains("0 of 16 believe it")
   expect not app.game.has_sack() and screen.contains("z an hour")
 }
 
-// The town has been calmed with only two bags to spare.
-fn calm_wednesday() -> App {
-  var app = App.showing(players.play_until_calm(285, dithering: 0.4))
-  screen = press(edit app, "")
-  expect screen.contains("Wednesday 11:20") and screen.contains("All is calm. Press z")
-  app
-}
-
 test "thin shelves don't spoil the wait for Friday" {
   var app = calm_wednesday()
+  expect press(edit app, "").contains("All is calm. Press z")
   expect press(edit app, "z").contains("Friday 8:00") and app.game.town.ending() == :delivered
   expect press(edit app, "\r").contains("bags: 2 on the shelves,")
-}
-
-pub const calming_town_20 = "asavvv^^^a<<<a>svvvvvv<<<<la>^^^>>>vvv>>>>>>>ala^^^^^<vv<<<<<a^^>al"
-
-// The town has just been calmed, and Ned is still carrying two bags home.
-fn calm_monday() -> App {
-  var app = App.new(20)
-  screen = press(edit app, keys_of(calming_town_20))
-  expect screen.contains("Monday 14:55") and screen.contains("All is calm. Press z")
-  expect app.game.town.basket(:ned) == 2
-  app
 }
 
 test "nor does a basket that's still on its way home" {
@@ -295,16 +275,6 @@ test "nor does a basket that's still on its way home" {
   screen = press(edit app, "\r" + down.repeat(30))
   expect screen.lines().any(line => line.starts_with("Never believed it:") and line.contains("Kit"))
   expect press(edit app, "").contains("bags: 12 on the shelves,")
-}
-
-// Walks until this person is within reach, and turns to them.
-fn walk_to(edit app: App, person: Person) {
-  while not app.game.nearby().has(person) {
-    route = streets.route(app.game.at, app.game.town.position(person))
-    app.perform(:walk(route[0]))
-  }
-
-  while app.partner() != person { app.choose_next_partner() }
 }
 
 test "her own question can still start the rumor again" {
@@ -410,7 +380,7 @@ test "the forecast warns her while there are still 12 to spare, and counts the s
 
   var app = calm_monday()
   expect press(edit app, "").contains("At this rate: 12 left on Friday")
-  var thursday = calm_thursday(121, "8:00")
+  var thursday = calm_thursday(spare: 6, shoppers: 12)
   with_sack = press(edit thursday, "s")
   expect with_sack.contains("12+6 in sack") and with_sack.contains("At this rate: 6 left on Friday")
 }
@@ -497,7 +467,7 @@ test "after a loss she can't carry on, but can replay that week or begin a new m
 
 test "a week that she has won can be replayed with its opening bags too" {
   week = Week { number: 2, left: 12 }
-  var app = App.showing(players.play(1, :trace_and_soothe, week: week)), fresh = App.new(1, week)
+  var app = App.showing(calm_week(1, week)), fresh = App.new(1, week)
   expect press(edit app, "\r").contains("c carry on")
   expect press(edit app, "ry") == press(edit fresh, "")
 }
@@ -579,13 +549,6 @@ test "the opening page explains the month" {
   expect page.contains("enter play")
 }
 
-// Plays these moves, which leave her with this person at this time.
-fn app_after(moves: Str, number: Int, when: Str, partner: Person, week_number: Int = 1) -> App {
-  var app = App.new(number, Week { number: week_number, left: 8 })
-  expect press(edit app, keys_of(moves)).starts_with(when) and app.partner() == partner
-  app
-}
-
 test "someone who isn't set right has nothing to pass on" {
   var app = App.new(9)
   screen = press(edit app, "p")
@@ -607,23 +570,12 @@ test "with nobody in reach, p does nothing" {
 
 const offer = "Press p to pass it on."
 
-fn with_hetty() -> App {
-  app_after("asa>>>>>^^avv<<svla^<<<<<<<avvvvvv>ata^^alvvl>>>", 50, "Monday 13:20", :hetty)
-}
-
 test "someone who is set right says where they're going, which takes five minutes" {
   var app = with_hetty()
   expect press(edit app, "").contains(offer)
   screen = press(edit app, "p")
   expect screen.contains(`Hetty: "I'll go and have a word with Lil."`)
   expect screen.contains("Monday 13:25")
-}
-
-// Presses only Space, until that day begins or the week ends.
-fn wait_until(edit app: App, day_name: Str) {
-  while calendar.day_name(app.game.town.now) != day_name and not app.game.is_over() {
-    app.perform(:wait)
-  }
 }
 
 test "she can send somebody while she carries the sack, and the closing page shows the telling" {
@@ -636,12 +588,6 @@ test "she can send somebody while she carries the sack, and the closing page sho
   expect screen.contains("have a word with Ada.") and screen.contains("@S")
   expect screen.contains("Tuesday 11:20")
   expect closing_page_of(app).contains("Ada told by Olive, Tue 12:25")
-}
-
-fn with_ada() -> App {
-  moves = "asavvv<vv<^^^a^>>asla^>>>>>^^^^>>>>>>>vvvvv^<ala>^^^ala^<a<<<<<vvvv<<<s>>^^^^a"
-    + "<<<<<<<<<<<<<^^^^<atalttlttlvvvvv<ttlv>vvv>>v>l^^^^^^>vvv>>vvlv>>^ttlv>ttl^^"
-  app_after(moves, 49, "Tuesday 14:00", :ada, week_number: 2)
 }
 
 test "someone who is sent on their way to the shop still buys their sugar" {
@@ -714,12 +660,6 @@ test "p isn't offered while she's asked about quitting, or once the week has end
   last = press(edit ended, "")
   expect last.lines()[2].contains("set right") and not last.contains(offer)
   expect press(edit ended, "p") == last
-}
-
-// The whole of the closing page, once she has waited out the week.
-fn closing_page_of(take app: App) -> Text {
-  wait_until(edit app, "Friday")
-  press(edit app, "\r") + press(edit app, down.repeat(15)) + press(edit app, down.repeat(40))
 }
 
 test "someone who is set right doesn't hear out a friend's rumor, but tells them the retraction" {
@@ -834,12 +774,6 @@ test "the map shows a believer wherever one stands, and everyone in reach is lis
   for size in 0..=6 { expect crowds.has(size) }
 }
 
-fn won_week_1() -> App {
-  var app = calm_monday()
-  expect press(edit app, "z\r").contains("c carry on")
-  app
-}
-
 test "after a win, n and r ask first, and n or Escape goes back to the page" {
   (key, question, answers) = each(
     (
@@ -890,11 +824,6 @@ fn after_any_keys(take app: App, depth: Int, check: fn(App)) {
     _ = draw(edit tried, edit fresh)
     after_any_keys(tried, depth - 1, check)
   }
-}
-
-fn ended_week(number: month.WeekNumber, is_won: Bool) -> App {
-  week = Week { number, left: 8 }
-  App.showing(if is_won { calm_week(9, week) } else { players.play(9, :idle, week: week) })
 }
 
 test "once a week has ended, nothing but y loses her place in the month" {
