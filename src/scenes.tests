@@ -1,7 +1,8 @@
 // Situations that the tests of the screen start from.
+import random
 import ./app { App }
 import ./calendar
-import ./game { calm_week }
+import ./game { Game, calm_week }
 import ./month { Week, WeekNumber }
 import ./people { Person }
 import ./players
@@ -63,7 +64,7 @@ pub fn with_ada() -> App {
   app_after(moves, 49, "Tuesday 14:00", :ada, week_number: 2)
 }
 
-// These play on from a scene.
+// These play on from a scene, or through many.
 
 // Walks until this person is within reach, and turns to them.
 pub fn walk_to(edit app: App, person: Person) {
@@ -86,4 +87,18 @@ pub fn wait_until(edit app: App, day_name: Str) {
 pub fn closing_page_of(take app: App) -> Text {
   wait_until(edit app, "Friday")
   press(edit app, "\r") + press(edit app, down.repeat(15)) + press(edit app, down.repeat(40))
+}
+
+// Plays 16 weeks carelessly, and calls `check` with the screen after every other turn.
+pub fn through_16_weeks(check: fn(Str, App)) {
+  for number in 1..=16 {
+    var game = Game.new(number, Week { number: 1 + number % 4, left: 8 }), rng = random.new(number)
+    while not game.is_over() {
+      var app = App.showing(game)
+      for _ in 0..rng.below(3) { app.choose_next_partner() }
+      screen = press(edit app, "")
+      check(screen, app)
+      for _ in 0..2 { players.take_careless_turn(edit game, edit rng) }
+    }
+  }
 }

@@ -1,16 +1,13 @@
 import random
 import ./app { Page }
-import ./family_tree
-import ./game { Game, Note, calm_week, week_ended_beside_teller }
+import ./game { Note, calm_week }
 import ./people { Person }
 import ./players { Strategy }
 import ./scenes {
   app_after, calm_monday, calm_thursday, calm_wednesday, closing_page_of, ended_week, wait_until,
   walk_to, with_ada, with_hetty, won_week_1,
 }
-import ./screens {
-  down, draw, escape, idle_week, keys_of, on_map, press, screen_after, sidebar_rows, up,
-}
+import ./screens { down, draw, escape, idle_week, keys_of, on_map, press, screen_after, up }
 import ./stories
 
 test "the week begins at the grocer's" {
@@ -30,31 +27,6 @@ test "the status bar accounts for the sugar" {
 
 test "doing nothing empties the shelves" {
   expect screen_after(idle_week).contains("The shelves are bare,")
-}
-
-test "the closing page has the accounts and the family tree, which scrolls" {
-  screen = screen_after(idle_week + "\r")
-  expect screen.contains("Town 3: it made itself true on") and screen.contains("0 on the shelves")
-  expect screen.contains("Ada saw an ant on the shop's step") and screen.contains("Ivy told by Ada")
-  expect screen.contains(`"there are ants at the grocer's", and grew to "the army has been`)
-  both = screen + screen_after(idle_week + "\r" + down.repeat(20))
-  for person in Person.all { expect both.contains(person.title) }
-}
-
-test "scrolling through the closing page shows every row of both trees, in order" {
-  game = players.play_carelessly(each(1..=6))
-  rumor = game.town.rumor
-  rows = family_tree.of_rumor(rumor, game.story(), 1) + family_tree.of_retraction(rumor)
-  var app = App.showing(game), seen = 0
-  app.page = :closing
-  for scrolled in 0..=rows.size {
-    for line in press(edit app, down.repeat(scrolled)).lines() {
-      row = rows.get(seen) else break
-      if line.starts_with("{row.branches}{row.who.title} {row.source}") { seen += 1 }
-    }
-  }
-
-  expect seen == rows.size
 }
 
 test "a finished game can be replayed, or followed by another" {
@@ -79,13 +51,7 @@ test "there's nobody to ask in an empty street" {
   expect screen.contains("Nobody within reach") and screen.contains("Monday 8:15")
 }
 
-test "the sack shows on the map and in the status bar" {
-  expect screen_after("s").contains("@S") and screen_after("s").contains("Shelves 68+6 in sack")
-}
-
-test "the help and the notebook fit the screen, and reading them takes no time" {
-  expect screen_after("?").contains("ok the retraction") and not screen_after("?").contains("…")
-  expect screen_after("alan").contains("Percy reassured discreet Ned            ledger      ")
+test "reading the help or the notebook takes no time" {
   expect screen_after("?a\rnl n") == screen_after("")
 }
 
@@ -164,18 +130,6 @@ test "all week, the status bar agrees with a count of what each household still 
 
     for _ in 0..5 { players.take_turn(edit game, strategy) }
   }
-}
-
-test "the sidebar counts the believers, and says when it's too late" {
-  expect screen_after("").contains("6 of 16 believe it")
-  var keys = ""
-  while not screen_after(keys).contains(" short)") {
-    screen = screen_after(keys)
-    expect screen.contains("There's no longer enough") == screen.contains("(none to spare)")
-    keys.add("z")
-  }
-
-  expect screen_after(keys).contains("There's no longer enough")
 }
 
 test "any keys can be pressed on any page, and nothing is cut off" (
@@ -324,55 +278,6 @@ test "someone whom her question frightened blames that, and quotes no story" {
   expect not quotes_story(cora, 20)
 }
 
-// The sidebar's rows below the count of believers, without the empty ones.
-fn lead_rows(screen: Str) -> List<Text> {
-  sidebar_rows(screen)[8..].filter(row => not row.is_blank())
-}
-
-test "a fifth lead is listed" {
-  rows = lead_rows(screen_after(keys_of("avvv<vav>>ta^^^^>>ta^ta"), town_number: 78))
-  expect rows.size == 5 and rows[4] == "? Percy wants the ledger"
-  for at, name in ["Ada", "Cora", "Jonah", "Olive"] { expect rows[at].starts_with("? {name}") }
-}
-
-test "whoever has owned up is listed first" {
-  moves = "a<<<<^^a^tavvvvva>>^^>>>vtta>>a^>>^^^^>>tta<vvvvvvvv>vva..^^^^^^<^^^^<<<<<<<<<<<tta"
-    + ".......vvvvvvvv>tavtav>>>>>a"
-  rows = lead_rows(screen_after(keys_of(moves), town_number: 33))
-  expect rows.first() == "? Olive began it: ledger!" and rows.size == 5
-  for at, name in ["Edgar", "Gus", "Jonah", "Mabel"] { expect rows[at + 1].starts_with("? {name}") }
-}
-
-test "at any size, each lead is listed or counted, and whoever has owned up comes first" {
-  set_time_limit(120s)
-  size = each((80, 24), (200, 60))
-  var seen = Set<(Int, Bool)>()
-  for number in 1..=60 {
-    var game = Game.new(number)
-    while game.town.bags_to_spare() > 0 and not game.is_over() {
-      known = game.journal.size
-      leads = game.leads()
-      if not leads.is_empty() {
-        owned_up = leads.filter(person => game.note(person).answer == :confesses)
-        expected =
-          owned_up + Person.all.filter(person => leads.has(person) and not owned_up.has(person))
-        var app = App.showing(game)
-        rows = lead_rows(press(edit app, "", size))
-        listed = if leads.size <= 7 { leads.size } else { 6 }
-        expect rows.size == min(leads.size, 7)
-        for at in 0..listed { expect rows[at].starts_with("? {expected[at].title}") }
-        if leads.size > 7 { expect rows[6] == "and {leads.size - 6} more" }
-        seen.add((leads.size, not owned_up.is_empty()))
-      }
-
-      while game.journal.size == known { players.take_inquisitive_turn(edit game) }
-    }
-  }
-
-  for count in 4..=8 { expect seen.has((count, true)) and seen.has((count, false)) }
-  expect seen.has((9, true))
-}
-
 test "the forecast warns her while there are still 12 to spare, and counts the sack's bags" {
   screen = screen_after("", town_number: 9)
   expect screen.contains("Shelves 76 (12 to spare)") and screen.contains("6 of 16 believe it")
@@ -472,61 +377,6 @@ test "a week that she has won can be replayed with its opening bags too" {
   expect press(edit app, "ry") == press(edit fresh, "")
 }
 
-test "the last week's tree begins with a chain of ten from the weekend" {
-  var app = App.new(9, Week { number: 4, left: 1 })
-  screen = press(edit app, idle_week + "\r")
-  rows = family_tree.of_rumor(app.game.town.rumor, app.game.story(), 4)
-  for at, row in rows {
-    expect row.source.ends_with(", at the weekend") == (at < 10)
-    if at < 10 {
-      expect screen.contains("{row.branches}{row.who.title} {row.source}")
-    }
-  }
-}
-
-test "winning week 4 wins the month, with a verdict on the bags left" {
-  (bags, verdict) = each(
-    (5, "kept on"),
-    (8, "kept on"),
-    (9, "get a raise"),
-    (16, "get a raise"),
-    (17, "made a partner"),
-    (24, "made a partner"),
-  )
-
-  var app = App.showing(calm_week(9, Week { number: 4, left: bags - 4 }))
-  screen = press(edit app, "\r")
-  expect screen.contains("won the month, with {bags} bags left out of a possible 24.")
-  for words in ["kept on", "get a raise", "made a partner"] {
-    expect screen.contains(words) == (words == verdict)
-  }
-
-  expect not screen.contains("carry on") and press(edit app, "c") == screen
-}
-
-test "every closing page names its week and its scroll keys, and says what its colors mean" {
-  week = Week { number: each(1..=4), left: 8 }
-  (number, is_won) = (each(9, Int.min_value()), each(true, false))
-  game = if is_won { calm_week(number, week) } else { players.play(number, :idle, week: week) }
-  var app = App.showing(game)
-  top = press(edit app, "\r")
-  expect top.contains("won the month") == (is_won and week.number == 4)
-  for screen in [top, press(edit app, down.repeat(40))] {
-    expect screen.lines()[0].ends_with("Week {week.number} of 4") and not screen.contains("…")
-    expect screen.contains("Scroll with Up, Down, Page Up, Page Down, Home and End.")
-    expect screen.contains("moods:  unaware  worried  frantic  reassured  set right")
-  }
-}
-
-test "the closing page's scroll keys all work, and the next one opens at its top" {
-  (page_up, page_down, home, end) = ("\x1b[5~", "\x1b[6~", "\x1b[H", "\x1b[F")
-  lost = idle_week + "\r"
-  top = screen_after(lost)
-  for (there, back) in [(down, up), (page_down, page_up), (end, home), (end, "r" + lost)] {
-    expect screen_after(lost + there) != top and screen_after(lost + there + back) == top
-  }
-}
-
 test "a week that she carries on to shows the same screens as one begun afresh, key for key" {
   set_time_limit(120s)
   var carried = calm_monday(), fresh = App.new(20, Week { number: 2, left: 12 })
@@ -541,12 +391,6 @@ test "a week that she carries on to shows the same screens as one begun afresh, 
   }
 
   expect press(edit carried, "\r") == press(edit fresh, "\r") and fresh.page == :closing
-}
-
-test "the opening page explains the month" {
-  page = screen_after("?").replace("\n", " ")
-  expect page.contains("A month has four weeks") and page.contains("how to carry on.")
-  expect page.contains("enter play")
 }
 
 test "someone who isn't set right has nothing to pass on" {
@@ -568,11 +412,8 @@ test "with nobody in reach, p does nothing" {
   expect screen_after(down.repeat(3) + "p", town_number: 1) == screen
 }
 
-const offer = "Press p to pass it on."
-
 test "someone who is set right says where they're going, which takes five minutes" {
   var app = with_hetty()
-  expect press(edit app, "").contains(offer)
   screen = press(edit app, "p")
   expect screen.contains(`Hetty: "I'll go and have a word with Lil."`)
   expect screen.contains("Monday 13:25")
@@ -609,59 +450,6 @@ test "an errand ends at nightfall" {
   expect town.errands.walker(:lil).word_for is none
 }
 
-test "the opening page explains p, and still has every key and the legend" {
-  page = screen_after("?")
-  lines = page.lines()
-  for key in ["arrows", "a", "l", "s", "p", "Tab", "Space z"] {
-    expect lines.count(line => line.starts_with(key.pad_end(9))) == 1
-  }
-
-  expect lines.any(line => line.contains("Pass it on.") and line.ends_with("who believes it."))
-  expect lines[0].contains("PLENTY OF SUGAR") and lines[22].ends_with("ok the retraction")
-  expect lines[23] == "enter play  q quit"
-}
-
-test "p is offered just when she's with someone who is set right, and every other key still shows" {
-  set_time_limit(120s)
-  var seen = Set<(Bool, Bool)>(), was_crowded = false
-  for number in 1..=3 {
-    var game = Game.new(number), rng = random.new(number)
-    while not game.is_over() {
-      var app = App.showing(game)
-      screen = press(edit app, "")
-      is_set_right = screen.lines()[2].contains("set right")
-      expect screen.contains(offer) == is_set_right and not screen.contains("…")
-      long_wait = if game.is_quiet() { "z to Friday" } else { "z an hour" }
-      expect screen.lines()[23]
-        == "a ask  l ledger  s sack  space wait  {long_wait}  n notebook  ? help  q quit"
-      if game.nearby().size >= 4 and is_set_right { was_crowded = true }
-      seen.add((is_set_right, game.is_quiet()))
-      for _ in 0..3 { players.take_careless_turn(edit game, edit rng) }
-    }
-  }
-
-  expect seen.size == 4 and was_crowded
-}
-
-test "the offer follows Tab from one person to the next" {
-  var app = with_ada()
-  expect press(edit app, "").contains(offer)
-  screen = press(edit app, "\t")
-  expect screen.contains("▸ Ned    unaware") and not screen.contains(offer)
-  expect press(edit app, "p").contains(`Ned: "I've nothing to pass on."`)
-}
-
-test "p isn't offered while she's asked about quitting, or once the week has ended" {
-  var app = with_hetty()
-  screen = press(edit app, "qp")
-  expect screen.contains("Monday 13:20") and not screen.contains(offer)
-
-  var ended = App.showing(week_ended_beside_teller())
-  last = press(edit ended, "")
-  expect last.lines()[2].contains("set right") and not last.contains(offer)
-  expect press(edit ended, "p") == last
-}
-
 test "someone who is set right doesn't hear out a friend's rumor, but tells them the retraction" {
   var app = App.new(136)
   _ = press(edit app, keys_of("avvv<vv<^^^avvavv<^a^^^^vv>>>>>ala^al") + " ".repeat(15))
@@ -688,90 +476,6 @@ test "the original teller takes it back at a believing friend's door, in their f
   expect press(edit app, " ".repeat(30)).starts_with("Monday 14:45")
   expect app.game.town.rumor.belief(:bert) == :set_right
   expect closing_page_of(app).contains("Bert told by Edgar, Mon 14:45")
-}
-
-test "a believer is drawn over someone calm on the same spot" {
-  var app = App.new(179)
-  screen = press(edit app, "zzz")
-  expect screen.starts_with("Monday 11:00") and screen.contains("11 of 16 believe it")
-  expect screen.lines()[13].contains("DOBe")
-
-  drawn = Person.all.map(person => on_map(screen, app.game.town.position(person)))
-  expect Set.of(drawn).count(letters => letters == letters.upper_ascii()) == 11
-}
-
-test "the sidebar counts everyone within reach, if there are more than it lists" {
-  var app = App.new(39)
-  lines = press(edit app, "zz").lines()
-  expect lines[0].starts_with("Monday 10:00") and lines[1].ends_with(" 6 with you (Tab: next)")
-  for (row, name) in [(2, "▸ Olive"), (4, "  Bert"), (5, "  Edgar"), (6, "  Jonah")] {
-    expect lines[row].contains(name)
-  }
-
-  reached = List.filled_by(6, i => screen_after("zz" + "\t".repeat(i), town_number: 39))
-  for name in ["Kit", "Percy"] { expect reached.any(screen => screen.contains("▸ {name}")) }
-}
-
-// Checks what's drawn where each person stands, and returns whom a believer was drawn over.
-fn check_map(screen: Str, app: App) -> List<Text> {
-  (town, partner, leads) = (app.game.town, app.partner(), app.game.leads())
-  var covered = List<Text>()
-  for person in Person.all {
-    spot = town.position(person)
-    letters = on_map(screen, spot)
-    expect letters.starts_with("@") == (spot == app.game.at)
-    if spot == app.game.at { continue }
-
-    here = Person.all.filter(other => town.position(other) == spot)
-    believers = here.filter(other => town.rumor.believes(other))
-    expect (letters == letters.upper_ascii()) == not believers.is_empty()
-
-    choices = if believers.is_empty() { here } else { believers }
-    drawn = choices.first_where(other => other == partner)
-      else choices.last_where(other => leads.has(other))
-      else choices[choices.size - 1]
-    expect letters.upper_ascii() == drawn.title[..2].upper_ascii()
-    if person == drawn or believers.is_empty() { continue }
-    mood = if believers.has(person) { "believing" } else { "calm" }
-    role = if person == partner { "partner" } else if leads.has(person) { "lead" } else { "other" }
-    covered.push("{mood} {role}")
-  }
-
-  covered
-}
-
-fn check_company(screen: Str, app: App) {
-  near = Person.all.filter(person => app.game.town.position(person).distance(app.game.at) <= 2)
-  rows = sidebar_rows(screen)[..7]
-  listed = Person.all.filter(person => rows.any(row => row.contains(" {person.title} ")))
-  expect listed.size == min(near.size, 4) and listed.all(person => near.has(person))
-  expect rows[0] == match near.size {
-    0 => "Nobody within reach"
-    1 => "With you"
-    2..=4 => "With you (Tab: next)"
-    else => "{near.size} with you (Tab: next)"
-  }
-}
-
-test "the map shows a believer wherever one stands, and everyone in reach is listed or counted" {
-  set_time_limit(120s)
-  var covered = Set<Text>(), crowds = Set<Int>()
-  for number in 1..=16 {
-    var game = Game.new(number, Week { number: 1 + number % 4, left: 8 }), rng = random.new(number)
-    while not game.is_over() {
-      var app = App.showing(game)
-      for _ in 0..rng.below(3) { app.choose_next_partner() }
-      screen = press(edit app, "")
-      covered.extend(check_map(screen, app))
-      check_company(screen, app)
-      crowds.add(game.nearby().size)
-      for _ in 0..2 { players.take_careless_turn(edit game, edit rng) }
-    }
-  }
-
-  expect covered
-    == Set.of(["calm partner", "calm lead", "calm other", "believing lead", "believing other"])
-  for size in 0..=6 { expect crowds.has(size) }
 }
 
 test "after a win, n and r ask first, and n or Escape goes back to the page" {
