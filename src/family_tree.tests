@@ -129,7 +129,7 @@ test "after a whole game, the trees hang everyone under their source, with its w
   check_trees(players.play(number, strategy, week: week))
 }
 
-test "so they do after careless games, which have every kind of source" {
+test "the trees match their plain models after careless games, with every kind of source" {
   var sources = List<Source>()
   for number in 1..=30 {
     game = players.play_carelessly(number)

@@ -1,0 +1,97 @@
+// Asking people and showing them the ledger, played through the screen.
+import ../app { App }
+import ../people { Person }
+import ../scenes { calm_monday, walk_to }
+import ../screens { down, keys_of, press, screen_after }
+import ../script
+import ../stories
+
+// Asking.
+
+test "there's nobody to ask in an empty street" {
+  screen = screen_after(down.repeat(3) + "a", town_number: 1)
+  expect screen.contains("Nobody within reach") and screen.contains("Monday 8:15")
+}
+
+test "a customer who is kept talking all day still shops before closing time" {
+  screen = screen_after("a".repeat(120), town_number: 9)
+  expect screen.contains("Tuesday 8:00") and screen.contains("Used 16")
+  expect not screen.contains("13 to spare")
+}
+
+// Holdouts.
+
+test "the first customer gives a lead, once he has seen the ledger" {
+  expect screen_after("").contains("▸ Percy  worried")
+  expect screen_after("a").contains("Let me see your ledger first.")
+  expect screen_after("ala").replace("\n", " ").contains("I had it from Ned.")
+  expect screen_after("ala").contains("? Ned, says Percy")
+}
+
+test "a stubborn first customer who asks for a full sack talks when she comes back with one" {
+  expect screen_after("a", town_number: 1).contains("Mabel: \"Come back with a full sack,")
+  expect screen_after("asa", town_number: 1).contains("? Edgar, says Mabel")
+}
+
+test "a stubborn witness holds out for the sack without promising a teller's name" {
+  var app = App.new(36)
+  screen = press(edit app, keys_of("avv>svvl>p^^v^a"))
+  expect app.game.town.rumor.first_hearing(:jonah)?.source == :basket_of(:lil)
+  expect screen.contains("▸ Jonah  worried")
+  expect screen.contains(`Jonah: "Come back with a full sack, and I'll tell you how I know."`)
+}
+
+// Stories and tales.
+
+// The words of the latest answer that this person gave.
+fn last_answer(app: App, person: Person) -> Text {
+  event = app.game.journal.last_where(event => event is :asked(who, _, _) and who == person)
+  script.words(app.game, event else panic("she hasn't asked {person}"))
+}
+
+fn quotes_story(words: Str, town_number: Int) -> Bool {
+  stories.of_week(town_number, 1).versions.any(version => words.contains(version))
+}
+
+test "a witness speaks of the basket, and someone who was told the story quotes it" {
+  var app = App.new(94)
+  screen = press(edit app, keys_of("a<<<<avavvv>a")).replace("\n", " ")
+  (lil, flo) = (last_answer(app, :lil), last_answer(app, :flo))
+  expect screen.contains(lil) and screen.contains(flo)
+  expect flo.contains("They say the wholesaler has stopped the sugar. I had it from Edgar.")
+  expect lil.contains("Hetty's basket") and not quotes_story(lil, 94)
+}
+
+test "someone who had it from a witness tells a taller tale of the same basket" {
+  var app = App.new(151)
+  screen = press(edit app, keys_of("a<<<<^a^^^tavvvva>>>>tata")).replace("\n", " ")
+  (dot, kit) = (last_answer(app, :dot), last_answer(app, :kit))
+  expect screen.contains(dot) and screen.contains(kit)
+  expect kit.contains("Edgar") and kit.contains("I had it from Dot.") and not kit.contains("ants")
+  expect dot.contains("Edgar's basket") and not dot.contains("ants")
+}
+
+test "someone whom her question frightened blames that, and quotes no story" {
+  var app = calm_monday()
+  walk_to(edit app, :cora)
+  screen = press(edit app, "aa").replace("\n", " ")
+  cora = last_answer(app, :cora)
+  expect screen.contains(cora) and cora.contains("it was you who put it in my head!")
+  expect not quotes_story(cora, 20)
+}
+
+// The ledger.
+
+test "someone who has believed it doesn't deny that over the ledger" {
+  var app = calm_monday()
+  expect press(edit app, "l").contains(`Ned: "Very neat. I've stopped worrying, you know."`)
+}
+
+test "someone who hasn't believed it wasn't worried, and the news still says so once they are" {
+  var app = App.new(36)
+  said = `Jonah: "Very neat. I wasn't worried, you know."`
+  screen = press(edit app, keys_of("avv>svvl"))
+  expect screen.contains("▸ Jonah  unaware") and screen.contains(said)
+  expect press(edit app, keys_of(">p^^v^a")).contains("▸ Jonah  worried")
+  expect app.game.journal.any(event => script.words(app.game, event).ends_with(said))
+}
