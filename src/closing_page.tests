@@ -2,7 +2,7 @@ import ./app { App }
 import ./game { calm_week }
 import ./month { Week }
 import ./players
-import ./screens { down, idle_week, press, screen_after, up }
+import ./screens { down, idle_week, keys_of, press, screen_after, up }
 
 // What it says.
 
@@ -13,6 +13,17 @@ test "the closing page has the accounts and the family tree, which scrolls" {
   expect screen.contains(`"there are ants at the grocer's", and grew to "the army has been`)
   both = screen + screen_after(idle_week + "\r" + down.repeat(20))
   for person in Person.all { expect both.contains(person.title) }
+}
+
+test "a win by three bags is headed as a spoonful, and a win by four as plenty" {
+  (number, moves, bags, headline) = each(
+    (4, "avvv>vva^^^^svvvvata^^avvv<<a^^^^^svv>la^^^<al", 3, "the shelves lasted, by a spoonful."),
+    (95, "a>>>>>^^^alavvvv<^<<<<<<v<a^>>>>>>atavvval", 4, "plenty of sugar!"),
+  )
+
+  screen = screen_after(keys_of(moves) + idle_week + "\r", town_number: number)
+  expect screen.starts_with("Town {number}: {headline} ")
+  expect screen.contains("bags: {bags} on the shelves,")
 }
 
 test "the last week's tree begins with a chain of ten from the weekend" {

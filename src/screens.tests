@@ -58,3 +58,11 @@ pub fn sidebar_rows(screen: Str) -> List<Text> {
     row
   })
 }
+
+// The sidebar as one line, since it wraps its sentences.
+pub fn sidebar_words(screen: Str) -> Text { as_one_line(sidebar_rows(screen)) }
+
+// The news under the map, likewise.
+pub fn news(screen: Str) -> Text { as_one_line(screen.lines()[17..23].map(line => Text(line))) }
+
+fn as_one_line(rows: [Text]) -> Text { rows.join(" ").words().map(word => Text(word)).join(" ") }

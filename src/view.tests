@@ -33,6 +33,13 @@ test "a window of any size is drawn, and a small one pauses the game" (
   expect (app.game.town.now == 1) == (shown == :street and columns >= 80 and rows >= 24)
 }
 
+test "a window that's one column short asks to be enlarged, and z does nothing there" {
+  var app = App.new(9), session = ui.Session.new((79, 24))
+  expect draw(edit app, edit session, "z").contains("Please enlarge the window to 80 by 24.")
+  session.resize((80, 24))
+  expect draw(edit app, edit session).starts_with("Monday 8:00")
+}
+
 test "any keys can be pressed on any page, and nothing is cut off" (
   number: Int,
   choices: List<u8>,
@@ -217,6 +224,15 @@ test "after losing a later week only n asks first, and after losing the first ne
   expect press(edit app, "n").contains("You'd lose this month: town 9, week 2, with 8 bags left.")
   expect press(edit app, "n") == lost and press(edit app, "r") == monday
   expect screen_after(idle_week + "\r" + each("n", "r"), town_number: 9).starts_with("Monday 8:00")
+}
+
+test "the question before a new town counts a single bag, and q and r do nothing while it's up" {
+  var app = App.new(9, Week { number: 2, left: 1 })
+  asking = press(edit app, idle_week + "\rn")
+  expect asking.contains(
+    "Begin a new town? You'd lose this month: town 9, week 2, with 1 bag left."
+  )
+  expect not quits(edit app, each("q", "r"), (80, 24)) and press(edit app, "") == asking
 }
 
 test "n asks just when quitting would leave a line, and r just when c is offered" {

@@ -1,8 +1,9 @@
-// Asking people and showing them the ledger, played through the screen.
+// Asking people, and showing them the ledger or the sack, played through the screen.
 import ../app { App }
+import ../month { Week }
 import ../people { Person }
 import ../scenes { calm_monday, walk_to }
-import ../screens { down, keys_of, press, screen_after }
+import ../screens { down, keys_of, news, press, screen_after, sidebar_words }
 import ../script
 import ../stories
 
@@ -17,6 +18,26 @@ test "a customer who is kept talking all day still shops before closing time" {
   screen = screen_after("a".repeat(120), town_number: 9)
   expect screen.contains("Tuesday 8:00") and screen.contains("Used 16")
   expect not screen.contains("13 to spare")
+}
+
+test "the original teller is evasive until somebody has named them" {
+  var app = App.new(16)
+  screen = press(edit app, keys_of("<<<<^^a"))
+  expect news(screen)
+    .contains(`Edgar: "Who told me? Oh, one hears things. Why, has somebody given you my name?"`)
+  expect sidebar_words(screen).contains("? Edgar was evasive")
+  notebook = press(edit app, "n")
+  expect notebook.lines().any(line => line.starts_with("Edgar ") and line.contains("wouldn't say"))
+}
+
+test "the original teller who has taken it back would rather not be asked again" {
+  var app = App.new(136)
+  screen = press(edit app, keys_of("avvv<vv<^^^avvavv<^a^^^^vv>>>>>ala^al"))
+  expect screen.starts_with("Monday 11:25")
+  expect sidebar_words(screen)
+    .contains("Mabel has taken it back, but word travels slowly. Calm the rest before they shop.")
+  expect news(press(edit app, "a"))
+    .contains(`Mabel: "Don't rub it in. I'm telling my friends as fast as I can."`)
 }
 
 // Holdouts.
@@ -39,6 +60,23 @@ test "a stubborn witness holds out for the sack without promising a teller's nam
   expect app.game.town.rumor.first_hearing(:jonah)?.source == :basket_of(:lil)
   expect screen.contains("▸ Jonah  worried")
   expect screen.contains(`Jonah: "Come back with a full sack, and I'll tell you how I know."`)
+}
+
+test "a stubborn holdout is unmoved by the ledger, and will talk once she has the sack" {
+  var app = App.new(1)
+  expect sidebar_words(press(edit app, "a")).contains("? Mabel wants the sack")
+  screen = press(edit app, "l")
+  expect news(screen).contains(`Mabel: "Anyone can write numbers. I go by my own eyes."`)
+  expect screen.contains("▸ Mabel  worried")
+  expect sidebar_words(press(edit app, "s")).contains("? Mabel will talk now")
+}
+
+test "a holdout who had it from the ledger is ready to talk, having no name to give" {
+  var app = App.new(33, Week { number: 4, left: 1 })
+  screen = press(edit app, "z".repeat(12) + keys_of("vvvla^^sv"))
+  expect screen.starts_with("Tuesday 11:00")
+  expect news(screen).contains("Gus is ready to talk, if you ask again.")
+  expect app.game.town.rumor.first_hearing(:gus)?.source == :sign(:short_ledger)
 }
 
 // Stories and tales.
@@ -80,7 +118,7 @@ test "someone whom her question frightened blames that, and quotes no story" {
   expect not quotes_story(cora, 20)
 }
 
-// The ledger.
+// The ledger and the sack.
 
 test "someone who has believed it doesn't deny that over the ledger" {
   var app = calm_monday()
@@ -94,4 +132,18 @@ test "someone who hasn't believed it wasn't worried, and the news still says so 
   expect screen.contains("▸ Jonah  unaware") and screen.contains(said)
   expect press(edit app, keys_of(">p^^v^a")).contains("▸ Jonah  worried")
   expect app.game.journal.any(event => script.words(app.game, event).ends_with(said))
+}
+
+test "with the sack she can't open the ledger, and can't put it down away from the shop" {
+  var app = App.new(9)
+  screen = press(edit app, "sl")
+  expect screen.starts_with("Monday 8:05")
+  expect news(screen)
+    .ends_with("You can't open the ledger with a sack in your arms. Take it back first.")
+
+  later = press(edit app, keys_of("vvs"))
+  expect later.starts_with("Monday 8:25") and later.contains("@S")
+  expect news(later).contains(`Hetty stares at the sack. "Why, there's plenty!"`)
+  expect news(later)
+    .ends_with("The sack is fetched and returned on the dotted paving outside the grocer's.")
 }
