@@ -33,7 +33,7 @@ These hold in every town and week, however the assistant ("she") plays. The proo
 
 **The sugar**
 - Every bag is on a shelf, in a pantry or used, and they add up to 76, plus 68 for each delivery.
-- Each household shops exactly once a day and uses one bag a night, even if she keeps them talking or sends them on an errand. This rests on no walk being over 35 steps, which is tested for the whole map and checked at run time.
+- Each household shops exactly once a day and uses one bag a night, even if she keeps them talking or sends them with a message. This rests on no walk being over 35 steps, which is tested for the whole map and checked at run time.
 - A pantry grows only at its owner's turn at the counter. A frantic shopper buys four bags, a worried one two, and a calm one buys one if their pantry is empty. If the shop has fewer, they buy what's left. That they're really standing at the shop is only tested.
 - The bags "to spare" start each week at four more than were left the Friday before. That figure never rises, doesn't fall while nobody believes the rumor, and on Friday is what's on the shelves.
 - She wins a week exactly when the shop still has sugar on Friday. She never loses while it has a bag left, even in the sack, or while there's any to spare. A finished week stays as it ended.
@@ -57,7 +57,7 @@ These hold in every town and week, however the assistant ("she") plays. The proo
 **Passing it on**
 - Somebody is sent off with the retraction exactly when she asks, they're within reach and set right, and a friend of theirs believes the rumor. That takes five minutes. If nobody is sent, no time passes and no mood changes.
 - They're sent to the nearest such friend, counting steps as if no building were in the way. A tie goes to the first in the list of townspeople, which is tested to be in order of name.
-- The errand lasts, even through their shopping, until the friend is set right, night falls or she asks them again. Once the two are within two steps, the friend is set right, whatever their mood. That they walk toward the friend, and that the family tree credits them, are only tested.
+- They carry the message, even through their shopping, until the friend is set right, night falls or she asks them again. Once the two are within two steps, the friend is set right, whatever their mood. That they walk toward the friend, and that the family tree credits them, are only tested.
 
 **The trail and the trees**
 - Anyone who has believed the rumor names their first source when asked, with three exceptions:

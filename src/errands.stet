@@ -1,6 +1,6 @@
-// Where the townspeople go. Each of them visits the grocer's once a day and carries the shopping
-// home, and spends the rest of the day at meeting places or looking for friends. Someone who is
-// sent to have a word with a friend puts off all of that but the grocer's.
+// Where the townspeople go on their everyday errands. Each of them visits the grocer's once a day
+// and carries the shopping home, and spends the rest of the day at meeting places or looking for
+// friends. Someone who has a message to carry puts off all of that but the grocer's.
 import random { Rng }
 import ./calendar { Time }
 import ./friendships { Friendships }
@@ -21,20 +21,20 @@ const dawdle_period = 4
 
 pub type Walker {
   pub readonly at: Cell,
-  pub readonly errand: Place,
-  goal: Cell,
+  pub readonly destination: Place,
+  goal: Cell,                   // their spot at that place
   steps: List<Direction> = [],  // the next one is last
   ticks_to_stay: Int,
   shopping_time: ShoppingTime?,  // none once they've been to the shop today
   held_until: Int = 0,
-  pub readonly word_for: Person? = none,  // the friend that they've been sent to
+  pub readonly message_for: Person? = none,  // the friend that they've been sent to
 }
 
 pub fn Walker.has_shopped(self) -> Bool { @shopping_time is none }
 
 // The most ticks that it takes to be served without stopping: to set off, to walk and to pay.
 fn Walker.ticks_to_be_served(self) -> Int {
-  if @errand == :shop { @steps.size + 1 } else { streets.longest_route + 2 }
+  if @destination == :shop { @steps.size + 1 } else { streets.longest_route + 2 }
 }
 
 // Whether they could still be served today if they went straight to the shop after this tick.
@@ -62,23 +62,23 @@ pub type Errands { walkers: List<Walker> }
     }
   }
   // Neither shopping nor anything else that they do makes anyone forget who they were sent to.
-  claim every method except [send_word, drop_words_for, walker] {
+  claim every method except [send_message, drop_messages_for, walker] {
     every person: Person {
-      @walker(person).word_for == (old self).walker(person).word_for
+      @walker(person).message_for == (old self).walker(person).message_for
     }
   }
   // Nobody heads for the shop twice in a day.
-  claim every walker in @walkers { not (walker.has_shopped() and walker.errand == :shop) }
+  claim every walker in @walkers { not (walker.has_shopped() and walker.destination == :shop) }
 
 // Starts a day, with everyone on their own doorstep.
 pub fn Errands.new(edit rng: Rng) -> Errands {
   claim every person: Person { not result.walker(person).has_shopped() }
   claim every person: Person { result.walker(person).is_in_time(0) }
-  claim every person: Person { result.walker(person).word_for is none }
+  claim every person: Person { result.walker(person).message_for is none }
 
   walkers = Person.all.map(person => Walker {
     at: streets.doorstep(person),
-    errand: :home(person),
+    destination: :home(person),
     goal: streets.doorstep(person),
     ticks_to_stay: rng.below(shortest_stay),
     shopping_time: rng.below(latest_shopping),
@@ -95,7 +95,7 @@ pub fn Errands.start_at_shop(edit self, person: Person) {
 
   edit walker = @walker(person)
   walker.at = streets.shop_door.toward(:east)
-  (walker.errand, walker.goal, walker.steps) = (:shop, walker.at, [])
+  (walker.destination, walker.goal, walker.steps) = (:shop, walker.at, [])
 }
 
 // Keeps someone standing where they are, as during a conversation, unless they'd miss the shop.
@@ -105,19 +105,19 @@ pub fn Errands.hold(edit self, person: Person, until: Int) {
 }
 
 // Sends someone after this friend, or after nobody, in place of whoever they were sent to before.
-pub fn Errands.send_word(edit self, messenger: Person, friend: Person?) {
-  @walker(messenger).word_for = friend
+pub fn Errands.send_message(edit self, messenger: Person, friend: Person?) {
+  @walker(messenger).message_for = friend
 }
 
 // Nobody goes after this person any longer.
-pub fn Errands.drop_words_for(edit self, friend: Person) {
+pub fn Errands.drop_messages_for(edit self, friend: Person) {
   claim every person: Person {
-    spec was_for = (old self).walker(person).word_for
-    @walker(person).word_for == if was_for == friend { none } else { was_for }
+    spec was_for = (old self).walker(person).message_for
+    @walker(person).message_for == if was_for == friend { none } else { was_for }
   }
 
   for edit walker in @walkers {
-    if walker.word_for == friend { walker.word_for = none }
+    if walker.message_for == friend { walker.message_for = none }
   }
 }
 
@@ -150,19 +150,19 @@ pub fn Errands.advance(
   is_dawdling = not is_hurrying and (now + Int(person)) % dawdle_period == 0
   if walker.shopping_time is some(due)
       and calendar.time_of_day(now) >= due
-      and walker.errand != :shop {
+      and walker.destination != :shop {
     @send(person, :shop, edit rng)
-  } else if walker.errand != :shop and walker.word_for is some(friend) {
+  } else if walker.destination != :shop and walker.message_for is some(friend) {
     if not is_dawdling { @step_after(person, friend) }
   } else if not walker.steps.is_empty() {
     if not is_dawdling and walker.steps.pop() is some(step) { walker.at = walker.at.toward(step) }
-  } else if walker.errand == :shop {
+  } else if walker.destination == :shop {
     @send(person, :home(person), edit rng)
     @walker(person).shopping_time = none
     return :at_counter
   } else if walker.ticks_to_stay > 0 {
     walker.ticks_to_stay -= 1
-    if walker.errand == :home(person) { return :at_home }
+    if walker.destination == :home(person) { return :at_home }
   } else {
     @start_next_errand(person, friendships, edit rng)
   }
@@ -172,7 +172,7 @@ pub fn Errands.advance(
 
 // Takes a step toward wherever the friend is now, and keeps the way back to their own goal.
 fn Errands.step_after(edit self, person: Person, friend: Person) {
-  proved require @walker(person).errand != :shop
+  proved require @walker(person).destination != :shop
 
   step = streets.route(@walker(person).at, @walker(friend).at).first() else return
   edit walker = @walker(person)
@@ -192,33 +192,39 @@ fn Errands.start_next_errand(edit self, person: Person, friendships: Friendships
 
 // Sends someone who is standing idle to find a friend, unless they're together already.
 pub fn Errands.call_on(edit self, person: Person, friend: Person, edit rng: Rng) {
-  is_idle = @walker(person).steps.is_empty() and @walker(person).errand != :shop
+  is_idle = @walker(person).steps.is_empty() and @walker(person).destination != :shop
   is_beside = @walker(person).goal.distance(@walker(friend).goal) <= streets.talking_distance
   if is_idle and not is_beside and @can_join(friend) { @join(person, friend, edit rng) }
 }
 
 // Following a friend to the shop would make a second visit.
-fn Errands.can_join(self, friend: Person) -> Bool { @walker(friend).errand != :shop }
+fn Errands.can_join(self, friend: Person) -> Bool { @walker(friend).destination != :shop }
 
 fn Errands.join(edit self, person: Person, friend: Person, edit rng: Rng) {
   proved require @can_join(friend)
 
-  Walker { errand, goal, .. } = copy @walker(friend)
-  spots = errand.spots().filter(spot => spot.distance(goal) <= streets.talking_distance)
-  @send_to_one_of(spots, person, errand, edit rng)
+  Walker { destination, goal, .. } = copy @walker(friend)
+  spots = destination.spots().filter(spot => spot.distance(goal) <= streets.talking_distance)
+  @send_to_one_of(spots, person, destination, edit rng)
 }
 
-fn Errands.send(edit self, person: Person, errand: Place, edit rng: Rng) {
-  proved require errand != :shop or not @walker(person).has_shopped()
+fn Errands.send(edit self, person: Person, destination: Place, edit rng: Rng) {
+  proved require destination != :shop or not @walker(person).has_shopped()
 
-  @send_to_one_of(errand.spots(), person, errand, edit rng)
+  @send_to_one_of(destination.spots(), person, destination, edit rng)
 }
 
 // People share a spot only if all of them are taken.
-fn Errands.send_to_one_of(edit self, spots: [Cell], person: Person, errand: Place, edit rng: Rng) {
-  proved require errand != :shop or not @walker(person).has_shopped()
+fn Errands.send_to_one_of(
+  edit self,
+  spots: [Cell],
+  person: Person,
+  destination: Place,
+  edit rng: Rng,
+) {
+  proved require destination != :shop or not @walker(person).has_shopped()
 
-  claim @walker(person).errand == errand
+  claim @walker(person).destination == destination
   claim every other: Person {
     other == person or @walker(other) == (old self).walker(other)
   }
@@ -227,7 +233,7 @@ fn Errands.send_to_one_of(edit self, spots: [Cell], person: Person, errand: Plac
   goal = rng.choice(free) else rng.choice(spots) else panic("every place has a spot")
 
   edit walker = @walker(person)
-  (walker.errand, walker.goal) = (errand, goal)
+  (walker.destination, walker.goal) = (destination, goal)
   walker.steps = streets.route(walker.at, goal).reversed()
   walker.ticks_to_stay = rng.between(shortest_stay, longest_stay)
 }

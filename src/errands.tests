@@ -6,7 +6,8 @@ test "everyone walks a step at a time, shops once a day and then goes home" (see
     for person in Person.all {
       before = errands.walker(person).at
       if errands.advance(person, now, friendships, edit rng) == :at_counter {
-        expect Place.shop.spots().has(before) and errands.walker(person).errand == :home(person)
+        expect Place.shop.spots().has(before)
+          and errands.walker(person).destination == :home(person)
         shoppers.push(person)
       }
 
@@ -61,38 +62,38 @@ test "someone sent after a friend follows them at the usual pace, except to shop
   var rng = random.new(seed)
   friendships = Friendships.around(Person.all, edit rng)
   var errands = Errands.new(edit rng)
-  errands.send_word(:ada, :percy)
+  errands.send_message(:ada, :percy)
   for now in 1..calendar.ticks_per_day {
     _ = errands.advance(:percy, now, friendships, edit rng)
     (before, gap) = (copy errands.walker(:ada), steps_between(errands, :ada, :percy))
     _ = errands.advance(:ada, now, friendships, edit rng)
     is_shopping = before.shopping_time is some(due) and now >= due
     if is_shopping {
-      expect errands.walker(:ada).errand == :shop or errands.walker(:ada).has_shopped()
+      expect errands.walker(:ada).destination == :shop or errands.walker(:ada).has_shopped()
     } else {
       expect steps_between(errands, :ada, :percy)
         == if now % 4 == 0 { gap } else { max(gap - 1, 0) }
     }
   }
 
-  expect errands.walker(:ada).has_shopped() and errands.walker(:ada).word_for == :percy
+  expect errands.walker(:ada).has_shopped() and errands.walker(:ada).message_for == :percy
 }
 
-test "once the word is dropped, they go back to where they were going" {
+test "once the message is dropped, they go back to where they were going" {
   var rng = random.new(1)
   friendships = Friendships.around(Person.all, edit rng)
   var errands = Errands.new(edit rng), now = 1
   errands.start_at_shop(:ada)
-  errands.send_word(:ada, :percy)
-  errands.send_word(:bert, :percy)
-  errands.send_word(:cora, :dot)
+  errands.send_message(:ada, :percy)
+  errands.send_message(:bert, :percy)
+  errands.send_message(:cora, :dot)
   while steps_between(errands, :ada, :percy) > 2 {
     expect errands.advance(:ada, now, friendships, edit rng) != :at_home
     now += 1
   }
 
-  errands.drop_words_for(:percy)
-  expect errands.walker(:bert).word_for is none and errands.walker(:cora).word_for == :dot
+  errands.drop_messages_for(:percy)
+  expect errands.walker(:bert).message_for is none and errands.walker(:cora).message_for == :dot
   while errands.advance(:ada, now, friendships, edit rng) != :at_home { now += 1 }
   expect Place.home(:ada).spots().has(errands.walker(:ada).at)
 }
@@ -103,8 +104,8 @@ test "however people are sent about and held up, each gets to the counter once" 
   friendships = Friendships.around(Person.all, edit rng)
   var errands = Errands.new(edit rng), shoppers = List<Person>()
   for now in 1..calendar.ticks_per_day {
-    errands.send_word(Person.all[rng.below(population)], rng.choice(Person.all))
-    errands.drop_words_for(Person.all[rng.below(population)])
+    errands.send_message(Person.all[rng.below(population)], rng.choice(Person.all))
+    errands.drop_messages_for(Person.all[rng.below(population)])
     errands.hold(Person.all[rng.below(population)], now + rng.below(30))
     for person in Person.all {
       before = errands.walker(person).at

@@ -32,7 +32,7 @@ pub type Event =
   | question_frightened(Person)
   | showed_ledger(Person, Belief, Reaction)  // with what they believe afterward
   | will_talk(Person)
-  | sent_word(messenger: Person, friend: Person)
+  | sent_message(messenger: Person, friend: Person)
   | nothing_to_pass_on(Person)
   | nobody_to_tell(Person)
   | overheard(Chat)
@@ -426,8 +426,8 @@ fn Game.reaction_to_ledger(self, person: Person) -> Reaction {
 pub fn Game.pass_it_on(edit self, person: Person) {
   // Only someone within reach who is set right is sent, and only sending them takes any time.
   spec can_be_sent = (old self).is_with(person) and (old @town).rumor.belief(person) == :set_right
-  claim before Town.send_word(_, messenger) { can_be_sent and messenger == person }
-  claim if can_be_sent { Town.send_word(messenger: person) called }
+  claim before Town.send_message(_, messenger) { can_be_sent and messenger == person }
+  claim if can_be_sent { Town.send_message(messenger: person) called }
   claim if can_be_sent and not (old @town).is_next_to_tell(person, none) {
     @town.now == old @town.now + 1
   } else {
@@ -437,8 +437,8 @@ pub fn Game.pass_it_on(edit self, person: Person) {
   if not @can_talk_to(person) { return }
   if @town.rumor.belief(person) != :set_right { return @journal.push(:nothing_to_pass_on(person)) }
 
-  friend = @town.send_word(person) else return @journal.push(:nobody_to_tell(person))
-  @journal.push(:sent_word(person, friend))
+  friend = @town.send_message(person) else return @journal.push(:nobody_to_tell(person))
+  @journal.push(:sent_message(person, friend))
   @talk_with(person, 1)
 }
 

@@ -439,7 +439,7 @@ test "she can stop and resume the week that she's on or has reached, unless the 
   expect calm_week(9, Week { number: 4, left: 9 }).week_to_resume() is none
 }
 
-test "asking again chooses afresh, and with nobody to tell gives up the errand" {
+test "asking again chooses afresh, and with nobody to tell drops the old message" {
   var game = Game.new(1, Week { number: 2, left: 8 })
   game.town.retract()
   teller = game.town.rumor.original_teller
@@ -448,16 +448,17 @@ test "asking again chooses afresh, and with nobody to tell gives up the errand" 
   for _ in friends {
     game.meet(teller)
     game.pass_it_on(teller)
-    some(:sent_word(_, friend)) = game.journal.last() else panic("somebody still believes it")
+    some(:sent_message(_, friend)) = game.journal.last() else panic("somebody still believes it")
     expect friends.has(friend) and game.town.rumor.believes(friend)
-    expect game.town.errands.walker(teller).word_for == friend
+    expect game.town.errands.walker(teller).message_for == friend
     for _ in 0..2 { game.town.calm(friend) }
   }
 
   game.meet(teller)
   game.pass_it_on(teller)
   expect game.journal.last() == :nobody_to_tell(teller) and game.town.now == friends.size
-  expect game.town.errands.walker(teller).word_for is none and game.town.rumor.believer_count() > 0
+  expect game.town.errands.walker(teller).message_for is none
+    and game.town.rumor.believer_count() > 0
 }
 
 test "nobody is sent from out of reach" {

@@ -47,12 +47,12 @@ fn Town.gossip(edit self) {
     @carry_retraction(person)
     for other in @people_near(@position(person), streets.talking_distance) {
       invariant @stays_calm(old self) and @keeps_spare_bags(old self) and @rumor.follows(old @rumor)
-      invariant @keeps_errands(old self)
+      invariant @keeps_messages(old self)
       invariant @moods_move_on(old self) and @chats_share_retraction(old self)
 
       if other == person { continue }
       @maybe_chat(person, other)
-      prove @keeps_errands(old self)
+      prove @keeps_messages(old self)
       @maybe_glance(person, other)
     }
   }
@@ -95,43 +95,43 @@ fn Town.nearest_believing_friend(self, person: Person) -> Person? {
 }
 
 // Sends someone who is set right off with the retraction, and returns who it's for. Any earlier
-// errand of hers is given up, even if there's nobody to tell now.
-pub fn Town.send_word(edit self, messenger: Person) -> Person? {
+// message of theirs is dropped, even if there's nobody to tell now.
+pub fn Town.send_message(edit self, messenger: Person) -> Person? {
   proved require @rumor.belief(messenger) == :set_right
 
   claim (old self).is_next_to_tell(messenger, result)
   claim if result is some(friend) {
-    @word_for(messenger) == friend or @rumor.belief(friend) == :set_right
+    @message_for(messenger) == friend or @rumor.belief(friend) == :set_right
   } else {
-    @word_for(messenger) is none and @rumor == old @rumor
+    @message_for(messenger) is none and @rumor == old @rumor
   }
 
   claim @has_spoken_up(messenger)
 
   friend = @nearest_believing_friend(messenger)
-  @errands.send_word(messenger, friend)
-  @deliver_word(messenger)
+  @errands.send_message(messenger, friend)
+  @deliver_message(messenger)
   proof talk_keeps_forecast(old self, self)
   friend
 }
 
-fn Town.deliver_words(edit self) {
+fn Town.deliver_messages(edit self) {
   claim every person: Person { @has_spoken_up(person) }
 
   for at, person in Person.all {
     invariant @stays_calm(old self) and @keeps_spare_bags(old self) and @rumor.follows(old @rumor)
-    invariant @keeps_errands(old self)
+    invariant @keeps_messages(old self)
     invariant every other: Person { Int(other) >= at or @has_spoken_up(other) }
 
-    @deliver_word(person)
+    @deliver_message(person)
   }
 }
 
 // Someone who was sent speaks up as soon as their friend is near.
-fn Town.deliver_word(edit self, messenger: Person) {
+fn Town.deliver_message(edit self, messenger: Person) {
   claim @has_spoken_up(messenger)
 
-  friend = @errands.walker(messenger).word_for else return
+  friend = @errands.walker(messenger).message_for else return
   if @position(friend).distance(@position(messenger)) <= streets.talking_distance {
     @maybe_chat(messenger, friend)
   }
@@ -145,10 +145,10 @@ fn Town.maybe_chat(edit self, opener: Person, other: Person) {
     at == old @now and (from, who) == if opener_knows { (opener, other) } else { (other, opener) }
   }
 
-  claim if (old self).word_for(opener) == other { @rumor.belief(other) == :set_right }
+  claim if (old self).message_for(opener) == other { @rumor.belief(other) == :set_right }
 
   if not @rumor.friendships.joins(opener, other) { return }
-  was_sent = @errands.walker(opener).word_for == other
+  was_sent = @errands.walker(opener).message_for == other
   if not was_sent and (@has_just_chatted(opener) or @has_just_chatted(other)) { return }
   if not @has_retraction_for(opener, other) and not @rng.chance(chat_chance(opener.nature)) {
     return
@@ -169,7 +169,7 @@ fn Town.maybe_chat(edit self, opener: Person, other: Person) {
     :rumor => @maybe_frighten(listener, :told_by(speaker))
     :retraction => {
       @rumor.pass_retraction(speaker, listener, @now)
-      @errands.drop_words_for(listener)
+      @errands.drop_messages_for(listener)
     }
     :small_talk => {}
   }

@@ -27,7 +27,7 @@ claim never uses Rumor.retract except [Game.show_ledger]
 claim never uses Rumor.pass_retraction except [Town.maybe_chat]
 
 // Nobody is sent off with it unless she asks.
-claim never uses Errands.send_word except [Game.pass_it_on]
+claim never uses Errands.send_message except [Game.pass_it_on]
 
 // Trace a rumor of a sugar shortage before it makes itself true.
 data Options {

@@ -214,7 +214,7 @@ fn play_with_messengers(number: Int, week: Week) -> Game {
   var game = Game.new(number, week), rng = random.new(number)
   while not game.is_over() {
     for person in game.nearby() {
-      if game.town.errands.walker(person).word_for is none { game.pass_it_on(person) }
+      if game.town.errands.walker(person).message_for is none { game.pass_it_on(person) }
     }
 
     take_turn(edit game, if rng.chance(human_dithering) { :idle } else { :trace_and_soothe })

@@ -19,7 +19,8 @@ pub fn words(game: Game, event: Event) -> Text {
     :showed_ledger(person, belief, reaction) =>
       "You open the ledger. " + says(person, verdict(belief, reaction))
     :will_talk(person) => "{person.title} is ready to {offer(game, person)}, if you ask again."
-    :sent_word(messenger, friend) => says(messenger, "I'll go and have a word with {friend.title}.")
+    :sent_message(messenger, friend) =>
+      says(messenger, "I'll go and have a word with {friend.title}.")
     :nothing_to_pass_on(person) => says(person, "I've nothing to pass on.")
     :nobody_to_tell(person) => says(person, "I've nobody to tell. None of my friends believes it.")
     :overheard(chat) => "{chat.speaker.title}, to {chat.listener.title}: \"{gossip(game, chat)}\""

@@ -28,16 +28,16 @@ pub type Town {
     and second.source == :told_by(@rumor.original_teller)
   // Whatever can be seen in a basket was really bought.
   claim every person: Person { @baskets[Int(person)] <= @sugar.pantry(person) }
-  // Whoever is on her errand has the retraction, and is taking it to a friend who hasn't.
+  // A messenger has the retraction, and is taking it to a friend who hasn't.
   claim every person: Person {
-    if @word_for(person) is some(friend) {
+    if @message_for(person) is some(friend) {
       @rumor.belief(person) == :set_right
         and @rumor.belief(friend) != :set_right
         and @rumor.friendships.joins(person, friend)
     }
   }
-  // Only she begins an errand, and by day it lasts until the friend is set right.
-  claim every method except [send_word, tick, pass_night] { @keeps_errands(old self) }
+  // Only she sends a message, and by day it's carried until the friend is set right.
+  claim every method except [send_message, tick, pass_night] { @keeps_messages(old self) }
   // When two friends begin a chat and one is set right, both then are.
   claim every method { @chats_share_retraction(old self) }
   // A pantry grows only at its owner's turn at the counter, which is their one turn of the day.
@@ -97,18 +97,20 @@ spec fn Town.sold_only_at_turns(self, earlier: Town) -> Bool {
   }
 }
 
-pub spec fn Town.word_for(self, person: Person) -> Person? { @errands.walker(person).word_for }
+pub spec fn Town.message_for(self, person: Person) -> Person? {
+  @errands.walker(person).message_for
+}
 
-spec fn Town.keeps_errands(self, earlier: Town) -> Bool {
+spec fn Town.keeps_messages(self, earlier: Town) -> Bool {
   every person: Person, friend: Person {
-    (@word_for(person) == friend)
-      == (earlier.word_for(person) == friend and @rumor.belief(friend) != :set_right)
+    (@message_for(person) == friend)
+      == (earlier.message_for(person) == friend and @rumor.belief(friend) != :set_right)
   }
 }
 
-// Whether this person isn't on an errand to a friend who is already within two steps.
+// Whether this person has no message for a friend who is already within two steps.
 spec fn Town.has_spoken_up(self, person: Person) -> Bool {
-  if @word_for(person) is some(friend) { not @are_together(person, friend) }
+  if @message_for(person) is some(friend) { not @are_together(person, friend) }
 }
 
 pub type Ending = delivered | sold_out
@@ -268,12 +270,12 @@ pub fn Town.tick(edit self) {
     }
   }
 
-  // An errand ends at nightfall, or when the friend is set right, as they are once within two
+  // A message is dropped at nightfall, or when the friend is set right, as they are once within two
   // steps.
   claim if calendar.day(@now) > calendar.day(old @now) {
-    every person: Person { @word_for(person) is none }
+    every person: Person { @message_for(person) is none }
   } else {
-    @keeps_errands(old self)
+    @keeps_messages(old self)
   }
 
   claim if @now > old @now {
@@ -303,7 +305,7 @@ pub fn Town.tick(edit self) {
       @errands.walker(other).is_in_time(if Int(other) < at { @now } else { old @now })
     }
 
-    invariant @shoppers_have_sugar() and @stays_calm(old self) and @keeps_errands(old self)
+    invariant @shoppers_have_sugar() and @stays_calm(old self) and @keeps_messages(old self)
     invariant @moods_move_on(old self) and @sugar.used == old @sugar.used
     invariant every other: Person { @buys_as_forecast(old self, other) }
 
@@ -322,10 +324,10 @@ pub fn Town.tick(edit self) {
   }
 
   prove @is_on_schedule()
-  @deliver_words()
+  @deliver_messages()
   prove @is_on_schedule()
   prove @stays_calm(old self) and @keeps_spare_bags(old self) and @rumor.follows(old @rumor)
-  prove @keeps_errands(old self) and @moods_move_on(old self)
+  prove @keeps_messages(old self) and @moods_move_on(old self)
   @gossip()
 }
 

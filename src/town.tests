@@ -138,7 +138,8 @@ table fear_of(belief: Belief) -> Int {
 }
 
 fn Town.was_served(self, person: Person, before: Town) -> Bool {
-  before.errands.walker(person).errand == :shop and @errands.walker(person).errand != :shop
+  before.errands.walker(person).destination == :shop
+    and @errands.walker(person).destination != :shop
 }
 
 // Works out from the town before and after a tick all that could have frightened someone in it.
@@ -451,7 +452,7 @@ test "someone is sent to their nearest friend who believes it, and ties go by na
     while town.ending() is none {
       for messenger in Person.all.filter(person => town.rumor.belief(person) == :set_right) {
         var tried = copy town
-        chosen = tried.send_word(messenger)
+        chosen = tried.send_message(messenger)
         expect chosen == town.who_should_be_told(messenger, among_friends: true)
         if chosen != town.who_should_be_told(messenger, among_friends: false) {
           seen.add(if chosen is none { "only strangers" } else { "a nearer stranger" })
@@ -477,8 +478,8 @@ test "someone is sent to their nearest friend who believes it, and ties go by na
   expect seen == Set.of(["only strangers", "a nearer stranger", "told at once", "a tie"])
 }
 
-// Says how an errand ended in the last tick, if it did.
-fn Town.end_of_errand(self, messenger: Person, friend: Person, before: Town) -> Text? {
+// Says why a message was dropped in the last tick, if it was.
+fn Town.end_of_message(self, messenger: Person, friend: Person, before: Town) -> Text? {
   if calendar.time_of_day(@now) == 0 { return "nightfall" }
   is_near = @position(messenger).distance(@position(friend)) <= 2
   told = @rumor.retractions.first_where(retraction => retraction.who == friend) else {
@@ -494,7 +495,7 @@ fn Town.end_of_errand(self, messenger: Person, friend: Person, before: Town) -> 
   if before.has_just_chatted(friend) { "told though chatting" } else { "told" }
 }
 
-test "an errand lasts until the friend is told or night falls, and everybody still shops" {
+test "a message is carried until the friend is told or night falls, and everybody still shops" {
   set_time_limit(120s)
   var endings = Set<Text>()
   for seed in 1..=40 {
@@ -506,19 +507,19 @@ test "an errand lasts until the friend is told or night falls, and everybody sti
       asked = Person.all[rng.below(population)]
       if town.rumor.belief(asked) == :set_right {
         _ = sent.swap_remove(asked)
-        if town.send_word(asked) is some(friend) { sent[asked] = friend }
+        if town.send_message(asked) is some(friend) { sent[asked] = friend }
         sent.retain((_, friend) => town.rumor.belief(friend) != :set_right)
       }
 
       before = copy town
       town.tick()
       for messenger, friend in copy sent {
-        endings.add(town.end_of_errand(messenger, friend, before) else continue)
+        endings.add(town.end_of_message(messenger, friend, before) else continue)
         _ = sent.swap_remove(messenger)
       }
 
       for person in Person.all {
-        expect town.errands.walker(person).word_for == sent.get(person)
+        expect town.errands.walker(person).message_for == sent.get(person)
         expect calendar.time_of_day(town.now) > 0 or before.errands.walker(person).has_shopped()
       }
     }

@@ -82,7 +82,7 @@ test "someone who is sent on their way to the shop still buys their sugar" {
   expect press(edit app, "").contains("Wednesday 8:00") and press(edit app, "").contains("Used 100")
 }
 
-test "an errand ends at nightfall" {
+test "a message is dropped at nightfall" {
   moves = "asa>>>>>a>a<<<s>>^^^lavvvvvvvvv<<<atala^^^<vv<v<alttl^>>^>>>>l^^<lvvvtl^^^^^>^^^^>>>>>>>"
     + "vvvlvvvv<<vs<<<<^^^^>><<vvvvvvv>vvv>>^^^^^^>.>>>>>^^^^vvvv<<s<<<<<vvtl..............t"
   var app = app_after(moves, 35, "Tuesday 17:50", :lil)
@@ -90,5 +90,5 @@ test "an errand ends at nightfall" {
   expect press(edit app, " ").contains("Wednesday 8:00")
   town = app.game.town
   expect town.rumor.believes(:ivy) and town.position(:lil) == streets.doorstep(:lil)
-  expect town.errands.walker(:lil).word_for is none
+  expect town.errands.walker(:lil).message_for is none
 }
