@@ -1,4 +1,5 @@
 // How news gets about: friends chat, passers-by glance into baskets, and shoppers eye the shelves.
+// A chat passes on the rumor or its retraction.
 part of town
 
 // A chat keeps two people standing for a few ticks, and then they have nothing to say for a while.
@@ -44,7 +45,7 @@ fn Town.gossip(edit self) {
   now = @now
   @chats.retain(chat => now < chat.began + ticks_between_chats)
   for person in Person.all {
-    @carry_retraction(person)
+    @seek_untold_friend(person)
     for other in @people_near(@position(person), streets.talking_distance) {
       invariant @stays_calm(old self) and @keeps_spare_bags(old self) and @rumor.follows(old @rumor)
       invariant @keeps_messages(old self)
@@ -60,7 +61,7 @@ fn Town.gossip(edit self) {
 
 // The original teller and the chatty go looking for friends who haven't heard the retraction, once
 // their shopping is home. The rest just mention it to any that they meet.
-fn Town.carry_retraction(edit self, person: Person) {
+fn Town.seek_untold_friend(edit self, person: Person) {
   if @rumor.belief(person) != :set_right or @basket(person) > 0 { return }
   if person != @rumor.original_teller and person.nature != :chatty { return }
   untold =
@@ -70,75 +71,23 @@ fn Town.carry_retraction(edit self, person: Person) {
   }
 }
 
-spec fn Town.could_be_sent_to(self, messenger: Person, other: Person) -> Bool {
-  @rumor.friendships.joins(messenger, other) and @rumor.believes(other)
-}
-
-// Whether this is the nearest friend who believes it, and the first by name of those who are.
-pub spec fn Town.is_next_to_tell(self, messenger: Person, friend: Person?) -> Bool {
-  chosen = friend else return every other: Person { not @could_be_sent_to(messenger, other) }
-  steps = streets.steps_apart(@position(messenger), @position(chosen))
-  @could_be_sent_to(messenger, chosen) and every other: Person {
-    if @could_be_sent_to(messenger, other) {
-      spec other_steps = streets.steps_apart(@position(messenger), @position(other))
-      steps < other_steps or (steps == other_steps and Int(chosen) <= Int(other))
-    }
-  }
-}
-
-// The retraction passes only between friends, so a nearer believer who isn't one is passed over.
-fn Town.nearest_believing_friend(self, person: Person) -> Person? {
-  claim @is_next_to_tell(person, result)
-
-  believers = @rumor.friendships.friends_of(person).filter(friend => @rumor.believes(friend))
-  believers.min_by(friend => (@position(friend).distance(@position(person)), Int(friend)))
-}
-
-// Sends someone who is set right off with the retraction, and returns who it's for. Any earlier
-// message of theirs is dropped, even if there's nobody to tell now.
-pub fn Town.send_message(edit self, messenger: Person) -> Person? {
-  proved require @rumor.belief(messenger) == :set_right
-
-  claim (old self).is_next_to_tell(messenger, result)
-  claim if result is some(friend) {
-    @message_for(messenger) == friend or @rumor.belief(friend) == :set_right
-  } else {
-    @message_for(messenger) is none and @rumor == old @rumor
-  }
-
-  claim @has_spoken_up(messenger)
-
-  friend = @nearest_believing_friend(messenger)
-  @errands.send_message(messenger, friend)
-  @deliver_message(messenger)
-  proof talk_keeps_forecast(old self, self)
-  friend
-}
-
-fn Town.deliver_messages(edit self) {
-  claim every person: Person { @has_spoken_up(person) }
-
-  for at, person in Person.all {
-    invariant @stays_calm(old self) and @keeps_spare_bags(old self) and @rumor.follows(old @rumor)
-    invariant @keeps_messages(old self)
-    invariant every other: Person { Int(other) >= at or @has_spoken_up(other) }
-
-    @deliver_message(person)
-  }
-}
-
-// Someone who was sent speaks up as soon as their friend is near.
-fn Town.deliver_message(edit self, messenger: Person) {
-  claim @has_spoken_up(messenger)
-
-  friend = @errands.walker(messenger).message_for else return
-  if @position(friend).distance(@position(messenger)) <= streets.talking_distance {
-    @maybe_chat(messenger, friend)
-  }
-}
-
 fn Town.maybe_chat(edit self, opener: Person, other: Person) {
   proved require @are_together(opener, other)
+
+  if not @rumor.friendships.joins(opener, other) { return }
+  if @has_just_chatted(opener) or @has_just_chatted(other) { return }
+
+  // The chance is that of the opener having something to say, and with the retraction they always
+  // have. It's drawn as usual if it's the other who has that, since they get a turn to open too.
+  // Leaving that draw out would change all of the week's later luck.
+  if @has_retraction_for(opener, other) or @rng.chance(chat_chance(opener.nature)) {
+    @chat(opener, other)
+  }
+}
+
+// The opener speaks, unless the other has the retraction for them, which always comes first.
+fn Town.chat(edit self, opener: Person, other: Person) {
+  proved require @are_together(opener, other) and @rumor.friendships.joins(opener, other)
 
   spec opener_knows = (old @rumor).belief(opener) == :set_right
   claim before Rumor.pass_retraction(_, from, who, at) {
@@ -147,14 +96,6 @@ fn Town.maybe_chat(edit self, opener: Person, other: Person) {
 
   claim if (old self).message_for(opener) == other { @rumor.belief(other) == :set_right }
 
-  if not @rumor.friendships.joins(opener, other) { return }
-  was_sent = @errands.walker(opener).message_for == other
-  if not was_sent and (@has_just_chatted(opener) or @has_just_chatted(other)) { return }
-  if not @has_retraction_for(opener, other) and not @rng.chance(chat_chance(opener.nature)) {
-    return
-  }
-
-  // The retraction comes first, whoever would have spoken.
   (speaker, listener) = if @has_retraction_for(other, opener) {
     (other, opener)
   } else {

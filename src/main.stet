@@ -24,7 +24,7 @@ claim never uses Town.frighten except [Game.ask, Game.show_ledger]
 
 // The retraction starts only over the ledger, and is passed on only in a chat.
 claim never uses Rumor.retract except [Game.show_ledger]
-claim never uses Rumor.pass_retraction except [Town.maybe_chat]
+claim never uses Rumor.pass_retraction except [Town.chat]
 
 // Nobody is sent off with it unless she asks.
 claim never uses Errands.send_message except [Game.pass_it_on]

@@ -1,5 +1,5 @@
 // The town, which goes about its business one tick at a time.
-part forecast, gossip, proofs/forecast
+part forecast, gossip, messengers, proofs/forecast
 
 import random { Rng }
 import ./calendar { Time }
@@ -95,22 +95,6 @@ spec fn Town.sold_only_at_turns(self, earlier: Town) -> Bool {
       not earlier.has_shopped(person) and @has_shopped(person)
     }
   }
-}
-
-pub spec fn Town.message_for(self, person: Person) -> Person? {
-  @errands.walker(person).message_for
-}
-
-spec fn Town.keeps_messages(self, earlier: Town) -> Bool {
-  every person: Person, friend: Person {
-    (@message_for(person) == friend)
-      == (earlier.message_for(person) == friend and @rumor.belief(friend) != :set_right)
-  }
-}
-
-// Whether this person has no message for a friend who is already within two steps.
-spec fn Town.has_spoken_up(self, person: Person) -> Bool {
-  if @message_for(person) is some(friend) { not @are_together(person, friend) }
 }
 
 pub type Ending = delivered | sold_out
