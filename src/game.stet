@@ -1,7 +1,7 @@
 // One week of the game, as the grocer's assistant lives it. This file has its state and the rules
 // that hold whatever she does, and the parts have what she can do. None of them knows about the
 // screen.
-part game/conversation, game/notebook, game/progress, game/waiting, game/walking
+part game/conversation, game/holdouts, game/notebook, game/progress, game/waiting, game/walking
 
 import ./calendar
 import ./month { Verdict, Week }

@@ -40,7 +40,7 @@ pub fn week_ended_beside_teller() -> Game {
 fn Game.answer_of(edit self, person: Person) -> Answer? {
   @meet(person)
   @ask(person)
-  if @is_waiting_for_proof(person) {
+  if @is_holding_out(person) {
     @meet(person)  // Night may have fallen, and parted them.
     if @note(person).answer == :wants_sack { @show_sack(person) } else { @show_ledger(person) }
     @meet(person)

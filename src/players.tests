@@ -80,8 +80,8 @@ fn follow_trail(edit game: Game) {
   unasked = believers(game).filter(person => game.note(person).answer is none)
   person = nearest(game, game.leads()) else nearest(game, unasked) else return game.wait(1)
   note = game.note(person)
-  needs_sack = note.answer == :wants_sack and game.is_waiting_for_proof(person)
-  needs_ledger = note.answer == :confesses or (game.is_waiting_for_proof(person) and not needs_sack)
+  needs_sack = note.answer == :wants_sack and game.is_holding_out(person)
+  needs_ledger = note.answer == :confesses or (game.is_holding_out(person) and not needs_sack)
   if (needs_sack and not game.has_sack()) or (needs_ledger and game.has_sack()) {
     return shift_sack(edit game)
   }

@@ -94,7 +94,7 @@ fn reason(game: Game, lead: Person) -> Text {
   note = game.note(lead)
   if note.answer == :confesses { return " began it: ledger!" }
   if note.answer is some(:wants_ledger | :wants_sack) {
-    if not game.is_waiting_for_proof(lead) { return " will talk now" }
+    if not game.is_holding_out(lead) { return " will talk now" }
     return if note.answer == :wants_sack { " wants the sack" } else { " wants the ledger" }
   }
 

@@ -92,8 +92,8 @@ fn Game.answer_from(self, person: Person) -> Answer {
   }
 
   hearing = @town.rumor.first_hearing(person) else return :knows_nothing
-  if person.nature == :discreet and not @note(person).has_seen_ledger { return :wants_ledger }
-  if person.nature == :stubborn and @could_fetch_sack_for(person) { return :wants_sack }
+  if person.nature == :discreet and @would_insist_on(person, :ledger) { return :wants_ledger }
+  if person.nature == :stubborn and @would_insist_on(person, :sack) { return :wants_sack }
   :names(hearing.source)
 }
 
@@ -134,10 +134,7 @@ pub fn Game.show_ledger(edit self, person: Person) {
   }
 
   @journal.push(:showed_ledger(person, @town.rumor.belief(person), reaction))
-  if @note(person).answer == :wants_ledger and not @note(person).has_seen_ledger {
-    @journal.push(:will_talk(person))
-  }
-
+  if @note(person).is_owed(:ledger) { @journal.push(:will_talk(person)) }
   @notes[Int(person)].has_seen_ledger = true
   @talk_with(person, ledger_ticks)
 }

@@ -33,15 +33,3 @@ pub fn Game.leads(self) -> List<Person> {
     some(:knows_nothing) | none => @named_by(person) is not none
   })
 }
-
-// Whether this person has asked to be shown something, and is still holding out for it.
-pub fn Game.is_waiting_for_proof(self, person: Person) -> Bool {
-  note = @note(person)
-  (note.answer == :wants_ledger and not note.has_seen_ledger)
-    or (note.answer == :wants_sack and @could_fetch_sack_for(person))
-}
-
-// Nobody holds out for a sack that she can't fill, or the trail would end with them.
-fn Game.could_fetch_sack_for(self, person: Person) -> Bool {
-  not @note(person).has_seen_sack and not @has_sack() and @town.sugar.can_fill_sack()
-}

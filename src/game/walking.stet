@@ -47,9 +47,9 @@ fn Game.parade_sack(edit self) {
         == ((old self).note(other).has_seen_sack or onlookers[..done].has(other))
     }
 
-    if @note(person).answer == :wants_sack and not @note(person).has_seen_sack {
+    if @note(person).is_owed(:sack) {
       @journal.push(:will_talk(person))
-      @town.hold(person, sack_sight * sack_step_ticks)
+      @town.hold(person, sack_sight * sack_step_ticks)  // long enough for her to walk over
     }
 
     @notes[Int(person)].has_seen_sack = true
