@@ -7,21 +7,22 @@ import ./streets { Direction }
 
 pub type Command = walk(Direction) | wait | wait_long | ask | show_ledger | shift_sack | pass_it_on
 
-pub type Restart = replay | new_town
+// The ways out of a week that may lose her something.
+pub type Exit = quit | replay | new_town
 
 pub type Page =
   | help
   | street
   | notebook
-  | giving_up
   | closing
-  | restarting(Restart, at_stake: Week)  // asks first, under the closing page
+  | question(Exit, at_stake: Week)  // asks whether she means it, over `page_behind`
 
 pub type App {
   pub page: Page = :street,
   pub readonly game: Game,
   // The journal's entries from here on are the latest news.
   pub readonly news_start: Size = 0,
+  pub readonly has_quit: Bool = false,
   chosen: Person? = none,
 }
 
@@ -34,21 +35,38 @@ pub fn App.new(town_number: Int, week: Week = month.first_week) -> App {
 
 pub fn App.showing(take game: Game) -> App { App { game } }
 
-// Asks first if she would lose a week that she has reached.
-pub fn App.request_restart(edit self, restart: Restart) {
-  at_stake = match restart {
+// Begins the next week, if she has won her way to one.
+pub fn App.carry_on(edit self) {
+  if @game.next_week() is some(week) { self = App.new(@game.number, week) }
+}
+
+// Asks first if she has something to lose.
+pub fn App.request(edit self, exit: Exit) {
+  if @at_stake(exit) is some(week) { @page = :question(exit, week) } else { @leave(exit) }
+}
+
+// The week that she would lose by leaving this way.
+fn App.at_stake(self, exit: Exit) -> Week? {
+  match exit {
+    // Q is next to A, so a slip of the finger mustn't end a week that's under way.
+    :quit => if @game.town.now == 0 or @game.is_over() { none } else { @game.week() }
     :replay => @game.next_week()
     :new_town => @game.week_to_resume()
   }
-
-  if at_stake is some(week) { @page = :restarting(restart, week) } else { @restart(restart) }
 }
 
-pub fn App.restart(edit self, restart: Restart) {
-  self = match restart {
-    :replay => App.new(@game.number, @game.week())
-    :new_town => App.new(random_town())
+pub fn App.leave(edit self, exit: Exit) {
+  match exit {
+    :quit => @has_quit = true
+    :replay => self = App.new(@game.number, @game.week())
+    :new_town => self = App.new(random_town())
   }
+}
+
+// What's shown while she's asked about leaving, and what she goes back to if she says no.
+pub table page_behind(exit: Exit) -> Page {
+  :quit                => :street
+  :replay or :new_town => :closing
 }
 
 // Who she would talk to: the one that she chose, or else a lead, or else whoever is nearest.

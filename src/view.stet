@@ -1,7 +1,7 @@
 // What the screen shows, and what each key does.
 import extra/term_ui as ui
 import extra/tui { Frame, Run, Style }
-import ./app { App, Restart }
+import ./app { App, Exit, page_behind }
 import ./calendar
 import ./closing_page
 import ./game { Game }
@@ -25,10 +25,11 @@ pub fn show(edit app: App) {
   ui.with_size((columns, rows) => {
     if columns < min_columns or rows < min_rows { too_small() } else { page(edit app) }
     match app.page {
-      :restarting(restart, at_stake) => restart_question(edit app, restart, at_stake)
-      else => quit_keys(edit app)
+      :question(exit, at_stake) => question(edit app, exit, at_stake)
+      else => if ui.is_pressed(:char('q'), help: "quit") { app.request(:quit) }
     }
 
+    if app.has_quit { ui.quit() }
     ui.key_help()
   })
 }
@@ -42,13 +43,12 @@ fn page(edit app: App) {
   match app.page {
     :help => {
       help_page.show()
-      if ui.is_pressed(:enter, help: "play") or is_leaving(:char('?')) { app.page = :street }
+      if ui.is_pressed(:enter, help: "play") or is_going_back(:char('?')) { app.page = :street }
     }
     :notebook => {
       notebook_page.show(app.game)
-      if ui.is_pressed(:enter, help: "back") or is_leaving(:char('n')) { app.page = :street }
+      if ui.is_pressed(:enter, help: "back") or is_going_back(:char('n')) { app.page = :street }
     }
-    :giving_up => street(app)
     :street => {
       street(app)
       if not app.game.is_over() {
@@ -58,53 +58,53 @@ fn page(edit app: App) {
       }
     }
     :closing => closing(edit app)
-    :restarting(_, _) => closing_page.show(app.game)
-  }
-}
-
-// Q is next to A, so a slip of the finger mustn't end a game that's under way.
-fn quit_keys(edit app: App) {
-  if app.page == :giving_up {
-    if ui.is_pressed(:char('y'), help: "yes, give up this game") { ui.quit() }
-    if ui.is_pressed(:char('n'), help: "no, play on") or ui.is_pressed(:escape) {
-      app.page = :street
+    :question(exit, _) => if page_behind(exit) == :street {
+      street(app)
+    } else {
+      closing_page.show(app.game)
     }
-  } else if ui.is_pressed(:char('q'), help: "quit") {
-    if app.game.town.now == 0 or app.game.is_over() { ui.quit() } else { app.page = :giving_up }
   }
 }
 
 // Escape closes a page, and so does the key that opened it.
-fn is_leaving(opening_key: tui.Key) -> Bool { ui.is_pressed(:escape) or ui.is_pressed(opening_key) }
+fn is_going_back(opening_key: tui.Key) -> Bool {
+  ui.is_pressed(:escape) or ui.is_pressed(opening_key)
+}
 
 fn closing(edit app: App) {
   closing_page.show(app.game)
-  if app.game.next_week() is some(week) and ui.is_pressed(:char('c'), help: "carry on") {
-    app = App.new(app.game.number, week)
+  if app.game.next_week() is not none and ui.is_pressed(:char('c'), help: "carry on") {
+    app.carry_on()
   }
 
-  if ui.is_pressed(:char('r'), help: "replay this week") { app.request_restart(:replay) }
-  if ui.is_pressed(:char('n'), help: "new town") { app.request_restart(:new_town) }
+  if ui.is_pressed(:char('r'), help: "replay this week") { app.request(:replay) }
+  if ui.is_pressed(:char('n'), help: "new town") { app.request(:new_town) }
 }
 
-fn restart_question(edit app: App, restart: Restart, at_stake: Week) {
+// Only y, n and Escape work while this is up.
+fn question(edit app: App, exit: Exit, at_stake: Week) {
+  (words, yes, no) = wording(exit, app.game.number, at_stake)
+  if words is some(text) { ui.text(text, style: warning) }
+  if ui.is_pressed(:char('y'), help: yes) { app.leave(exit) }
+  if ui.is_pressed(:char('n'), help: no) or ui.is_pressed(:escape) { app.page = page_behind(exit) }
+}
+
+// The question and its two answers. Before quitting, the answers alone are shown.
+fn wording(exit: Exit, town_number: Int, at_stake: Week) -> (Text?, Str, Str) {
   bags = at_stake.left.with_noun("bag", "bags")
-  (question, yes) = match restart {
+  match exit {
+    :quit => (none, "yes, give up this game", "no, play on")
     :replay => (
       "Replay this week? You'd lose this win, which carries {bags} on to week {at_stake.number}.",
       "yes, give up this win",
+      "no, go back",
     )
     :new_town => (
-      "Begin a new town? You'd lose this month: town {app.game.number}, week {at_stake.number}, "
+      "Begin a new town? You'd lose this month: town {town_number}, week {at_stake.number}, "
         + "with {bags} left.",
       "yes, give up this month",
+      "no, go back",
     )
-  }
-
-  ui.text(question, style: warning)
-  if ui.is_pressed(:char('y'), help: yes) { app.restart(restart) }
-  if ui.is_pressed(:char('n'), help: "no, go back") or ui.is_pressed(:escape) {
-    app.page = :closing
   }
 }
 
