@@ -1,23 +1,21 @@
 // The page at the end of a week: how it went, and the family trees.
 import extra/term_ui as ui
-import extra/tui { Run, Style }
+import extra/tui { Run }
 import ./calendar
 import ./family_tree { Row }
 import ./game { Game }
-import ./map_view
 import ./month { Verdict }
 import ./people { Person }
 import ./rumor { Belief, Rumor }
 import ./stories { Story }
-
-const bold = Style { bold: true }
+import ./styles
 
 pub fn show(game: Game) {
   rumor = game.town.rumor
   story = game.story()
   ui.row(gap: 1, () => {
-    ui.text("Town {game.number}: {headline(game)}", style: bold, width: :fill)
-    ui.label(game.week().title(), style: bold)
+    ui.text("Town {game.number}: {headline(game)}", style: styles.bold, width: :fill)
+    ui.label(game.week().title(), style: styles.bold)
   })
 
   ui.separator()
@@ -38,13 +36,16 @@ pub fn show(game: Game) {
   })
 
   legend()
-  ui.label("Scroll with Up, Down, Page Up, Page Down, Home and End.", style: Style { dim: true })
+  ui.label("Scroll with Up, Down, Page Up, Page Down, Home and End.", style: styles.dim)
 }
 
 fn month_won(bags_left: Int, verdict: Verdict) {
   bags = bags_left.with_noun("bag", "bags")
   possible = month.most_left_after(month.weeks)
-  ui.text("You have won the month, with {bags} left out of a possible {possible}.", style: bold)
+  ui.text(
+    "You have won the month, with {bags} left out of a possible {possible}.",
+    style: styles.bold,
+  )
   ui.text(grocers_words(verdict))
   ui.label("")
 }
@@ -57,7 +58,7 @@ table grocers_words(verdict: Verdict) -> Str {
 
 fn legend() {
   samples = Belief.all.flat_map(belief => {
-    [Run { text: "  " }, Run { text: belief.label, style: map_view.belief_style(belief) }]
+    [Run { text: "  " }, Run { text: belief.label, style: styles.of_belief(belief) }]
   })
 
   ui.styled_text([Run { text: "Colors are final moods:" }] + samples)
@@ -90,11 +91,11 @@ fn growth(rumor: Rumor, story: Story) -> Text {
 // Each name has the color of what that person believed at the end.
 fn tree(game: Game, title: Str, rows: [Row]) {
   ui.label("")
-  ui.label(title, style: bold)
+  ui.label(title, style: styles.bold)
   for row in rows {
     ui.styled_text([
-      Run { text: row.branches, style: Style { dim: true } },
-      Run { text: row.who.title, style: map_view.belief_style(game.town.rumor.belief(row.who)) },
+      Run { text: row.branches, style: styles.dim },
+      Run { text: row.who.title, style: styles.of_belief(game.town.rumor.belief(row.who)) },
       Run { text: " {row.source}" },
     ])
   }

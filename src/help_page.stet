@@ -1,11 +1,9 @@
 // The first page, which explains the game.
 import extra/term_ui as ui
 import extra/tui { Run, Style }
-import ./map_view
 import ./rumor { Belief }
+import ./styles
 import ./town { Topic }
-
-const bold = Style { bold: true }
 
 const keys: List<(Text, Text)> = [
   ("arrows", "Walk. The town moves only when you do, five minutes to a step."),
@@ -20,7 +18,7 @@ const keys: List<(Text, Text)> = [
 ]
 
 pub fn show() {
-  ui.label("PLENTY OF SUGAR", style: bold, align: :center)
+  ui.label("PLENTY OF SUGAR", style: styles.bold, align: :center)
   ui.separator()
   ui.text(
     "Somebody has said that sugar is running out. It isn't, unless people keep buying double. You "
@@ -34,7 +32,7 @@ pub fn show() {
       + "week 4. Quit, and you're told how to carry on."
   )
   for (key, meaning) in keys {
-    ui.styled_text([Run { text: key.pad_end(9), style: bold }, Run { text: meaning }])
+    ui.styled_text([Run { text: key.pad_end(9), style: styles.bold }, Run { text: meaning }])
   }
 
   ui.label("")
@@ -44,13 +42,13 @@ pub fn show() {
 
 fn legend() {
   ui.styled_text(Belief.all.flat_map(belief => {
-    sample(map_view.initials(:ada, belief), map_view.belief_style(belief), belief.label)
+    sample(styles.initials(:ada, belief), styles.of_belief(belief), belief.label)
   }))
 
   ui.styled_text(
-    sample("@ ", map_view.player_style, "you")
-      + sample("??", map_view.lead_style, "a lead")
-      + sample("2", map_view.basket_style, "bags in a basket")
+    sample("@ ", styles.player, "you")
+      + sample("??", styles.lead, "a lead")
+      + sample("2", styles.basket, "bags in a basket")
   )
   ui.styled_text(
     chat_sample(:small_talk, "small talk")
@@ -60,7 +58,7 @@ fn legend() {
 }
 
 fn chat_sample(topic: Topic, meaning: Str) -> List<Run> {
-  (mark, style) = map_view.chat_mark(topic)
+  (mark, style) = styles.chat_mark(topic)
   sample(mark, style, meaning)
 }
 

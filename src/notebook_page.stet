@@ -1,16 +1,14 @@
 // Her notebook: a line for each person, with what they've told her and what she can still try.
 import extra/term_ui as ui
-import extra/tui { Run, Style }
+import extra/tui { Run }
 import ./game { Answer, Game }
-import ./map_view
 import ./people { Person }
+import ./styles
 
 pub fn show(game: Game) {
-  ui.label("Notebook for town {game.number}", style: Style { bold: true })
+  ui.label("Notebook for town {game.number}", style: styles.bold)
   ui.separator()
-  ui.label("Who   Mood      Nature   Had it from    Spent       Friends", style: Style {
-    dim: true,
-  })
+  ui.label("Who   Mood      Nature   Had it from    Spent       Friends", style: styles.dim)
 
   for person in Person.all { entry(game, person) }
   ui.label("")
@@ -31,10 +29,7 @@ fn entry(game: Game, person: Person) {
   who = person.title.pad_end(6) + belief.label.pad_end(10)
   details = person.nature.name.pad_end(9) + source.pad_end(15) + spent.join(" ").pad_end(12)
   ui.styled_text(
-    [
-      Run { text: who, style: map_view.belief_style(belief) },
-      Run { text: details + friends.join(" ") },
-    ],
+    [Run { text: who, style: styles.of_belief(belief) }, Run { text: details + friends.join(" ") }],
     wraps: false,
   )
 }

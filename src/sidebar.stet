@@ -1,13 +1,11 @@
 // The column beside the map: who is within reach, and who to look for next.
 import extra/term_ui as ui
-import extra/tui { Run, Style }
+import extra/tui { Run }
 import ./app { App }
 import ./game { Game }
-import ./map_view
 import ./people { Person }
 import ./streets
-
-const heading = Style { dim: true }
+import ./styles
 
 // The most people within reach that there's room for.
 const listed = 4
@@ -22,9 +20,9 @@ pub fn show(app: App) {
 }
 
 fn company(app: App) {
-  partner = app.partner() else return ui.label("Nobody within reach", style: heading)
+  partner = app.partner() else return ui.label("Nobody within reach", style: styles.dim)
   others = app.game.nearby().filter(person => person != partner)
-  ui.label(company_heading(1 + others.size), style: heading)
+  ui.label(company_heading(1 + others.size), style: styles.dim)
   person_line(app.game, "▸ ", partner)
   ui.label("  {partner.nature.name} {partner.trade}")
   for person in others.first_items(listed - 1) { person_line(app.game, "  ", person) }
@@ -32,7 +30,7 @@ fn company(app: App) {
   // The line of keys is full, so this one is offered here.
   is_playing = app.page == :street and not app.game.is_over()
   if is_playing and app.game.town.rumor.belief(partner) == :set_right {
-    ui.label("Press p to pass it on.", style: Style { bold: true })
+    ui.label("Press p to pass it on.", style: styles.bold)
   }
 }
 
@@ -47,13 +45,16 @@ fn person_line(game: Game, marker: Str, person: Person) {
   bags = game.town.basket(person)
   basket = if bags == 0 { "" } else { " {bags.with_noun("bag", "bags")}" }
   ui.styled_text(
-    [Run { text, style: map_view.belief_style(belief) }, Run { text: basket }],
+    [Run { text, style: styles.of_belief(belief) }, Run { text: basket }],
     wraps: false,
   )
 }
 
 fn leads(game: Game) {
-  ui.label("{game.town.rumor.believer_count()} of {people.population} believe it", style: heading)
+  ui.label(
+    "{game.town.rumor.believer_count()} of {people.population} believe it",
+    style: styles.dim,
+  )
   if game.is_over() { return }
   if game.town.bags_to_spare() <= 0 {
     return ui.text("There's no longer enough to go around. The rumor is coming true.")

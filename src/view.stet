@@ -12,10 +12,8 @@ import ./notebook_page
 import ./script
 import ./sidebar
 import ./streets
+import ./styles
 import ./town { Forecast, Town }
-
-const bold = Style { bold: true }
-const warning = Style { color: :red, bold: true }
 
 const min_columns = 80
 const min_rows = 24
@@ -84,7 +82,7 @@ fn closing(edit app: App) {
 // Only y, n and Escape work while this is up.
 fn question(edit app: App, exit: Exit, at_stake: Week) {
   (words, yes, no) = wording(exit, app.game.number, at_stake)
-  if words is some(text) { ui.text(text, style: warning) }
+  if words is some(text) { ui.text(text, style: styles.warning) }
   if ui.is_pressed(:char('y'), help: yes) { app.leave(exit) }
   if ui.is_pressed(:char('n'), help: no) or ui.is_pressed(:escape) { app.page = page_behind(exit) }
 }
@@ -157,8 +155,8 @@ fn status_bar(town: Town) {
   sack = if sugar.is_sack_out { "+{sugar.shelves - sugar.on_show()} in sack" } else { "" }
   ui.styled_text(
     runs: [
-      Run { text: when.pad_end(17), style: bold },
-      Run { text: "Shelves {sugar.on_show()}{sack} ", style: bold },
+      Run { text: when.pad_end(17), style: styles.bold },
+      Run { text: "Shelves {sugar.on_show()}{sack} ", style: styles.bold },
       margin(town.bags_to_spare()),
       Run { text: "   Pantries {sugar.in_pantries()}   Used {sugar.used}" },
     ],
@@ -169,11 +167,11 @@ fn status_bar(town: Town) {
 // How the shelves compare with what a calm town would still buy.
 fn margin(spare: Int) -> Run {
   if spare > 0 {
-    return Run { text: "({spare} to spare)", style: Style { color: :green } }
+    return Run { text: "({spare} to spare)", style: styles.all_well }
   }
 
   text = if spare == 0 { "(none to spare)" } else { "({-spare} short)" }
-  Run { text, style: warning }
+  Run { text, style: styles.warning }
 }
 
 // This is written on the line under the map, so that it takes no row from the leads or the news.
@@ -181,7 +179,7 @@ fn forecast_line(game: Game) {
   style = ui.theme().muted
   ui.canvas(height: :fixed(1), (edit frame) => frame.put_row(0, 0, [
     Run { text: "── ", style },
-    Run { text: game.week().title(), style: bold },
+    Run { text: game.week().title(), style: styles.bold },
     Run { text: " ── ", style },
     outlook(game.town.forecast()),
     Run { text: " " + "─".repeat(frame.columns), style },
@@ -193,7 +191,7 @@ fn outlook(forecast: Forecast) -> Run {
     :left_on_friday(bags) => Run { text: "At this rate: {bags} left on Friday" }
     :sold_out_on(day) => Run {
       text: "At this rate: sold out on {calendar.name_of_day(day)}",
-      style: warning,
+      style: styles.warning,
     }
   }
 }
