@@ -16,16 +16,16 @@ pub fn day(time: Time) -> Int { time / ticks_per_day }
 // The ticks since the day began.
 pub fn time_of_day(time: Time) -> Int { time % ticks_per_day }
 
-pub fn name_of_day(number: Int) -> Text { day_names[number] }
+pub fn day_name_by_number(number: Int) -> Text { day_names[number] }
 
-pub fn day_name(time: Time) -> Text { name_of_day(day(time)) }
+pub fn day_name_at(time: Time) -> Text { day_name_by_number(day(time)) }
 
 pub fn clock(time: Time) -> Text {
   ticks = time_of_day(time)
   "{8 + ticks / ticks_per_hour}:{(ticks % ticks_per_hour * 5).zero_pad(2)}"
 }
 
-expect day_name(0) == "Monday" and clock(0) == "8:00"
-expect day_name(119) == "Monday" and clock(119) == "17:55"
-expect day_name(120) == "Tuesday" and clock(120) == "8:00"
-expect day_name(delivery) == "Friday"
+expect day_name_at(0) == "Monday" and clock(0) == "8:00"
+expect day_name_at(119) == "Monday" and clock(119) == "17:55"
+expect day_name_at(120) == "Tuesday" and clock(120) == "8:00"
+expect day_name_at(delivery) == "Friday"

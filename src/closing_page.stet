@@ -67,7 +67,7 @@ fn legend() {
 fn headline(game: Game) -> Text {
   town = game.town
   if town.ending() == :sold_out {
-    return "it made itself true on {calendar.day_name(town.now)} at {calendar.clock(town.now)}."
+    return "it made itself true on {calendar.day_name_at(town.now)} at {calendar.clock(town.now)}."
   }
 
   if town.sugar.in_pantries() == 0 { return "plenty of sugar, and not a bag hoarded!" }

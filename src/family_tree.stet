@@ -76,7 +76,7 @@ fn describe(source: Source, story: Story) -> Text {
 }
 
 fn when(time: Time) -> Text {
-  "{calendar.day_name(time).first_bytes(3)} {calendar.clock(time)}"
+  "{calendar.day_name_at(time).first_bytes(3)} {calendar.clock(time)}"
 }
 
 // Takes each item's parent, and returns the items in the order of a tree, with the lines to draw

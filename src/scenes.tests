@@ -78,7 +78,7 @@ pub fn walk_to(edit app: App, person: Person) {
 
 // Presses only Space, until that day begins or the week ends.
 pub fn wait_until(edit app: App, day_name: Str) {
-  while calendar.day_name(app.game.town.now) != day_name and not app.game.is_over() {
+  while calendar.day_name_at(app.game.town.now) != day_name and not app.game.is_over() {
     app.perform(:wait)
   }
 }

@@ -17,7 +17,7 @@ pub fn words(game: Game, event: Event) -> Text {
       "The last bag goes over the counter. The shelves are bare, and the " + "rumor is true."
     :asked(person, belief, answer) => says(person, reply(game, person, belief, answer))
     :showed_ledger(person, belief, reaction) =>
-      "You open the ledger. " + says(person, verdict(belief, reaction))
+      "You open the ledger. " + says(person, remark_on_ledger(belief, reaction))
     :will_talk(person) => "{person.title} is ready to {offer(game, person)}, if you ask again."
     :sent_message(messenger, friend) =>
       says(messenger, "I'll go and have a word with {friend.title}.")
@@ -106,7 +106,7 @@ fn account(game: Game, person: Person, belief: Belief, source: Source) -> Text {
   }
 }
 
-table verdict(belief: Belief, reaction: Reaction) -> Str {
+table remark_on_ledger(belief: Belief, reaction: Reaction) -> Str {
   _        | :retracts   => "So there was plenty all along! I take it back, and I'll tell my friends so."
   :worried | :calmed     => "That's not as bad as I feared. But I'll get a little extra in."
   _        | :calmed     => "Well, it does add up. I'll buy what I need and no more."

@@ -83,7 +83,7 @@ test "a panic empties the shelves, and then time stops" {
   var town = Town.new(1)
   for person in Person.all[..] + Person.all { town.rumor.frighten(person, :sign(:short_ledger), 0) }
   town.run_to_end()
-  expect town.ending() == :sold_out and calendar.day_name(town.now) == "Tuesday"
+  expect town.ending() == :sold_out and calendar.day_name_at(town.now) == "Tuesday"
   end = town.now
   town.tick()
   expect town.now == end

@@ -150,7 +150,7 @@ fn draw_journal(edit frame: Frame, app: App) {
 }
 
 fn status_bar(town: Town) {
-  when = "{calendar.day_name(town.now)} {calendar.clock(town.now)}"
+  when = "{calendar.day_name_at(town.now)} {calendar.clock(town.now)}"
   sugar = town.sugar
   sack = if sugar.is_sack_out { "+{sugar.shelves - sugar.on_show()} in sack" } else { "" }
   ui.styled_text(
@@ -190,7 +190,7 @@ fn outlook(forecast: Forecast) -> Run {
   match forecast {
     :left_on_friday(bags) => Run { text: "At this rate: {bags} left on Friday" }
     :sold_out_on(day) => Run {
-      text: "At this rate: sold out on {calendar.name_of_day(day)}",
+      text: "At this rate: sold out on {calendar.day_name_by_number(day)}",
       style: styles.warning,
     }
   }

@@ -79,7 +79,7 @@ test "all week, the status bar agrees with a count of what each household still 
   var game = Game.new(2)
   while not game.is_over() {
     town = game.town
-    nights = ["Thursday", "Wednesday", "Tuesday", "Monday"].find(calendar.day_name(town.now))
+    nights = ["Thursday", "Wednesday", "Tuesday", "Monday"].find(calendar.day_name_at(town.now))
       else panic("it isn't Friday yet")
 
     var spare = Int(town.sugar.shelves)
