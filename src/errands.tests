@@ -1,13 +1,15 @@
-test "everyone walks a step at a time, shops once a day and then goes home" (seed: Int) {
-  var rng = random.new(seed)
+// Runs everybody through the day that begins at `morning`, with `meddle` before each tick. Each has
+// to walk a step at a time over open ground, be served at the shop just once and then head home.
+fn check_day(edit rng: Rng, morning: Time, meddle: fn(edit Errands, Time, edit Rng)) {
   friendships = Friendships.around(Person.all, edit rng)
   var errands = Errands.new(edit rng), shoppers = List<Person>()
-  for now in 1..calendar.ticks_per_day {
+  for now in morning + 1..morning + calendar.ticks_per_day {
+    meddle(edit errands, now, edit rng)
     for person in Person.all {
       before = errands.walker(person).at
       if errands.advance(person, now, friendships, edit rng) == :at_counter {
         expect Place.shop.spots().has(before)
-          and errands.walker(person).destination == :home(person)
+        expect errands.walker(person).destination == :home(person)
         shoppers.push(person)
       }
 
@@ -16,6 +18,11 @@ test "everyone walks a step at a time, shops once a day and then goes home" (see
   }
 
   expect shoppers.sorted_by(person => Int(person)) == Person.all
+}
+
+test "everyone walks a step at a time, shops once a day and then goes home" (seed: Int) {
+  var rng = random.new(seed)
+  check_day(edit rng, 0, (edit _errands, _now, edit _luck) => {})
 }
 
 test "someone who is held stays put, and then carries on" {
@@ -33,24 +40,13 @@ test "someone who is held stays put, and then carries on" {
 
 test "someone who is held all day still gets to the counter, a step at a time" (seed: Int) {
   var rng = random.new(seed)
-  friendships = Friendships.around(Person.all, edit rng)
   morning = rng.below(calendar.shopping_days) * calendar.ticks_per_day
-  var errands = Errands.new(edit rng), shoppers = List<Person>()
   held_from = Person.all.map(_ => morning + rng.below(100))
-  for now in morning + 1..morning + calendar.ticks_per_day {
+  check_day(edit rng, morning, (edit errands, now, edit _luck) => {
     for person in Person.all {
       if now >= held_from[Int(person)] { errands.hold(person, now + 1) }
-      before = errands.walker(person).at
-      if errands.advance(person, now, friendships, edit rng) == :at_counter {
-        expect Place.shop.spots().has(before)
-        shoppers.push(person)
-      }
-
-      expect errands.walker(person).at.distance(before) <= 1
     }
-  }
-
-  expect shoppers.sorted_by(person => Int(person)) == Person.all
+  })
 }
 
 fn steps_between(errands: Errands, one: Person, other: Person) -> Int {
@@ -101,22 +97,9 @@ test "once the message is dropped, they go back to where they were going" {
 test "however people are sent about and held up, each gets to the counter once" (seed: Int) {
   set_time_limit(120s)
   var rng = random.new(seed)
-  friendships = Friendships.around(Person.all, edit rng)
-  var errands = Errands.new(edit rng), shoppers = List<Person>()
-  for now in 1..calendar.ticks_per_day {
-    errands.send_message(Person.all[rng.below(population)], rng.choice(Person.all))
-    errands.drop_messages_for(Person.all[rng.below(population)])
-    errands.hold(Person.all[rng.below(population)], now + rng.below(30))
-    for person in Person.all {
-      before = errands.walker(person).at
-      if errands.advance(person, now, friendships, edit rng) == :at_counter {
-        expect Place.shop.spots().has(before)
-        shoppers.push(person)
-      }
-
-      expect errands.walker(person).at.is_open() and errands.walker(person).at.distance(before) <= 1
-    }
-  }
-
-  expect shoppers.sorted_by(person => Int(person)) == Person.all
+  check_day(edit rng, 0, (edit errands, now, edit luck) => {
+    errands.send_message(Person.all[luck.below(population)], luck.choice(Person.all))
+    errands.drop_messages_for(Person.all[luck.below(population)])
+    errands.hold(Person.all[luck.below(population)], now + luck.below(30))
+  })
 }

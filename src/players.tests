@@ -1,5 +1,6 @@
-// Simple players, which go only by what the screen shows. They check that the game can be won, and
-// that winning takes some work.
+// Simple players, which check that the game can be won, and that winning takes some work. They go
+// by what the screen shows, with two exceptions: `is_unmoved` looks up who the original teller is,
+// and `play_with_messengers` who has already been sent.
 import random { Rng }
 import ./game { Game }
 import ./month { Week }
@@ -12,29 +13,46 @@ pub type Strategy =
   | trace   // gets the retraction, and then waits
   | trace_and_soothe
 
-// `dithering` is the share of turns that are wasted, as a person would waste some.
+// Has `turn` play a week to its end, or if `stops_when_calm`, until nobody believes the rumor.
+fn play_by_turns(
+  number: Int,
+  week: Week,
+  turn: fn(edit Game, edit Rng),
+  stops_when_calm: Bool = false,
+) -> Game {
+  var game = Game.new(number, week), rng = random.new(number)
+  while not game.is_over() {
+    if stops_when_calm and game.town.rumor.believer_count() == 0 { break }
+    turn(edit game, edit rng)
+  }
+
+  game
+}
+
 pub fn play(
   number: Int,
   strategy: Strategy,
   dithering: F64 = 0.0,
   week: Week = month.first_week,
 ) -> Game {
-  var game = Game.new(number, week), rng = random.new(number)
-  while not game.is_over() {
-    take_turn(edit game, if rng.chance(dithering) { :idle } else { strategy })
-  }
-
-  game
+  play_by_turns(number, week, (edit game, edit rng) => {
+    take_turn(edit game, dither(strategy, dithering, edit rng))
+  })
 }
 
 // Plays well until nobody believes the rumor, or the game is over.
-pub fn play_until_calm(number: Int, dithering: F64 = 0.0) -> Game {
-  var game = Game.new(number), rng = random.new(number)
-  while not game.is_over() and game.town.rumor.believer_count() > 0 {
-    take_turn(edit game, if rng.chance(dithering) { :idle } else { :trace_and_soothe })
-  }
+pub fn play_until_calm(number: Int) -> Game {
+  play_by_turns(
+    number,
+    month.first_week,
+    (edit game, edit _rng) => take_turn(edit game, :trace_and_soothe),
+    stops_when_calm: true,
+  )
+}
 
-  game
+// `dithering` is the share of turns that are wasted, as a person would waste some.
+fn dither(strategy: Strategy, dithering: F64, edit rng: Rng) -> Strategy {
+  if rng.chance(dithering) { :idle } else { strategy }
 }
 
 pub fn take_turn(edit game: Game, strategy: Strategy) {
@@ -48,9 +66,7 @@ pub fn take_turn(edit game: Game, strategy: Strategy) {
 }
 
 pub fn play_carelessly(number: Int) -> Game {
-  var game = Game.new(number), rng = random.new(number)
-  while not game.is_over() { take_careless_turn(edit game, edit rng) }
-  game
+  play_by_turns(number, month.first_week, take_careless_turn)
 }
 
 // Plays in earnest half of the time, and otherwise tries anything on whoever is near.
@@ -209,18 +225,15 @@ test "until the original teller takes it back, each week plays as it always has"
   expect digests.sum() == recorded
 }
 
-// Plays well, and sends off anybody within reach who is set right and has a friend to tell.
+// Plays well, and sends off anybody within reach who is set right and hasn't been sent already.
 fn play_with_messengers(number: Int, week: Week) -> Game {
-  var game = Game.new(number, week), rng = random.new(number)
-  while not game.is_over() {
+  play_by_turns(number, week, (edit game, edit rng) => {
     for person in game.nearby() {
       if game.town.errands.walker(person).message_for is none { game.pass_it_on(person) }
     }
 
-    take_turn(edit game, if rng.chance(human_dithering) { :idle } else { :trace_and_soothe })
-  }
-
-  game
+    take_turn(edit game, dither(:trace_and_soothe, human_dithering, edit rng))
+  })
 }
 
 test "passing it on wins more of the last week, and keeps to the friendships" {

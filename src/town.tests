@@ -15,6 +15,21 @@ fn Town.run_to_end(edit self) {
   while @ending() is none { @tick() }
 }
 
+// Fear moves a step at a time, and there are two steps between calm and frantic.
+const steps_of_fear = 2
+
+fn Town.calm_everyone(edit self) {
+  for person in Person.all {
+    for _ in 0..steps_of_fear { @calm(person) }
+  }
+}
+
+fn Town.make_everyone_frantic(edit self) {
+  for person in Person.all {
+    for _ in 0..steps_of_fear { @frighten(person, :short_ledger) }
+  }
+}
+
 // Town 1 as this day begins, with everybody calm since Monday and only `spare` bags to spare. Just
 // `shoppers` households have any more to buy this week, and `at_counter` of those are about to be
 // served. They're the most easily frightened, so a town that didn't stay calm would show it.
@@ -22,7 +37,7 @@ pub fn calm_morning(day: Int, spare: Int, shoppers: Int, at_counter: Int) -> Tow
   require at_counter <= shoppers < population
 
   var town = Town.new(1)
-  for person in Person.all { town.calm(person) }
+  town.calm_everyone()
   while calendar.day(town.now) < day { town.tick() }
 
   queue = Person.all.sorted_by(person => -fright_chance(town.rumor.belief(person), person.nature))
@@ -45,7 +60,7 @@ test "the first customer buys double, and carries it home" {
 
 test "the shelves last if nobody believes the rumor" (seed: Int) {
   var town = Town.new(seed)
-  for person in Person.all { town.rumor.calm(person) }
+  town.calm_everyone()
   expect town.calm_demand() == 64
   town.run_to_end()
   expect town.ending() == :delivered and town.sugar.used == 64 and town.sugar.in_pantries() == 0
@@ -81,7 +96,7 @@ test "at any time, the bags to spare are what a town that calmed down then has l
 
 test "a panic empties the shelves, and then time stops" {
   var town = Town.new(1)
-  for person in Person.all[..] + Person.all { town.rumor.frighten(person, :sign(:short_ledger), 0) }
+  town.make_everyone_frantic()
   town.run_to_end()
   expect town.ending() == :sold_out and calendar.day_name_at(town.now) == "Tuesday"
   end = town.now
@@ -247,7 +262,7 @@ test "baskets and shelves frighten people unless nobody believes it and there's 
     while town.ending() is none {
       // What would happen next if everyone calmed down now, or everyone but Ada?
       var tried = copy town
-      for person in Person.all[..] + Person.all { tried.calm(person) }
+      tried.calm_everyone()
       if rng.chance(0.5) { tried.frighten(:ada, :your_question) }
       if rng.chance(0.5) { _ = tried.take_sack() }
       situation = (tried.rumor.believer_count(), tried.bags_to_spare().clamp(-1, 2))
@@ -373,7 +388,7 @@ test "whatever she has done, the forecast is how the week ends if nobody's mood 
 test "a frantic town is forecast to sell out on the day that its last bag goes" {
   (left, day) = each((1, 0), (64, 0), (65, 1))
   var town = Town.new(1)
-  for person in Person.all[..] + Person.all { town.frighten(person, :short_ledger) }
+  town.make_everyone_frantic()
   town.sugar.sell(:ada, 76 - left)
   expect town.forecast() == :sold_out_on(day) and town.end_with_moods_kept() == :sold_out_on(day)
 }
