@@ -47,8 +47,7 @@ fn Town.gossip(edit self) {
   for person in Person.all {
     @seek_untold_friend(person)
     for other in @people_near(@position(person), streets.talking_distance) {
-      invariant @stays_calm(old self) and @keeps_spare_bags(old self) and @rumor.follows(old @rumor)
-      invariant @keeps_messages(old self)
+      invariant @unfolds_from(old self) and @keeps_messages(old self)
       invariant @moods_move_on(old self) and @chats_share_retraction(old self)
 
       if other == person { continue }

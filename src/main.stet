@@ -15,7 +15,8 @@ import ./view
 
 // Sugar is sold only at the counter.
 claim never uses Sugar.sell except [Town.serve]
-claim never uses Town.serve except [Town.tick]
+claim never uses Town.serve except [Town.take_turns]
+claim never uses Town.take_turns except [Town.tick]
 
 // Every fright comes by way of a function that has a claim on its cause, apart from the tellings
 // before the week begins.

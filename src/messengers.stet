@@ -36,8 +36,7 @@ fn Town.deliver_messages(edit self) {
   claim every person: Person { @has_spoken_up(person) }
 
   for at, person in Person.all {
-    invariant @stays_calm(old self) and @keeps_spare_bags(old self) and @rumor.follows(old @rumor)
-    invariant @keeps_messages(old self)
+    invariant @unfolds_from(old self) and @keeps_messages(old self)
     invariant every other: Person { Int(other) >= at or @has_spoken_up(other) }
 
     @deliver_message(person)

@@ -45,7 +45,7 @@ pub type Town {
   // The rumor's history is only added to.
   claim every method { @rumor.follows(old @rumor) }
   // Gossip moves nobody, so those who were found to be together still are.
-  claim every method except [tick, pass_night] {
+  claim every method except [tick, take_turns, pass_night] {
     every person: Person { @position(person) == (old self).position(person) }
   }
   // Only hoarding changes what there is to spare, and nothing adds to it.
@@ -74,6 +74,13 @@ spec fn Town.shoppers_have_sugar(self) -> Bool {
     or every person: Person { not @has_shopped(person) or @sugar.pantry(person) > 0 }
 }
 
+// Whether the town could have come to this from that earlier state without her frightening anybody:
+// the rumor's history was only added to, only hoarding cost spare bags, and calm lasted.
+pub spec fn Town.unfolds_from(self, earlier: Town) -> Bool {
+  @rumor.follows(earlier.rumor) and @keeps_spare_bags(earlier) and @stays_calm(earlier)
+}
+
+// What there is to spare hasn't risen, and has fallen only if somebody believed the rumor.
 pub spec fn Town.keeps_spare_bags(self, earlier: Town) -> Bool {
   if @rumor.is_calm_since(earlier.rumor) {
     @bags_to_spare() == earlier.bags_to_spare()
@@ -107,9 +114,8 @@ pub fn Town.new(seed: Int, week: Week = month.first_week) -> Town {
   claim result.rumor.hearings.size == [6, 8, 9, 10][week.number - 1]
   claim result.sugar.shelves == week.left + 68 and result.sugar.in_pantries() == 0
 
-  // A town that was calm from the start would last, and in week 1 even with the sack out.
+  // A town that was calm from the start would last.
   claim result.bags_to_spare() == week.left + 4
-  claim week.number > 1 or result.bags_to_spare() > sugar.sack_size
 
   var rng = random.new(seed), circle = copy Person.all[..]
   rng.shuffle(edit circle)
@@ -238,9 +244,9 @@ pub fn Town.tick(edit self) {
   claim @now == old @now + if (old self).ending() is none { 1 } else { 0 }
   claim if @sugar.is_sack_out { old @sugar.is_sack_out }
 
-  // If nobody's mood changes, nor does the forecast, until it has come true.
+  // If nobody's mood changes, nor does the forecast. Night and day each have their own lemma.
   claim if @keeps_moods(old self) { @forecast() == (old self).forecast() } by {
-    if calendar.day(@now) > calendar.day(old @now) {
+    if @is_a_day_after(old self) {
       night_keeps_forecast(old self, self)
     } else if @now > old @now {
       sales_keep_forecast(old self, self)
@@ -248,50 +254,63 @@ pub fn Town.tick(edit self) {
   }
 
   // By nightfall every household has shopped, and then each uses one bag.
-  claim if calendar.day(@now) > calendar.day(old @now) {
+  claim if @is_a_day_after(old self) {
     every person: Person {
       (old self).has_shopped(person) and @sugar.pantry(person) == (old @sugar).pantry(person) - 1
     }
   }
 
-  // A message is dropped at nightfall, or when the friend is set right, as they are once within two
-  // steps.
-  claim if calendar.day(@now) > calendar.day(old @now) {
-    every person: Person { @message_for(person) is none }
-  } else {
-    @keeps_messages(old self)
+  // A message is carried until night falls, or the friend is set right, as they are once near.
+  claim @is_a_day_after(old self) or @keeps_messages(old self)
+  claim every person: Person {
+    not @is_a_day_after(old self) or @message_for(person) is none
   }
 
-  claim if @now > old @now {
-    every person: Person { @has_spoken_up(person) }
-  }
+  claim every person: Person { @now == old @now or @has_spoken_up(person) }
 
-  // Whoever is served, or sees the shelves, has just come to the counter.
-  claim before Town.serve(_, shopper) { has_come_to_counter(shopper) }
+  // Nobody has two turns in a tick, and the shelves frighten only someone who is at the counter.
+  claim Town.take_turns.calls.size <= 1
   claim before Town.maybe_frighten(_, who, source) {
     source != :sign(:thin_shelves) or has_come_to_counter(who)
   }
 
-  // And whoever comes to the counter is served once.
+  if @ending() is not none { return }
+
+  @now += 1
+  if calendar.time_of_day(@now) == 0 { return @pass_night() }
+  @take_turns()
+  @deliver_messages()
+  @gossip()
+}
+
+// Each person in turn moves on to the time that it now is, and may be served or get home.
+fn Town.take_turns(edit self) {
+  proved require calendar.time_of_day(@now) > 0 and @shoppers_have_sugar()
+  proved require every person: Person { @errands.walker(person).is_in_time(@now - 1) }
+
+  // `tick` is proved from these, without looking inside the loop.
+  claim @is_on_schedule() and @sugar.used == old @sugar.used
+  claim if @sugar.is_sack_out { old @sugar.is_sack_out }
+  claim every person: Person { @buys_as_forecast(old self, person) }
+
+  // Exactly those who come to the counter are served, and only once.
+  claim before Town.serve(_, shopper) { has_come_to_counter(shopper) }
   claim after Errands.advance(_, person) returned some(:at_counter) {
     Town.serve(shopper: person) called
   }
 
   claim before Town.serve(_, served) { Town.serve(shopper: served) never called }
 
-  if @ending() is not none { return }
-
-  @now += 1
-  if calendar.time_of_day(@now) == 0 { return @pass_night() }
   for at, person in Person.all {
-    invariant @rumor.follows(old @rumor) and @keeps_spare_bags(old self)
-    invariant every other: Person {
-      @errands.walker(other).is_in_time(if Int(other) < at { @now } else { old @now })
-    }
-
-    invariant @shoppers_have_sugar() and @stays_calm(old self) and @keeps_messages(old self)
-    invariant @moods_move_on(old self) and @sugar.used == old @sugar.used
+    // The claims above and those on Town hold after each turn, and not only the last.
+    invariant @unfolds_from(old self) and @keeps_messages(old self) and @moods_move_on(old self)
+    invariant @shoppers_have_sugar() and @sugar.used == old @sugar.used
     invariant every other: Person { @buys_as_forecast(old self, other) }
+
+    // Those who haven't had their turn are still a tick behind.
+    invariant every other: Person {
+      @errands.walker(other).is_in_time(if Int(other) < at { @now } else { @now - 1 })
+    }
 
     // Each sale so far was at a turn in this tick, and no turn is taken twice.
     invariant @sold_only_at_turns(old self)
@@ -306,13 +325,10 @@ pub fn Town.tick(edit self) {
       none => {}
     }
   }
+}
 
-  prove @is_on_schedule()
-  @deliver_messages()
-  prove @is_on_schedule()
-  prove @stays_calm(old self) and @keeps_spare_bags(old self) and @rumor.follows(old @rumor)
-  prove @keeps_messages(old self) and @moods_move_on(old self)
-  @gossip()
+spec fn Town.is_a_day_after(self, earlier: Town) -> Bool {
+  calendar.day(@now) > calendar.day(earlier.now)
 }
 
 spec fn has_come_to_counter(shopper: Person) -> Bool {

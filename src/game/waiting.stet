@@ -20,8 +20,7 @@ pub fn Game.wait_for_friday(edit self) {
     invariant if (old self).is_quiet() { not @has_sack() }
 
     // The town stays as calm as it was, so only Friday can end the wait.
-    invariant @town.rumor.follows(old @town.rumor) and @town.stays_calm(old @town)
-    invariant @town.keeps_spare_bags(old @town)
+    invariant @town.unfolds_from(old @town)
 
     @wait(1)
   }
