@@ -52,6 +52,8 @@ fn Town.gossip(edit self) {
 
       if other == person { continue }
       @maybe_chat(person, other)
+
+      // Stating this between the two spares the prover from following both at once.
       prove @keeps_messages(old self)
       @maybe_glance(person, other)
     }

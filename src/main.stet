@@ -13,9 +13,10 @@ import ./sugar { Sugar }
 import ./town { Town }
 import ./view
 
-// Sugar is sold only at the counter.
+// Sugar is sold only at the counter, and people come to that only at their turn in a tick.
 claim never uses Sugar.sell except [Town.serve]
 claim never uses Town.serve except [Town.take_turns]
+claim never uses Errands.advance except [Town.take_turns]
 claim never uses Town.take_turns except [Town.tick]
 
 // Every fright comes by way of a function that has a claim on its cause, apart from the tellings
