@@ -9,6 +9,36 @@ import ../stories
 
 // Asking.
 
+test "the example in README.md runs as shown" {
+  var app = App.new(9)
+  app.page = :help
+  start = press(edit app, "\r")
+  expect start.starts_with("Monday 8:00") and start.contains("6 of 16 believe it")
+  expect start.contains("▸ Kit ")
+
+  kit = press(edit app, "a")
+  expect kit.contains("? Flo, says Kit")
+    and news(kit).ends_with(
+      `Kit: "Not a word of a lie! They say the navy is out looking for the sugar fleet. I had it `
+        + `from Flo."`
+    )
+
+  walked = press(edit app, down.repeat(3))
+  expect walked.starts_with("Monday 8:20") and walked.contains("▸ Hetty ")
+  expect app.game.town.basket(:kit) == 2
+
+  hetty = press(edit app, "a")
+  expect hetty.contains("? Mabel, says Hetty")
+    and news(hetty).ends_with(
+      `Hetty: "My lodgers will give notice! They say the sugar cart is in a ditch. I had it from `
+        + `Mabel."`
+    )
+
+  calmed = press(edit app, "l")
+  expect calmed.starts_with("Monday 8:40") and calmed.contains("5 of 16 believe it")
+  expect news(calmed).ends_with(`Hetty: "Well, it does add up. I'll buy what I need and no more."`)
+}
+
 test "there's nobody to ask in an empty street" {
   screen = screen_after(down.repeat(3) + "a", town_number: 1)
   expect screen.contains("Nobody within reach") and screen.contains("Monday 8:15")
