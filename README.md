@@ -89,7 +89,7 @@ No file is saved. Once you've reached week 2, quitting with q prints the options
 - The rumor's family tree has exactly one row for each time that somebody came to believe it, and the retraction's has one for each person who heard it.
 
 ## What is only tested
-Everything else is checked on examples and generated games, by `stet test --scripts`. In particular, none of the following is proved.
+None of the following is proved. `stet test --scripts` checks it on examples and on generated games.
 
 - **The keys, the screen and the words.** This covers what each key does, all that's drawn and all that people say, even where the rule behind it is proved. It includes when the wait for Friday is offered, who counts as a lead, and the order of the other leads.
 - **Walking.** Errands lead where they should, a shopper is really standing at the shop when served, and a messenger walks toward their friend. No walk is over 35 steps, which is tested for the whole map and checked again at run time.
